@@ -1,0 +1,29 @@
+# Notes
+
+## Open questions about the spec
+- **Should ISO-2022-JP be recognized?** It switches by escape sequences and has only 7-bit bytes, so
+  byte ranges can't describe it. For now its lines count as plain ASCII, and get no warnings.
+- **What should become of a line that's valid in none of the encodings?** For now it gets no
+  encoding: it's in a stretch called "unknown", and has a warning of its own. It gets no backslash
+  warnings, since nobody can say where its characters begin.
+- **Which stretch owns the ASCII lines between two stretches?** For now the earlier one, even if
+  that's "unknown". Those at the top of a file belong to the first stretch.
+- **Does a lone CR end a line?** For now it does, as in files from an old Mac. Tools that count only
+  LF give other line numbers for such a file, and the same byte offsets.
+
+## Rules that must always hold
+1. A line is never assigned an encoding in which it's invalid.
+2. A line is valid in an encoding exactly when a plain decoder reads it to its end.
+3. A line that's valid in some encoding is always given one.
+4. Lines of plain ASCII never cause a change of encoding.
+5. The reported stretches cover the file exactly once.
+6. Every backslash that's really part of a character, in its line's encoding, gets a warning, and no
+   real backslash does.
+
+## Other rules
+- Bytes 00 to 7F stand for themselves in every encoding, unless they follow a first byte.
+- If two encodings fit equally well, the one whose name sorts first is chosen. If changing encoding
+  and staying fit equally well, a line takes the encoding of the line after it.
+- Neither ASCII lines nor unknown lines separate neighbors, however many there are.
+- Each file is surveyed by itself, and is read whole into memory.
+- A byte-order mark in a surveyed file is a character like any other.
