@@ -1,0 +1,95 @@
+import codec
+import ./encoding { Encoding }
+import ./ranges { Ranges }
+import ./stretches { Label }
+
+const supplied = embed "../encodings/"
+
+fn supplied_file(name: Str) -> List<u8> {
+  copy (supplied.first_where(file => file.0 == name) else panic("it's in encodings/")).1
+}
+
+const japanese = Matcher(["EUC-JP", "Shift_JIS", "UTF-8"].map(name => supplied_encoding(name)))
+
+fn supplied_encoding(name: Str) -> Encoding {
+  Encoding.learn(name, Ranges.parse(supplied_file("{name}.ranges")), supplied_file("{name}.sample"))
+}
+
+const euc: Label = :encoding(0)
+const sjis: Label = :encoding(1)
+const utf8: Label = :encoding(2)
+
+// Lines, and the encodings that they're valid in, by position. Only the last is ASCII.
+table Piece  | hex: Str                       | valid_in: [Bool; 3] {
+  euc_words  | "c0dfc4eaa4f2c6c9a4dfb9fea4e0" | [true, false, false]  // 設定を読み込む
+  euc_tokyo  | "c5ecb5fe"                     | [true, false, false]  // 東京
+  euc_table  | "c9bdbca8"                     | [true, true, false]   // 表示
+  sjis_table | "955c8ea6"                     | [false, true, false]  // 表示
+  sjis_kana  | "b6c5"                         | [true, true, false]   // ｶﾅ
+  utf8_tokyo | "e69db1e4baac"                 | [false, true, true]   // 東京
+  utf8_word  | "e5ad97"                       | [false, false, true]  // 字
+  damaged    | "ff5c"                         | [false, false, false]
+  code       | "5c6e"                         | [true, true, true]  // \n
+}
+
+fn text_of(pieces: [Piece]) -> List<u8> {
+  pieces.flat_map(piece => codec.from_hex("{piece.hex}0a") else panic("it's hexadecimal"))
+}
+
+// The label of each line, by the stretches.
+fn labels_of(pieces: [Piece]) -> List<Label> {
+  Survey.of(text_of(pieces), japanese).stretches
+    .flat_map(stretch => List.filled(stretch.last_line - stretch.first_line + 1, stretch.label))
+}
+
+test "frequencies settle a doubtful line that's alone" {
+  expect labels_of([:euc_table]) == [euc]
+  expect labels_of([:utf8_tokyo]) == [utf8]
+}
+
+test "neighbors settle a line that frequencies can't" {
+  expect labels_of([:sjis_table, :code, :sjis_kana]) == [sjis, sjis, sjis]
+  expect labels_of([:sjis_kana, :code, :euc_words]) == [euc, euc, euc]
+}
+
+test "a line gets an encoding that it's valid in, whenever there is one" (pieces: List<Piece>) {
+  labels = labels_of(pieces)
+  expect labels.size == pieces.size
+  for i, piece in pieces {
+    match labels[i] {
+      :encoding(index) => expect piece.valid_in[index]
+      :unknown => expect piece is :damaged | :code
+      :ascii => expect pieces.all(other => other is :code)
+    }
+  }
+}
+
+test "ASCII lines make no difference, and begin no stretch" (pieces: List<Piece>) {
+  labels = labels_of(pieces)
+  var without_code = List<Label>()
+  for i, piece in pieces {
+    if piece is not :code { without_code.push(labels[i]) }
+    if piece is :code and i > 0 { expect labels[i] == labels[i - 1] }
+  }
+
+  expect without_code == labels_of(pieces.filter(piece => piece is not :code))
+}
+
+test "the stretches of any bytes, end to end, are those bytes" (text: List<u8>) {
+  expect Survey.of(text, japanese).stretches.flat_map(s => copy text[s.start..s.end]) == text
+}
+
+test "only false backslashes and unknown lines get warnings" (pieces: List<Piece>) {
+  var expected = List<(Int, Problem)>()
+  for i, piece in pieces {
+    if piece is :damaged { expected.push((i + 1, :no_encoding)) }
+    if piece is :sjis_table {
+      expected.push(
+        (i + 1, :false_backslash(1, FalseBackslash { at: 1, char_start: 0, char_end: 2 }))
+      )
+    }
+  }
+
+  warnings = Survey.of(text_of(pieces), japanese).warnings
+  expect warnings.map(warning => (Int(warning.line.number), warning.problem)) == expected
+}
