@@ -1,4 +1,5 @@
 // An encoding: its ranges, and how often each byte appears in its sample.
+import arrays
 import ./ranges { Ranges, first_non_ascii }
 
 // How unlikely some bytes are in an encoding. A byte that's half as frequent costs one bit more.
@@ -7,13 +8,20 @@ pub type Cost = Size
 // Costs are whole numbers of quarter bits, so that any byte's fits in a lane of a vector.
 pub const one_bit = 4
 
+// Where a byte stands. Each role has its own frequencies.
+//
+// A single is a character of one byte that isn't ASCII, such as Shift_JIS's half-width katakana.
+// They're rare but come in runs, and if each were charged as rare, a run would pass for EUC-JP.
+pub type Role = first | first_after_single | following
+
+const role_count = Role.all.size
+
 // ASCII bytes cost nothing, even inside a character. So every encoding is charged for the same
 // bytes of a line, and the code in a sample doesn't matter.
 pub type Encoding {
   pub readonly name: Text,
   pub readonly ranges: Ranges,
-  pub readonly cost_as_first: [u8; 256],
-  pub readonly cost_as_following: [u8; 256],
+  costs: [[u8; 256]; role_count],
 }
 
 pub type BadSample = invalid_at(Size) | only_ascii
@@ -21,21 +29,24 @@ pub type BadSample = invalid_at(Size) | only_ascii
 pub fn Encoding.learn(name: Str, take ranges: Ranges, sample: [u8]) -> Encoding fails BadSample {
   if sample.is_ascii() { fail :only_ascii }
 
-  var as_first = [0; 256], as_following = [0; 256]
-  var at: Size = 0
-  while at < sample.size {
-    size = ranges.char_size(sample, at) else fail :invalid_at(at)
-    as_first[sample[at]] += 1
-    for byte in sample[at + 1..at + size] { as_following[byte] += 1 }
+  var counts = [[0; 256]; role_count]
+  end = decode(ranges, sample, (role, byte) => { counts[Int(role)][byte] += 1 })
+  if end < sample.size { fail :invalid_at(end) }
+  Encoding { name, ranges, costs: arrays.map(counts, of_role => costs_from(of_role)) }
+}
+
+// Visits each byte, up to the first invalid character, and returns where it stopped.
+fn decode(ranges: Ranges, text: [u8], visit: fn(Role, u8)) -> Size {
+  var at: Size = 0, role = Role.first
+  while at < text.size {
+    size = ranges.char_size(text, at) else break
+    visit(role, text[at])
+    for byte in text[at + 1..at + size] { visit(:following, byte) }
+    role = if size == 1 and text[at] >= first_non_ascii { :first_after_single } else { :first }
     at += size
   }
 
-  Encoding {
-    name,
-    ranges,
-    cost_as_first: costs_from(as_first),
-    cost_as_following: costs_from(as_following),
-  }
+  at
 }
 
 // Half is added to each count, so that a byte that the sample lacks is unlikely but possible.
@@ -51,15 +62,11 @@ fn costs_from(counts: [Int; 256]) -> [u8; 256] {
   costs
 }
 
+pub fn Encoding.cost(self, role: Role, byte: u8) -> u8 { @costs[Int(role)][byte] }
+
 // Decodes a line a character at a time. Returns its cost, or none if it's invalid.
 pub fn Encoding.weigh(self, line: [u8]) -> Cost? {
-  var cost: Cost = 0, at: Size = 0
-  while at < line.size {
-    size = try @ranges.char_size(line, at)
-    cost += @cost_as_first[line[at]]
-    for byte in line[at + 1..at + size] { cost += @cost_as_following[byte] }
-    at += size
-  }
-
-  cost
+  var total: Cost = 0
+  end = decode(@ranges, line, (role, byte) => { total += @cost(role, byte) })
+  if end == line.size { total } else { none }
 }

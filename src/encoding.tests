@@ -20,7 +20,13 @@ test "ASCII costs nothing, and teaches nothing" {
   expect repeated_pair().weigh([0x80, 'a']) == 3
 
   with_code = pairs_from(concat(["int main()", [0x80, 0x81]]))
-  expect with_code.cost_as_first == pairs_from([0x80, 0x81]).cost_as_first
+  expect with_code.costs == pairs_from([0x80, 0x81]).costs
+}
+
+test "a run of singles costs less than the same singles apart" {
+  kana = Encoding.learn("kana", Ranges.parse("A1-DF"), [0xa1, 0xa2, 0xa2, 0xa2])
+  expect kana.weigh([0xa1, 0xa2]) == 22 + 17
+  expect kana.weigh([0xa1, ' ', 0xa2]) == 22 + 28
 }
 
 test "an invalid line has no cost" {

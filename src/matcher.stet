@@ -5,10 +5,10 @@
 // of the line picks a row of the bank's table. One shuffle of that row by the states then moves
 // every machine on, and another gives every machine's cost.
 //
-// Shift_JIS, EUC-JP and UTF-8 have 2, 4 and 8 states, and fit in one bank. More encodings take more
+// Shift_JIS, EUC-JP and UTF-8 have 3, 4 and 8 states, and fit in one bank. More encodings take more
 // banks, and one that's too intricate for any bank is left to the plain decoder.
-import ./encoding { Cost, Encoding }
-import ./ranges { ByteSet, Ranges }
+import ./encoding { Cost, Encoding, Role }
+import ./ranges { ByteSet, Ranges, first_non_ascii }
 
 const lanes = 16
 
@@ -23,8 +23,12 @@ const bytes_per_sum = 256
 // What one byte does to each state.
 data Row { next: [State; lanes], cost: [u8; lanes] }
 
-// Lane k starts in state k, so `start` is also the lane in which this machine runs.
-data Machine { encoding: Size, start: State }
+// What a state stands for: the role of the next byte, and the bytes that the character still needs.
+data Place { role: Role, needed: List<ByteSet> = [] }
+
+// Lane k starts in state k, so `start` is also the lane in which this machine runs. The states from
+// there to `last_complete` are those between two characters.
+data Machine { encoding: Size, start: State, last_complete: State }
 
 type Bank { rows: [Row; 256], machines: List<Machine> = [], states_used: Size = 1 }
 
@@ -37,29 +41,48 @@ pub type Matcher {
 pub fn Matcher.new(take encodings: List<Encoding>) -> Matcher {
   var banks = List<Bank>(), too_intricate = List<Size>()
   for index, encoding in encodings {
-    states = states_of(encoding.ranges)
-    if not Bank.new().has_room(states.size) {
+    places = places_of(encoding.ranges)
+    if not Bank.new().has_room(places.size) {
       too_intricate.push(index)
       continue
     }
 
-    place = banks.find_where(bank => bank.has_room(states.size)) else banks.size
-    if place == banks.size { banks.push(Bank.new()) }
-    banks[place].add(index, encoding, states)
+    slot = banks.find_where(bank => bank.has_room(places.size)) else banks.size
+    if slot == banks.size { banks.push(Bank.new()) }
+    banks[slot].add(index, encoding, places)
   }
 
   Matcher { encodings, banks, too_intricate }
 }
 
-// Lists all that a character may still need. The first is nothing, as between two characters.
-fn states_of(ranges: Ranges) -> List<List<ByteSet>> {
-  var states: List<List<ByteSet>> = [[]]
-  for form in ranges.following {
-    following = form else continue
-    for done in 0..following.size { states.push_unique(copy following[done..]) }
+// Lists the places that a machine can reach. Those between two characters come first.
+fn places_of(ranges: Ranges) -> List<Place> {
+  var places: List<Place> = [Place { role: :first }]
+  if ranges.following[first_non_ascii..].has(some([])) {
+    places.push(Place { role: :first_after_single })
   }
 
-  states
+  for form in ranges.following {
+    following = form else continue
+    for done in 0..following.size { places.push_unique(needing(following[done..])) }
+  }
+
+  places
+}
+
+fn needing(needed: [ByteSet]) -> Place {
+  Place { role: if needed.is_empty() { :first } else { :following }, needed }
+}
+
+// Returns none if the byte is invalid here.
+fn Place.after(self, byte: u8, ranges: Ranges) -> Place? {
+  if @needed.first() is some(permitted) {
+    return if permitted[byte] { needing(@needed[1..]) } else { none }
+  }
+
+  following = try ranges.following[byte]
+  is_single = following.is_empty() and byte >= first_non_ascii
+  if is_single { Place { role: :first_after_single } } else { needing(following) }
 }
 
 fn Bank.new() -> Bank {
@@ -68,31 +91,26 @@ fn Bank.new() -> Bank {
 
 fn Bank.has_room(self, state_count: Size) -> Bool { @states_used + state_count <= lanes }
 
-fn Bank.add(edit self, index: Size, encoding: Encoding, states: [List<ByteSet>]) {
-  require @has_room(states.size)
+fn Bank.add(edit self, index: Size, encoding: Encoding, places: [Place]) {
+  require @has_room(places.size)
 
   start = @states_used
-  for byte, form in encoding.ranges.following {
-    following = form else continue
-    @rows[byte].next[start] = u8(start + position_of(following, states))
-    @rows[byte].cost[start] = encoding.cost_as_first[byte]
-  }
-
-  for i in 1..states.size {
-    next = u8(start + position_of(states[i][1..], states))
-    for byte, is_permitted in states[i][0] {
-      if not is_permitted { continue }
-      @rows[byte].next[start + i] = next
-      @rows[byte].cost[start + i] = encoding.cost_as_following[byte]
+  for i, place in places {
+    for byte in u8(0)..=255 {
+      next = place.after(byte, encoding.ranges) else continue
+      @rows[byte].next[start + i] = u8(start + (places.find(next) else panic("it's reachable")))
+      @rows[byte].cost[start + i] = encoding.cost(place.role, byte)
     }
   }
 
-  @machines.push(Machine { encoding: index, start: u8(start) })
-  @states_used += states.size
-}
+  complete_count = places.count(place => place.needed.is_empty())
+  @machines.push(Machine {
+    encoding: index,
+    start: u8(start),
+    last_complete: u8(start + complete_count - 1),
+  })
 
-fn position_of(needed: [ByteSet], states: [List<ByteSet>]) -> Size {
-  states.find_where(state => state == needed) else panic("the rest of a form is always a state")
+  @states_used += places.size
 }
 
 // Sets each encoding's cost for the line, or none if the line is invalid in it.
@@ -120,7 +138,7 @@ simd fn Bank.weigh(self, line: [u8], edit costs: [Cost?]) {
   }
 
   for machine in @machines {
-    is_valid = states[machine.start] == machine.start
+    is_valid = machine.start <= states[machine.start] <= machine.last_complete
     costs[machine.encoding] = if is_valid { Int(totals[machine.start]) } else { none }
   }
 }

@@ -75,9 +75,9 @@ fn one_long_character(size: Size) -> Encoding {
 }
 
 test "banks are filled to their last state, and a larger encoding goes to the plain decoder" {
-  sizes: List<Size> = [8, 15, 16, 7, 1]
+  sizes: List<Size> = [8, 15, 16, 7, 2]
   matcher = Matcher(sizes.map(size => one_long_character(size)))
-  expect matcher.banks.map(bank => bank.states_used) == [16, 16, 2]
+  expect matcher.banks.map(bank => bank.states_used) == [16, 16, 3]
   expect matcher.too_intricate == [2]
 
   length = each(0..=32)
@@ -86,8 +86,9 @@ test "banks are filled to their last state, and a larger encoding goes to the pl
 }
 
 test "a long line's cost doesn't wrap" {
-  matcher = Matcher([encoding_of([[(0x80, 0x81)]], [0x80])])
-  rare_cost = Int(matcher.encodings[0].cost_as_first[0x81])
+  matcher = Matcher([encoding_of([[(0x80, 0x81), (0x40, 0x40)]], [0x80, 0x40])])
+  rare_cost = Int(matcher.encodings[0].cost(:first, 0x81))
   expect rare_cost * 10_000 > 1 << 16
-  expect costs_of(matcher, List.filled(10_000, u8(0x81))) == [some(rare_cost * 10_000)]
+  expect costs_of(matcher, List.filled_by(20_000, i => if i % 2 == 0 { u8(0x81) } else { 0x40 }))
+    == [some(rare_cost * 10_000)]
 }

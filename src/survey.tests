@@ -26,6 +26,7 @@ table Piece  | hex: Str                       | valid_in: [Bool; 3] {
   euc_table  | "c9bdbca8"                     | [true, true, false]   // 表示
   sjis_table | "955c8ea6"                     | [false, true, false]  // 表示
   sjis_kana  | "b6c5"                         | [true, true, false]   // ｶﾅ
+  sjis_data  | "c3deb0c0"                     | [true, true, false]   // ﾃﾞｰﾀ
   utf8_tokyo | "e69db1e4baac"                 | [false, true, true]   // 東京
   utf8_word  | "e5ad97"                       | [false, false, true]  // 字
   damaged    | "ff5c"                         | [false, false, false]
@@ -44,6 +45,7 @@ fn labels_of(pieces: [Piece]) -> List<Label> {
 
 test "frequencies settle a doubtful line that's alone" {
   expect labels_of([:euc_table]) == [euc]
+  expect labels_of([:sjis_data]) == [sjis]
   expect labels_of([:utf8_tokyo]) == [utf8]
 }
 
