@@ -25,6 +25,30 @@ pub type Settler {
   // For each line, a standing for each encoding.
   standings: List<Standing> = [],
 }
+  claim @lags.size == @encoding_count, @standings.size == @leaders.size * @encoding_count
+  claim every line, leader in @leaders {
+    is_sound(leader.encoding, line, @standings, @encoding_count)
+  }
+
+// A line's encoding is one in which it's valid, and it only has none if there's no such encoding.
+spec fn is_sound(encoding: Size?, line: Int, standings: [Standing], count: Int) -> Bool {
+  match encoding {
+    some(index) => index < count and is_valid_in(index, line, standings, count)
+    none => every index in 0..count { not is_valid_in(index, line, standings, count) }
+  }
+}
+
+spec fn is_valid_in(index: Int, line: Int, standings: [Standing], count: Int) -> Bool {
+  at = line * count + index
+  0 <= at < standings.size and standings[at] is not :invalid
+}
+
+pub spec fn Settler.line_count(self) -> Int { @leaders.size }
+
+// Whether this line was added with a cost in this encoding.
+pub spec fn Settler.is_valid(self, line: Int, index: Int) -> Bool {
+  is_valid_in(index, line, @standings, @encoding_count)
+}
 
 pub fn Settler.new(encoding_count: Size) -> Settler {
   Settler { encoding_count, lags: List.filled(encoding_count, 0) }
@@ -33,6 +57,11 @@ pub fn Settler.new(encoding_count: Size) -> Settler {
 // Adds the next line, by its cost in each encoding, or none where it's invalid.
 pub fn Settler.add(edit self, costs: [Cost?]) {
   require costs.size == @encoding_count
+  claim @line_count() == old @line_count() + 1
+  claim every index, cost in costs { @is_valid(old @line_count(), index) == (cost is not none) }
+  claim every line in 0..old @line_count() {
+    every index in 0..costs.size { @is_valid(line, index) == (old self).is_valid(line, index) }
+  }
 
   (leader, least) = lead(costs, @lags)
   @leaders.push(leader)
@@ -48,6 +77,8 @@ pub fn Settler.add(edit self, costs: [Cost?]) {
 // Finds the first of the encodings in which the line ends most cheaply, and that total.
 inline fn lead(costs: [Cost?], lags: [Cost]) -> (Verdict, Int) {
   require lags.size == costs.size
+  claim (result.0.encoding is none) == costs.all(cost => cost is none)
+  claim if result.0.encoding is some(index) { index < costs.size and costs[index] is not none }
 
   var leader: Size? = none, least = 0, is_doubtful = false
   for index, maybe_cost in costs {
@@ -69,9 +100,25 @@ inline fn standing_of(lag: Int?) -> Standing {
 // Returns a verdict for each line. Going backward, a line takes the next one's encoding if that was
 // close, and otherwise keeps its leader.
 pub fn Settler.verdicts(self) -> List<Verdict> {
+  claim result.size == @line_count()
+
+  // A line is never given an encoding in which it's invalid.
+  claim every line, verdict in result {
+    if verdict.encoding is some(index) { index < @encoding_count and @is_valid(line, index) }
+  }
+
+  // Nor is it left without one, unless it's invalid in them all.
+  claim every line, verdict in result {
+    if verdict.encoding is none {
+      every index in 0..@encoding_count { not @is_valid(line, index) }
+    }
+  }
+
   var verdicts = copy @leaders
   var next: Size? = none
   for line in reverse 0..verdicts.size {
+    invariant if next is some(encoding) { encoding < @encoding_count }
+
     if next is some(encoding) and @standings[line * @encoding_count + encoding] is :close {
       verdicts[line].encoding = encoding
     }
