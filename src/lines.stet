@@ -11,6 +11,18 @@ pub data Line { number: Size, start: Size, first_non_ascii: Size, end: Size }
 
 pub data Layout { size: Size, line_count: Size, non_ascii: List<Line> }
 
+// Whether the lines are inside the file and in order.
+pub fn Layout.is_orderly(self) -> Bool {
+  (@size == 0) == (@line_count == 0)
+    and @non_ascii.all(line => {
+      1 <= line.number <= @line_count and line.start < line.end <= @size
+    })
+    and every i in 1..@non_ascii.size {
+      @non_ascii[i - 1].number < @non_ascii[i].number
+        and @non_ascii[i - 1].end <= @non_ascii[i].start
+    }
+}
+
 // Bit k of each mask is about byte k of a block. Only the last byte of a line ending is marked.
 data Marks { non_ascii: u64, endings: u64 }
 
@@ -18,6 +30,8 @@ data Marks { non_ascii: u64, endings: u64 }
 data Current { number: Size = 1, start: Size = 0, first_non_ascii: Size? = none }
 
 pub simd fn find(text: [u8]) -> Layout {
+  claim result.size == text.size
+
   var found = List<Line>(), current = Current {}
   var at: Size = 0
   while at + block_size < text.size {
