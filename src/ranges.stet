@@ -77,7 +77,9 @@ fn parse_byte(digits: [u8]) -> u8 fails Mistake {
 // Returns the size of the character that begins at `at`, or none if no valid one does.
 pub fn Ranges.char_size(self, text: [u8], at: Size) -> Size? {
   require at < text.size
-  claim if result is some(size) { 1 <= size <= text.size - at }
+  claim if result is some(size) {
+    @following[text[at]] is some(sets) and size == 1 + sets.size and size <= text.size - at
+  }
 
   following = try @following[text[at]]
   if following.size >= text.size - at { return none }
