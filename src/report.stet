@@ -15,7 +15,8 @@ pub fn stretch_line(file: Str, stretch: Stretch, encodings: [Encoding]) -> Text 
   var line = "{file}:{stretch.first_line}-{stretch.last_line}: {name}"
   line.add(", bytes {stretch.start}-{stretch.end - 1}")
   if stretch.non_ascii_count > 0 {
-    line.add(", {stretch.non_ascii_count.with_noun("non-ASCII line", "non-ASCII lines")}")
+    noun = if stretch.non_ascii_count == 1 { "line" } else { "lines" }
+    line.add(", {stretch.non_ascii_count} non-ASCII {noun}")
   }
 
   if stretch.doubtful_count > 0 { line.add(", {stretch.doubtful_count} doubtful") }
