@@ -1,5 +1,4 @@
 // An encoding: its ranges, and how often each byte appears in its sample.
-import arrays
 import ./ranges { Ranges, first_non_ascii }
 
 // How unlikely some bytes are in an encoding. A byte that's half as frequent costs one bit more.
@@ -32,7 +31,10 @@ pub fn Encoding.learn(name: Str, take ranges: Ranges, sample: [u8]) -> Encoding 
   var counts = [[0; 256]; role_count]
   end = decode(ranges, sample, (role, byte) => { counts[Int(role)][byte] += 1 })
   if end < sample.size { fail :invalid_at(end) }
-  Encoding { name, ranges, costs: arrays.map(counts, of_role => costs_from(of_role)) }
+
+  var costs = [[u8(0); 256]; role_count]
+  for role, of_role in counts { costs[role] = costs_from(of_role) }
+  Encoding { name, ranges, costs }
 }
 
 // Visits each byte, up to the first invalid character, and returns where it stopped.
