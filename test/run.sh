@@ -38,3 +38,8 @@ expect_text err 'no such file or folder'
 
 expect_exit 0 "$PROGRAM" --help
 expect_text out usage
+
+if [ -e /dev/full ]; then
+  expect_exit 2 sh -c '"$@" > /dev/full' sh "$PROGRAM" -e "$encodings" "$name"
+  expect_text err 'the output is incomplete'
+fi
