@@ -1,19 +1,10 @@
 import codec
-import ./encoding { Encoding }
-import ./ranges { Ranges }
+import ./inputs
+import ./plain
+import ./report
 import ./stretches { Label }
 
-const supplied = embed "../encodings/"
-
-fn supplied_file(name: Str) -> List<u8> {
-  copy (supplied.first_where(file => file.0 == name) else panic("it's in encodings/")).1
-}
-
-const japanese = Matcher(["EUC-JP", "Shift_JIS", "UTF-8"].map(name => supplied_encoding(name)))
-
-fn supplied_encoding(name: Str) -> Encoding {
-  Encoding.learn(name, Ranges.parse(supplied_file("{name}.ranges")), supplied_file("{name}.sample"))
-}
+const japanese = Matcher(inputs.japanese)
 
 const euc: Label = :encoding(0)
 const sjis: Label = :encoding(1)
@@ -94,4 +85,31 @@ test "only false backslashes and unknown lines get warnings" (pieces: List<Piece
 
   warnings = Survey.of(text_of(pieces), japanese).warnings
   expect warnings.map(warning => (Int(warning.line.number), warning.problem)) == expected
+}
+
+fn report_of(text: [u8], matcher: Matcher) -> Text {
+  found = Survey.of(text, matcher)
+  found.stretches.map(stretch => report.stretch_line("f", stretch, matcher.encodings)).join("")
+    + found.warnings.map(each => report.warning_line("f", each, text, matcher.encodings)).join("")
+}
+
+fn expect_plain_report(text: [u8], matcher: Matcher) {
+  expect report_of(text, matcher) == plain.report("f", text, matcher.encodings)
+}
+
+test "agrees with the plain version on real Japanese" (line_count: u8) {
+  expect_plain_report(inputs.any_japanese_file(line_count), japanese)
+}
+
+test "agrees with the plain version in any encodings" (count: u8, line_count: u8) {
+  (models, encodings) = inputs.any_encodings(1 + Int(count % 7))
+  text = inputs.any_file(line_count / 2, models.size, (index, char_count) => {
+    inputs.any_valid_text(models[index], char_count)
+  })
+
+  expect_plain_report(text, Matcher(encodings))
+}
+
+test "agrees with the plain version on any bytes" (text: List<u8>) {
+  expect_plain_report(text, japanese)
 }
