@@ -52,13 +52,16 @@ fn survey_file(file: cli.FileOrDash, matcher: Matcher) -> u8 {
   found = Survey.of(text, matcher)
   name = printf.replace_control_chars(file.text())
   io.with_stdout(add => {
-    for stretch in found.stretches { add(report.stretch_line(name, stretch, matcher.encodings)) }
-    for warning in found.warnings {
-      add(report.warning_line(name, warning, text, matcher.encodings))
-    }
+    var out = List<u8>()
+    report.add(edit out, name, found, matcher.encodings, (edit piece) => {
+      add(piece)
+      piece.clear()
+    })
+
+    add(out)
   })
 
-  if found.warnings.is_empty() { no_warnings } else { has_warnings }
+  if found.warnings.byte_count() == 0 { no_warnings } else { has_warnings }
 }
 
 fn report_error(message: Str) -> u8 {

@@ -1,40 +1,89 @@
 // Words a survey. Each line begins with FILE:LINE, as a compiler's messages do, so that an editor
 // can jump to it.
-import codec
 import ./encoding { Encoding }
 import ./stretches { Stretch }
-import ./survey { Warning }
+import ./survey { Survey }
+import ./warnings { Problem }
 
-pub fn stretch_line(file: Str, stretch: Stretch, encodings: [Encoding]) -> Text {
-  name = match stretch.label {
-    :ascii => "ASCII"
-    :unknown => "unknown"
-    :encoding(index) => encodings[index].name
+// A long report is passed on in pieces of about this many bytes.
+const piece_size = 32 * 1024
+
+// Adds the file's stretches and then its warnings to `out`. Whenever that's long, `flush` gets a
+// chance to write it and clear it.
+pub fn add<E>(
+  edit out: List<u8>,
+  file: Str,
+  found: Survey,
+  encodings: [Encoding],
+  flush: fn(edit List<u8>) fails E,
+) {
+  for stretch in found.stretches {
+    add_stretch(edit out, file, stretch, encodings)
+    if out.size >= piece_size { flush(edit out) }
   }
 
-  var line = "{file}:{stretch.first_line}-{stretch.last_line}: {name}"
-  line.add(", bytes {stretch.start}-{stretch.end - 1}")
-  if stretch.non_ascii_count > 0 {
-    noun = if stretch.non_ascii_count == 1 { "line" } else { "lines" }
-    line.add(", {stretch.non_ascii_count} non-ASCII {noun}")
-  }
-
-  if stretch.doubtful_count > 0 { line.add(", {stretch.doubtful_count} doubtful") }
-  line + "\n"
+  found.warnings.each((line_number, problem) => {
+    add_warning(edit out, file, line_number, problem, encodings)
+    if out.size >= piece_size { flush(edit out) }
+  })
 }
 
-// `text` is the whole file.
-pub fn warning_line(file: Str, warning: Warning, text: [u8], encodings: [Encoding]) -> Text {
-  line = warning.line
-  :false_backslash(index, found) = warning.problem
-    else return "{file}:{line.number}: warning: this line is valid in none of the encodings\n"
+fn add_stretch(edit out: List<u8>, file: Str, stretch: Stretch, encodings: [Encoding]) {
+  out.extend(file)
+  add_number(edit out, ":", stretch.first_line)
+  add_number(edit out, "-", stretch.last_line)
+  out.extend(": ")
+  out.extend(match stretch.label {
+    :ascii => "ASCII"
+    :unknown => "unknown"
+    :encoding(index) => encodings[index].name[..]
+  })
 
-  bytes = text[line.start..line.end]
-  character = codec.hex(bytes[found.char_start..found.char_end]).upper_ascii()
+  add_number(edit out, ", bytes ", stretch.start)
+  add_number(edit out, "-", stretch.end - 1)
+  if stretch.non_ascii_count > 0 {
+    add_number(edit out, ", ", stretch.non_ascii_count)
+    out.extend(" non-ASCII line")
+    if stretch.non_ascii_count > 1 { out.push('s') }
+  }
 
-  // C compilers join lines even if there are blanks after the backslash.
-  is_last = bytes[found.at + 1..].all(byte => byte.is_space())
-  danger = if is_last { ", and may join the next line to this one" } else { "" }
-  "{file}:{line.number}:{found.at + 1}: warning: part of {encodings[index].name} character "
-    + "{character} looks like a backslash{danger}\n"
+  if stretch.doubtful_count > 0 {
+    add_number(edit out, ", ", stretch.doubtful_count)
+    out.extend(" doubtful")
+  }
+
+  out.push('\n')
+}
+
+fn add_warning(
+  edit out: List<u8>,
+  file: Str,
+  line_number: Size,
+  problem: Problem,
+  encodings: [Encoding],
+) {
+  out.extend(file)
+  add_number(edit out, ":", line_number)
+  :false_backslash(found) =
+    problem else return out.extend(": warning: this line is valid in none of the encodings\n")
+
+  add_number(edit out, ":", found.column)
+  out.extend(": warning: part of ")
+  out.extend(encodings[found.encoding].name)
+  out.extend(" character ")
+  for byte in found.character {
+    out.push(hex_digits[byte >> 4])
+    out.push(hex_digits[byte & 15])
+  }
+
+  out.extend(" looks like a backslash")
+  if found.is_last { out.extend(", and may join the next line to this one") }
+  out.push('\n')
+}
+
+const hex_digits = "0123456789ABCDEF"
+
+inline fn add_number(edit out: List<u8>, before: Str, number: Int) {
+  out.extend(before)
+  out.extend_number(number, 10)
 }

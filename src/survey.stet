@@ -1,31 +1,34 @@
 // Surveys one file: which stretches are in which encoding, and what to warn about.
-import ./backslashes { FalseBackslash }
+import ./backslashes
 import ./encoding { Cost }
 import ./lines { Line }
 import ./matcher { Matcher }
 import ./settle { Settler, Verdict }
 import ./stretches { Stretch }
-
-pub type Problem = no_encoding | false_backslash(encoding: Size, FalseBackslash)
-
-pub data Warning { line: Line, problem: Problem }
+import ./warnings { Backslash, Warnings }
 
 // Both lists are in the order of the file.
-pub data Survey { stretches: List<Stretch>, warnings: List<Warning> }
+pub data Survey { stretches: List<Stretch>, warnings: Warnings }
 
 pub fn Survey.of(text: [u8], matcher: Matcher) -> Survey {
   layout = lines.find(text)
   verdicts = judge(text, layout.non_ascii, matcher)
 
-  var warnings = List<Warning>()
+  var warnings = Warnings.new()
   for i, line in layout.non_ascii {
     encoding = verdicts[i].encoding else {
-      warnings.push(Warning { line, problem: :no_encoding })
+      warnings.add(line.number, :no_encoding)
       continue
     }
 
-    for found in backslashes.find(matcher.encodings[encoding].ranges, text[line.start..line.end]) {
-      warnings.push(Warning { line, problem: :false_backslash(encoding, found) })
+    bytes = text[line.start..line.end]
+    for found in backslashes.find(matcher.encodings[encoding].ranges, bytes) {
+      warnings.add(line.number, :false_backslash(Backslash {
+        encoding,
+        column: found.at + 1,
+        character: bytes[found.char_start..found.char_end],
+        is_last: bytes[found.at + 1..].all(byte => byte.is_space()),
+      }))
     }
   }
 

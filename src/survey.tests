@@ -3,6 +3,7 @@ import ./inputs
 import ./plain
 import ./report
 import ./stretches { Label }
+import ./warnings { Problem }
 
 const japanese = Matcher(inputs.japanese)
 
@@ -73,24 +74,25 @@ test "the stretches of any bytes, end to end, are those bytes" (text: List<u8>) 
 }
 
 test "only false backslashes and unknown lines get warnings" (pieces: List<Piece>) {
-  var expected = List<(Int, Problem)>()
+  var expected = List<Text>(), warnings = List<Text>()
   for i, piece in pieces {
-    if piece is :damaged { expected.push((i + 1, :no_encoding)) }
+    if piece is :damaged { expected.push("{i + 1} {Problem.no_encoding}") }
     if piece is :sjis_table {
-      expected.push(
-        (i + 1, :false_backslash(1, FalseBackslash { at: 1, char_start: 0, char_end: 2 }))
-      )
+      found = Backslash { encoding: 1, column: 2, character: [0x95, '\\'], is_last: false }
+      expected.push("{i + 1} {Problem.false_backslash(found)}")
     }
   }
 
-  warnings = Survey.of(text_of(pieces), japanese).warnings
-  expect warnings.map(warning => (Int(warning.line.number), warning.problem)) == expected
+  Survey.of(text_of(pieces), japanese).warnings
+    .each((line_number, problem) => { warnings.push("{line_number} {problem}") })
+
+  expect warnings == expected
 }
 
 fn report_of(text: [u8], matcher: Matcher) -> Text {
-  found = Survey.of(text, matcher)
-  found.stretches.map(stretch => report.stretch_line("f", stretch, matcher.encodings)).join("")
-    + found.warnings.map(each => report.warning_line("f", each, text, matcher.encodings)).join("")
+  var out = List<u8>()
+  report.add(edit out, "f", Survey.of(text, matcher), matcher.encodings, (edit _) => {})
+  out.into_text_lossy()
 }
 
 fn expect_plain_report(text: [u8], matcher: Matcher) {
