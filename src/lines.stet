@@ -11,18 +11,6 @@ pub data Line { number: Size, start: Size, first_non_ascii: Size, end: Size }
 
 pub data Layout { size: Size, line_count: Size, non_ascii: List<Line> }
 
-// Whether the lines are inside the file and in order.
-pub fn Layout.is_orderly(self) -> Bool {
-  (@size == 0) == (@line_count == 0)
-    and @non_ascii.all(line => {
-      1 <= line.number <= @line_count and line.start < line.end <= @size
-    })
-    and every i in 1..@non_ascii.size {
-      @non_ascii[i - 1].number < @non_ascii[i].number
-        and @non_ascii[i - 1].end <= @non_ascii[i].start
-    }
-}
-
 // Bit k of each mask is about byte k of a block. Only the last byte of a line ending is marked.
 data Marks { non_ascii: u64, endings: u64 }
 

@@ -54,6 +54,23 @@ pub fn Settler.new(encoding_count: Size) -> Settler {
   Settler { encoding_count, lags: List.filled(encoding_count, 0) }
 }
 
+// Forgets the lines so far. The next one comes after a clear leader in this encoding, or first.
+pub fn Settler.restart(edit self, after: Size?) {
+  claim @line_count() == 0
+
+  @leaders.clear()
+  @standings.clear()
+  for index in 0..@encoding_count {
+    @lags[index] = if after is none or after == index { 0 } else { change_cost }
+  }
+}
+
+// Whether only one encoding is close after the last line, so that no later line can change a
+// verdict.
+pub fn Settler.has_clear_leader(self) -> Bool {
+  @standings.last_items(@encoding_count).count(standing => standing is :close) == 1
+}
+
 // Adds the next line, by its cost in each encoding, or none where it's invalid.
 pub fn Settler.add(edit self, costs: [Cost?]) {
   require costs.size == @encoding_count
@@ -98,8 +115,9 @@ inline fn standing_of(lag: Int?) -> Standing {
 }
 
 // Returns a verdict for each line. Going backward, a line takes the next one's encoding if that was
-// close, and otherwise keeps its leader.
-pub fn Settler.verdicts(self) -> List<Verdict> {
+// close, and otherwise keeps its leader. `following` is the encoding of the line after them all.
+pub fn Settler.verdicts(self, following: Size? = none) -> List<Verdict> {
+  require if following is some(encoding) { encoding < @encoding_count }
   claim result.size == @line_count()
 
   // A line is never given an encoding in which it's invalid.
@@ -115,7 +133,7 @@ pub fn Settler.verdicts(self) -> List<Verdict> {
   }
 
   var verdicts = copy @leaders
-  var next: Size? = none
+  var next = following
   for line in reverse 0..verdicts.size {
     invariant if next is some(encoding) { encoding < @encoding_count }
 

@@ -1,6 +1,22 @@
-// Joins lines of the same encoding into stretches.
-import ./lines { Layout, Line }
-import ./settle { Verdict }
+// Turns runs of non-ASCII lines into stretches that cover the whole file.
+
+// A line's number, counting from 1, and the offset of its start.
+pub data Place { number: Size, start: Size }
+
+// Non-ASCII lines that were given the same encoding, or none, with only ASCII lines among them.
+pub data Run { encoding: Size?, first: Place, non_ascii_count: Size, doubtful_count: Size }
+
+pub data Layout { size: Size, line_count: Size, runs: List<Run> }
+
+// Whether the runs are inside the file and in order.
+pub fn Layout.is_orderly(self) -> Bool {
+  (@size == 0) == (@line_count == 0)
+    and @runs.all(run => 1 <= run.first.number <= @line_count and run.first.start < @size)
+    and every i in 1..@runs.size {
+      @runs[i - 1].first.number < @runs[i].first.number
+        and @runs[i - 1].first.start < @runs[i].first.start
+    }
+}
 
 // A stretch is only `ascii` if the whole file is.
 pub type Label = ascii | unknown | encoding(Size)
@@ -16,65 +32,42 @@ pub data Stretch {
   doubtful_count: Size = 0,
 }
 
-// Takes a verdict for each line that isn't plain ASCII. The others join the stretch before them, or
-// the first one.
-pub fn divide(layout: Layout, verdicts: [Verdict]) -> List<Stretch> {
-  require verdicts.size == layout.non_ascii.size, layout.is_orderly()
+// ASCII lines join the stretch before them, or the first one.
+pub fn divide(layout: Layout) -> List<Stretch> {
+  require layout.is_orderly()
 
   // The stretches cover every byte and every line exactly once.
-  claim result.is_empty() == (layout.size == 0)
-  claim are_end_to_end(result)
-  claim if result.last() is some(last) {
+  tested claim result.is_empty() == (layout.size == 0)
+  tested claim are_end_to_end(result)
+  tested claim if result.last() is some(last) {
     last.end == layout.size and last.last_line == layout.line_count
   }
 
-  // Each line that isn't plain ASCII lies wholly in a stretch with its own label.
-  claim every i, line in layout.non_ascii {
-    any stretch in result {
-      holds(stretch, line) and stretch.label == label_of(verdicts[i])
-    }
+  // Each run begins in a stretch with its own label.
+  tested claim every run in layout.runs {
+    any stretch in result { holds(stretch, run.first) and stretch.label == label_of(run) }
   }
 
-  // A new stretch only begins at such a line, and with a new label.
-  claim every s in 1..result.size {
+  // A new stretch only begins where a run does, and with a new label.
+  tested claim every s in 1..result.size {
     result[s].label != result[s - 1].label
-      and any line in layout.non_ascii { begins_at(result[s], line) }
+      and any run in layout.runs { begins_at(result[s], run.first) }
   }
 
   if layout.size == 0 { return [] }
 
   // The open stretch runs to the end of the file, until a change of label cuts it short.
   var closed = List<Stretch>()
-  var open = rest_of(layout, verdicts.first().map(first => label_of(first)) else :ascii, 1, 0)
-  for i, line in layout.non_ascii {
-    invariant are_end_to_end(closed + [open])
-    invariant open.end == layout.size and open.last_line == layout.line_count
-    invariant if i == 0 {
-      closed.is_empty() and (verdicts.is_empty() or open.label == label_of(verdicts[0]))
-    } else {
-      open.start <= layout.non_ascii[i - 1].start
-        and open.first_line <= layout.non_ascii[i - 1].number
-    }
-
-    invariant every j in 0..i {
-      earlier = layout.non_ascii[j]
-      closed.any(stretch => holds(stretch, earlier) and stretch.label == label_of(verdicts[j]))
-        or (holds(open, earlier) and open.label == label_of(verdicts[j]))
-    }
-
-    invariant every j in 0..i {
-      layout.non_ascii[j].end <= layout.non_ascii[i - 1].end
-        and layout.non_ascii[j].number <= layout.non_ascii[i - 1].number
-    }
-
-    label = label_of(verdicts[i])
+  var open = rest_of(layout, layout.runs.first().map(first => label_of(first)) else :ascii, 1, 0)
+  for run in layout.runs {
+    label = label_of(run)
     if label != open.label {
-      closed.push(Stretch { ..open, last_line: line.number - 1, end: line.start })
-      open = rest_of(layout, label, line.number, line.start)
+      closed.push(Stretch { ..open, last_line: run.first.number - 1, end: run.first.start })
+      open = rest_of(layout, label, run.first.number, run.first.start)
     }
 
-    open.non_ascii_count += 1
-    open.doubtful_count += Int(verdicts[i].is_doubtful)
+    open.non_ascii_count += run.non_ascii_count
+    open.doubtful_count += run.doubtful_count
   }
 
   closed.push(open)
@@ -91,13 +84,12 @@ spec fn are_end_to_end(stretches: [Stretch]) -> Bool {
   }
 }
 
-spec fn holds(stretch: Stretch, line: Line) -> Bool {
-  stretch.start <= line.start
-    and line.end <= stretch.end
+spec fn holds(stretch: Stretch, line: Place) -> Bool {
+  stretch.start <= line.start < stretch.end
     and stretch.first_line <= line.number <= stretch.last_line
 }
 
-spec fn begins_at(stretch: Stretch, line: Line) -> Bool {
+spec fn begins_at(stretch: Stretch, line: Place) -> Bool {
   stretch.start == line.start and stretch.first_line == line.number
 }
 
@@ -105,13 +97,9 @@ fn rest_of(layout: Layout, label: Label, first_line: Size, start: Size) -> Stret
   Stretch { label, first_line, last_line: layout.line_count, start, end: layout.size }
 }
 
-fn label_of(verdict: Verdict) -> Label {
+fn label_of(run: Run) -> Label {
   claim result is not :ascii
-  claim if result is :encoding(index) {
-    verdict.encoding == index
-  } else {
-    verdict.encoding is none
-  }
+  claim if result is :encoding(index) { run.encoding == index } else { run.encoding is none }
 
-  if verdict.encoding is some(index) { :encoding(index) } else { :unknown }
+  if run.encoding is some(index) { :encoding(index) } else { :unknown }
 }

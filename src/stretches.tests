@@ -1,9 +1,17 @@
-import ./lines
+import ./plain
 
 // Gives the lines that aren't ASCII these encodings. Those in encoding 1 are doubtful.
 fn stretches_of(text: Str, encodings: [Size?]) -> List<Stretch> {
-  verdicts = encodings.map(encoding => Verdict { encoding, is_doubtful: encoding == 1 })
-  divide(lines.find(text), verdicts)
+  all_lines = plain.lines_of(text)
+  non_ascii = all_lines.filter(line => not text.bytes[line.start..line.end].is_ascii())
+  runs = List.filled_by(non_ascii.size, i => Run {
+    encoding: encodings[i],
+    first: Place { number: non_ascii[i].number, start: non_ascii[i].start },
+    non_ascii_count: 1,
+    doubtful_count: Int(encodings[i] == 1),
+  })
+
+  divide(Layout { size: text.size, line_count: all_lines.size, runs })
 }
 
 test "an empty file has no stretch, and an ASCII file has one" {

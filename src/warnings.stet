@@ -13,6 +13,8 @@ pub fn Warnings.new() -> Warnings { Warnings {} }
 
 pub fn Warnings.byte_count(self) -> Size { @packed.size }
 
+pub fn Warnings.clear(edit self) { @packed.clear() }
+
 // Columns count from 1, so 0 stands for the whole line.
 pub fn Warnings.add(edit self, line_number: Size, problem: Problem) {
   require if problem is :false_backslash(found) { found.column > 0 }
