@@ -128,3 +128,11 @@ pub fn any_file(line_count: Int, encoding_count: Int, words: fn(Int, Int) -> Lis
   text.truncate(max(text.size - Sim.below(3), 0))
   text
 }
+
+// Reads the next bytes of a text, as from a pipe that gives at most `limit` at a time.
+pub fn read(text: [u8], edit at: Size, edit into: [u8], limit: Size = 1 << 20) -> Size {
+  piece = text[at..].first_items(min(into.size, limit))
+  into[..piece.size].copy_from(piece)
+  at += piece.size
+  piece.size
+}

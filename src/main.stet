@@ -6,7 +6,7 @@ import system
 import ./folder
 import ./matcher { Matcher }
 import ./report
-import ./survey { Survey }
+import ./survey { Survey, Surveyor }
 
 // Divides files into stretches of different Japanese encodings, and warns wherever part of a
 // character looks like a backslash. A FILE of - is standard input.
@@ -34,9 +34,9 @@ fn main() -> u8 {
   }
 
   matcher = Matcher(encodings)
-  var exit_code = no_warnings
+  var exit_code = no_warnings, surveyor = Surveyor()
   for file in options.files {
-    code = survey_file(file, matcher) catch e {
+    code = survey_file(edit surveyor, file, matcher) catch e {
       return report_error("the output is incomplete: {e}")
     }
 
@@ -47,9 +47,11 @@ fn main() -> u8 {
 }
 
 // Prints the file's stretches and then its warnings. It only fails if output is lost.
-fn survey_file(file: cli.FileOrDash, matcher: Matcher) -> u8 {
-  text = io.reader_or_stdin(file.path()).read_all() catch e { return report_error("{e}") }
-  found = Survey.of(text, matcher)
+fn survey_file(edit surveyor: Surveyor, file: cli.FileOrDash, matcher: Matcher) -> u8 {
+  found = survey_stream(edit surveyor, io.reader_or_stdin(file.path()), matcher) catch e {
+    return report_error("{e}")
+  }
+
   name = printf.replace_control_chars(file.text())
   io.with_stdout(add => {
     var out = List<u8>()
@@ -62,6 +64,15 @@ fn survey_file(file: cli.FileOrDash, matcher: Matcher) -> u8 {
   })
 
   if found.warnings.byte_count() == 0 { no_warnings } else { has_warnings }
+}
+
+fn survey_stream(edit surveyor: Surveyor, take from: io.Reader, matcher: Matcher) -> Survey {
+  surveyor.survey(matcher, (edit into) => {
+    count = min(from.fill(1), into.size)
+    into[..count].copy_from(from.buffered()[..count])
+    from.skip(count)
+    count
+  })
 }
 
 fn report_error(message: Str) -> u8 {

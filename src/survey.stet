@@ -1,5 +1,6 @@
 // Surveys one file: which stretches are in which encoding, and what to warn about.
 import ./backslashes
+import ./buffer { Buffer, Chunk }
 import ./encoding { Cost }
 import ./ledger { Ledger }
 import ./lines
@@ -10,17 +11,45 @@ import ./warnings { Backslash, Warnings }
 // Both lists are in the order of the file.
 pub data Survey { stretches: List<Stretch>, warnings: Warnings }
 
-pub fn Survey.of(text: [u8], matcher: Matcher) -> Survey {
+// Has the memory that one survey after another works in.
+pub type Surveyor { buffer: Buffer }
+
+pub fn Surveyor.new(chunk_size: Size = 64 * 1024) -> Surveyor {
+  Surveyor { buffer: Buffer(chunk_size) }
+}
+
+// `read` puts the file's next bytes in its argument and returns their number, or 0 at the end.
+pub fn Surveyor.survey<E>(
+  edit self,
+  matcher: Matcher,
+  read: fn(edit [u8]) -> Size fails E,
+) -> Survey {
+  var ledger = Ledger(matcher.encodings.size), line_count: Size = 0
+  size = @buffer.each_chunk(read, chunk => {
+    line_count += add_chunk(edit ledger, chunk, line_count, matcher)
+    true
+  })
+
+  (runs, found_warnings) = ledger.finish(none)
+  Survey {
+    stretches: stretches.divide(Layout { size, line_count, runs }),
+    warnings: found_warnings,
+  }
+}
+
+// Returns the chunk's number of lines.
+fn add_chunk(edit ledger: Ledger, chunk: Chunk, lines_before: Size, matcher: Matcher) -> Size {
+  text = chunk.bytes[..chunk.size]
   layout = lines.find(text)
-  var ledger = Ledger(matcher.encodings.size)
   var costs: List<Cost?> = List.filled(matcher.encodings.size, none)
   for line in layout.non_ascii {
     // The ASCII that a line begins with is valid in every encoding, and costs nothing.
     matcher.weigh(text[line.first_non_ascii..line.end], edit costs)
     bytes = text[line.start..line.end]
-    ledger.add(Place { number: line.number, start: line.start }, costs, (encoding, edit out) => {
+    place = Place { number: lines_before + line.number, start: chunk.offset + line.start }
+    ledger.add(place, costs, (encoding, edit out) => {
       for found in backslashes.find(matcher.encodings[encoding].ranges, bytes) {
-        out.add(line.number, :false_backslash(Backslash {
+        out.add(place.number, :false_backslash(Backslash {
           encoding,
           column: found.at + 1,
           character: bytes[found.char_start..found.char_end],
@@ -30,7 +59,5 @@ pub fn Survey.of(text: [u8], matcher: Matcher) -> Survey {
     })
   }
 
-  (runs, found_warnings) = ledger.finish(none)
-  whole = Layout { size: text.size, line_count: layout.line_count, runs }
-  Survey { stretches: stretches.divide(whole), warnings: found_warnings }
+  layout.line_count
 }

@@ -1,4 +1,5 @@
 import codec
+import sim
 import ./inputs
 import ./plain
 import ./report
@@ -29,9 +30,15 @@ fn text_of(pieces: [Piece]) -> List<u8> {
   pieces.flat_map(piece => codec.from_hex("{piece.hex}0a") else panic("it's hexadecimal"))
 }
 
+// The chunks are of any size, from one line to many batches of them.
+fn survey_of(text: [u8], matcher: Matcher) -> Survey {
+  var surveyor = Surveyor(sim.one_of([1 << 16, 1 << 16, 1000, 1])), at: Size = 0
+  surveyor.survey(matcher, (edit into) => inputs.read(text, edit at, edit into))
+}
+
 // The label of each line, by the stretches.
 fn labels_of(pieces: [Piece]) -> List<Label> {
-  Survey.of(text_of(pieces), japanese).stretches
+  survey_of(text_of(pieces), japanese).stretches
     .flat_map(stretch => List.filled(stretch.last_line - stretch.first_line + 1, stretch.label))
 }
 
@@ -70,7 +77,7 @@ test "ASCII lines make no difference, and begin no stretch" (pieces: List<Piece>
 }
 
 test "the stretches of any bytes, end to end, are those bytes" (text: List<u8>) {
-  expect Survey.of(text, japanese).stretches.flat_map(s => copy text[s.start..s.end]) == text
+  expect survey_of(text, japanese).stretches.flat_map(s => copy text[s.start..s.end]) == text
 }
 
 test "only false backslashes and unknown lines get warnings" (pieces: List<Piece>) {
@@ -83,7 +90,7 @@ test "only false backslashes and unknown lines get warnings" (pieces: List<Piece
     }
   }
 
-  Survey.of(text_of(pieces), japanese).warnings
+  survey_of(text_of(pieces), japanese).warnings
     .each((line_number, problem) => { warnings.push("{line_number} {problem}") })
 
   expect warnings == expected
@@ -91,7 +98,7 @@ test "only false backslashes and unknown lines get warnings" (pieces: List<Piece
 
 fn report_of(text: [u8], matcher: Matcher) -> Text {
   var out = List<u8>()
-  report.add(edit out, "f", Survey.of(text, matcher), matcher.encodings, (edit _) => {})
+  report.add(edit out, "f", survey_of(text, matcher), matcher.encodings, (edit _) => {})
   out.into_text_lossy()
 }
 
