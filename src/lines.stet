@@ -1,85 +1,126 @@
-// Finds the lines that aren't plain ASCII, 64 bytes at a time. The others are only counted.
+// Finds the lines of a chunk that aren't plain ASCII, 64 bytes at a time.
 //
-// A line ends with LF, CR LF or CR, or at the end of the file.
+// A line ends with LF, CR LF or CR. Each such line is only noted by its first non-ASCII byte. Few
+// of them ever need their number, start or end, so those are worked out when they're asked for.
 import masks
+import ./buffer { Chunk }
 import ./ranges { first_non_ascii }
 
 const block_size = 64
 
-// Lines are numbered from 1. The offsets are into the file, and `end` is past the line's ending.
-pub data Line { number: Size, start: Size, first_non_ascii: Size, end: Size }
+// A line that isn't ASCII has at least two bytes, with its ending.
+const max_firsts_in_block = block_size / 2
 
-pub data Layout { size: Size, line_count: Size, non_ascii: List<Line> }
+// Bit k of `endings` is set if byte k of the block is the last of a line ending.
+data Block { endings: u64, endings_before: Size }
 
-// Bit k of each mask is about byte k of a block. Only the last byte of a line ending is marked.
-data Marks { non_ascii: u64, endings: u64 }
-
-// The line that the search has reached.
-data Current { number: Size = 1, start: Size = 0, first_non_ascii: Size? = none }
-
-pub simd fn find(text: [u8]) -> Layout {
-  claim result.size == text.size
-
-  var found = List<Line>(), current = Current {}
-  var at: Size = 0
-  while at + block_size < text.size {
-    current.advance(at, mark(text[at..at + block_size + 1]), edit found)
-    at += block_size
-  }
-
-  // Zeros are ASCII and end no line, so the padding adds no marks.
-  var last = [u8(0); block_size + 1]
-  last[..text.size - at].copy_from(text[at..])
-  current.advance(at, mark(last), edit found)
-
-  if current.start < text.size { current.end_line(text.size, edit found) }
-  Layout { size: text.size, line_count: current.number - 1, non_ascii: found }
+// Both lists are only grown, and may have items from an earlier chunk at their ends.
+pub type Lines {
+  blocks: List<Block> = [],
+  first_offsets: List<Size> = [],
+  non_ascii_count: Size = 0,
 }
 
-// Takes a block and the byte after it, which says whether a CR at its end is half of a CR LF.
-inline fn mark(bytes: [u8]) -> Marks {
+pub fn Lines.new() -> Lines { Lines {} }
+
+pub fn Lines.find(edit self, chunk: Chunk) {
+  block_count = chunk.size / block_size + 1
+  @blocks.grow_to(block_count, Block { endings: 0, endings_before: 0 })
+  var search = Search {}
+  while search.block < block_count {
+    @first_offsets.grow_to(search.found + 8 * max_firsts_in_block, 0)
+    search = search.resume(chunk.bytes, edit @blocks[..block_count], edit @first_offsets)
+  }
+
+  // The last block runs past the chunk, into bytes that may be anything.
+  @non_ascii_count = search.found
+  while @firsts().last() is some(last) and last >= chunk.size { @non_ascii_count -= 1 }
+}
+
+// `is_past_first` is 1 if the line that the block begins in has had a non-ASCII byte.
+data Search { block: Size = 0, found: Size = 0, ending_count: Size = 0, is_past_first: u64 = 0 }
+
+// Goes on to the last block, or until `firsts` is nearly full.
+simd fn Search.resume(self, text: [u8], edit blocks: [Block], edit firsts: [Size]) -> Search {
+  require text.size > blocks.size * block_size
+
+  var block = @block, found = @found, ending_count = @ending_count, carry = @is_past_first
+  while block < blocks.size and found + max_firsts_in_block <= firsts.size {
+    at = block * block_size
+    (non_ascii, endings) = mark(text[at..at + block_size + 1])
+    blocks[block] = Block { endings, endings_before: ending_count }
+    ending_count += endings.count_ones()
+
+    // A line's first non-ASCII byte starts a carry, which runs as far as the line's ending.
+    sum = ~endings +% non_ascii +% carry
+    carry = (non_ascii | (~endings & ~sum)) >> 63
+    found += list_bits(non_ascii & ~sum, at, edit firsts[found..found + max_firsts_in_block])
+    block += 1
+  }
+
+  Search { block, found, ending_count, is_past_first: carry }
+}
+
+// Returns masks of a block's non-ASCII bytes and of its line endings. The byte after the block says
+// whether a CR at its end is half of a CR LF.
+inline fn mark(bytes: [u8]) -> (u64, u64) {
   require bytes.size == block_size + 1
 
-  feeds = masks.bitmask_x64(k => bytes[k] == '\n')
-  returns = masks.bitmask_x64(k => bytes[k] == '\r')
-  before_feeds = (feeds >> 1) | (u64(Int(bytes[block_size] == '\n')) << 63)
-  Marks {
-    non_ascii: masks.bitmask_x64(k => bytes[k] >= first_non_ascii),
-    endings: feeds | (returns & ~before_feeds),
-  }
+  var row = [u8(0); block_size], next = [u8(0); block_size]
+  for k in 0..block_size { row[k] = bytes[k] }
+  for k in 0..block_size { next[k] = bytes[k + 1] }
+  non_ascii = masks.bitmask_x64(k => row[k] >= first_non_ascii)
+  endings = masks.bitmask_x64(k => (row[k] == '\n') | ((row[k] == '\r') & (next[k] != '\n')))
+  (non_ascii, endings)
 }
 
-// Goes through the block at offset `at`, with one pass for each line that isn't plain ASCII.
-inline fn Current.advance(edit self, at: Size, marks: Marks, edit found: List<Line>) {
-  var non_ascii = marks.non_ascii, endings = marks.endings
-  loop {
-    if @first_non_ascii is none {
-      before = bits_below_first(non_ascii)
-      @skip_lines(at, endings & before)
-      if non_ascii == 0 { return }
-      @first_non_ascii = at + masks.first_set_bit(non_ascii)
-      endings &= ~before
-    }
+// Writes the offsets of a mask's bits, and returns their number. It always writes two, since a
+// branch on how many there are couldn't be predicted.
+inline fn list_bits(mask: u64, at: Size, edit offsets: [Size]) -> Size {
+  require offsets.size == max_firsts_in_block
 
-    if endings == 0 { return }
-    @end_line(at + masks.first_set_bit(endings) + 1, edit found)
-    non_ascii &= ~bits_below_first(endings)
-    endings = masks.clear_first_set_bit(endings)
-  }
-}
-
-inline fn Current.skip_lines(edit self, at: Size, endings: u64) {
-  @number += endings.count_ones()
-  @start = if endings == 0 { @start } else { at + endings.bit_width() }
-}
-
-inline fn Current.end_line(edit self, end: Size, edit found: List<Line>) {
-  if @first_non_ascii is some(first) {
-    found.push(Line { number: @number, start: @start, first_non_ascii: first, end })
+  second = masks.clear_first_set_bit(mask)
+  offsets[0] = at + masks.first_set_bit(mask)
+  offsets[1] = at + masks.first_set_bit(second)
+  var rest = masks.clear_first_set_bit(second), i = 2
+  while rest != 0 {
+    offsets[i] = at + masks.first_set_bit(rest)
+    rest = masks.clear_first_set_bit(rest)
+    i += 1
   }
 
-  self = Current { number: @number + 1, start: end }
+  mask.count_ones()
 }
 
-// Returns all the bits if none is set.
-inline fn bits_below_first(mask: u64) -> u64 { ~mask & (mask -% 1) }
+// The offset of the first non-ASCII byte of each line that has one.
+pub inline fn Lines.firsts(self) -> [Size] { @first_offsets[..@non_ascii_count] }
+
+// How many lines end before this offset, which may be the chunk's size.
+pub inline fn Lines.count_before(self, at: Size) -> Size {
+  block = @blocks[at / block_size]
+  block.endings_before + (block.endings & bits_below(at % block_size)).count_ones()
+}
+
+// Where the line that has this offset starts.
+pub inline fn Lines.start_of(self, at: Size) -> Size {
+  var block = at / block_size, endings = @blocks[block].endings & bits_below(at % block_size)
+  while endings == 0 and block > 0 {
+    block -= 1
+    endings = @blocks[block].endings
+  }
+
+  block * block_size + endings.bit_width()
+}
+
+// The offset just past the ending of the line that has this offset.
+pub inline fn Lines.end_of(self, at: Size) -> Size {
+  var block = at / block_size, endings = @blocks[block].endings & ~bits_below(at % block_size)
+  while endings == 0 {
+    block += 1
+    endings = @blocks[block].endings
+  }
+
+  block * block_size + masks.first_set_bit(endings) + 1
+}
+
+inline fn bits_below(position: masks.Lane64) -> u64 { (u64(1) << position) - 1 }

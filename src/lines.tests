@@ -1,3 +1,34 @@
+import ./buffer { Buffer }
+import ./inputs
+
+data Line { number: Size, start: Size, first_non_ascii: Size, end: Size }
+data Layout { size: Size, line_count: Size, non_ascii: List<Line> }
+
+// Asks for everything about each line that's found.
+fn find(text: [u8]) -> Layout {
+  var layout = Layout { size: text.size, line_count: 0, non_ascii: [] }
+  var buffer = Buffer(700), lines = Lines(), at: Size = 0
+  _ = buffer.each_chunk(
+    (edit into) => inputs.read(text, edit at, edit into),
+    chunk => {
+      lines.find(chunk)
+      for first in lines.firsts() {
+        layout.non_ascii.push(Line {
+          number: layout.line_count + lines.count_before(first) + 1,
+          start: chunk.offset + lines.start_of(first),
+          first_non_ascii: chunk.offset + first,
+          end: min(chunk.offset + lines.end_of(first), text.size),
+        })
+      }
+
+      layout.line_count += lines.count_before(chunk.size)
+      true
+    },
+  )
+
+  layout
+}
+
 fn plain_find(text: [u8]) -> Layout {
   var layout = Layout { size: text.size, line_count: 0, non_ascii: [] }
   var start: Size = 0
@@ -59,4 +90,10 @@ test "agrees with a plain search on every four bytes around the end of a block" 
       expect find(text) == plain_find(text)
     }
   }
+}
+
+test "agrees with a plain search when every line is as short as it can be" {
+  parity = each(0, 1)
+  text = List.filled_by(1500, i => if i % 2 == parity { u8(0x80) } else { '\n' })
+  expect find(text) == plain_find(text)
 }

@@ -3,7 +3,7 @@ import ./backslashes
 import ./buffer { Buffer, Chunk }
 import ./encoding { Cost }
 import ./ledger { Ledger }
-import ./lines
+import ./lines { Lines }
 import ./matcher { Matcher }
 import ./stretches { Layout, Place, Stretch }
 import ./warnings { Backslash, Warnings }
@@ -12,7 +12,7 @@ import ./warnings { Backslash, Warnings }
 pub data Survey { stretches: List<Stretch>, warnings: Warnings }
 
 // Has the memory that one survey after another works in.
-pub type Surveyor { buffer: Buffer }
+pub type Surveyor { buffer: Buffer, lines: Lines = Lines() }
 
 pub fn Surveyor.new(chunk_size: Size = 64 * 1024) -> Surveyor {
   Surveyor { buffer: Buffer(chunk_size) }
@@ -26,7 +26,9 @@ pub fn Surveyor.survey<E>(
 ) -> Survey {
   var ledger = Ledger(matcher.encodings.size), line_count: Size = 0
   size = @buffer.each_chunk(read, chunk => {
-    line_count += add_chunk(edit ledger, chunk, line_count, matcher)
+    @lines.find(chunk)
+    add_chunk(edit ledger, chunk, @lines, line_count, matcher)
+    line_count += @lines.count_before(chunk.size)
     true
   })
 
@@ -37,16 +39,25 @@ pub fn Surveyor.survey<E>(
   }
 }
 
-// Returns the chunk's number of lines.
-fn add_chunk(edit ledger: Ledger, chunk: Chunk, lines_before: Size, matcher: Matcher) -> Size {
-  text = chunk.bytes[..chunk.size]
-  layout = lines.find(text)
+fn add_chunk(
+  edit ledger: Ledger,
+  chunk: Chunk,
+  lines: Lines,
+  lines_before: Size,
+  matcher: Matcher,
+) {
   var costs: List<Cost?> = List.filled(matcher.encodings.size, none)
-  for line in layout.non_ascii {
+  for first in lines.firsts() {
+    start = lines.start_of(first)
+    bytes = chunk.bytes[start..lines.end_of(first)]
+
     // The ASCII that a line begins with is valid in every encoding, and costs nothing.
-    matcher.weigh(text[line.first_non_ascii..line.end], edit costs)
-    bytes = text[line.start..line.end]
-    place = Place { number: lines_before + line.number, start: chunk.offset + line.start }
+    matcher.weigh(bytes[first - start..], edit costs)
+    place = Place {
+      number: lines_before + lines.count_before(first) + 1,
+      start: chunk.offset + start,
+    }
+
     ledger.add(place, costs, (encoding, edit out) => {
       for found in backslashes.find(matcher.encodings[encoding].ranges, bytes) {
         out.add(place.number, :false_backslash(Backslash {
@@ -58,6 +69,4 @@ fn add_chunk(edit ledger: Ledger, chunk: Chunk, lines_before: Size, matcher: Mat
       }
     })
   }
-
-  layout.line_count
 }
