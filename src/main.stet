@@ -34,7 +34,7 @@ fn main() -> u8 {
   }
 
   matcher = Matcher(encodings)
-  var exit_code = no_warnings, surveyor = Surveyor()
+  var exit_code = no_warnings, surveyor = Surveyor(matcher)
   for file in options.files {
     code = survey_file(edit surveyor, file, matcher) catch e {
       return report_error("the output is incomplete: {e}")

@@ -1,144 +1,236 @@
-// Tests a line against all the encodings at once, and weighs it in each.
+// Tests a batch of lines against all the encodings, and weighs the doubtful ones.
 //
-// Each encoding becomes a state machine, whose state is what the current character still needs.
-// Several machines share the 16 states of a bank, and each runs in its own lane of a vector. A byte
-// of the line picks a row of the bank's table. One shuffle of that row by the states then moves
-// every machine on, and another gives every machine's cost.
-//
-// Shift_JIS, EUC-JP and UTF-8 have 3, 4 and 8 states, and fit in one bank. More encodings take more
-// banks, and one that's too intricate for any bank is left to the plain decoder.
-import ./encoding { Cost, Encoding, Role }
-import ./ranges { ByteSet, Ranges, first_non_ascii }
+// A bank has the flags of three encodings in the same tables, so one set of lookups gives a line's
+// masks in all three. The masks are then split into characters with a line in each lane of a
+// vector. That answers for most lines. Those that are long or have an unusual character are
+// finished singly.
+import masks
+import ./buffer { Chunk }
+import ./encoding { Cost, Encoding }
+import ./lines { Lines }
+import ./shape { Half, Row, Shape, Window, bits_through_first, each_bit, has_bit, mask_of }
 
+pub const batch_size = 64
+const bank_size = 3
 const lanes = 16
 
-type State = u8 where it < lanes
+// Encoding j has bits 2j and 2j + 1 of `firsts`, for `pair` and `triple`, and bit j of the other
+// tables, for `may_follow`.
+type Bank { firsts: Half, ascii_laters: Half, other_laters: Half }
 
-// Every machine goes here at an invalid byte, and stays.
-const rejected: State = 0
+const unusual_in_any: u8 = 1 << (2 * bank_size)
+const ends_line: u8 = 1 << bank_size
 
-// A 16-bit lane has room for the costs of this many bytes.
-const bytes_per_sum = 256
-
-// What one byte does to each state.
-data Row { next: [State; lanes], cost: [u8; lanes] }
-
-// What a state stands for: the role of the next byte, and the bytes that the character still needs.
-data Place { role: Role, needed: List<ByteSet> = [] }
-
-// Lane k starts in state k, so `start` is also the lane in which this machine runs. The states from
-// there to `last_complete` are those between two characters.
-data Machine { encoding: Size, start: State, last_complete: State }
-
-type Bank { rows: [Row; 256], machines: List<Machine> = [], states_used: Size = 1 }
-
-pub type Matcher {
-  pub readonly encodings: List<Encoding>,
-  banks: List<Bank> = [],
-  too_intricate: List<Size> = [],
-}
+pub type Matcher { pub readonly encodings: List<Encoding>, shapes: List<Shape>, banks: List<Bank> }
 
 pub fn Matcher.new(take encodings: List<Encoding>) -> Matcher {
-  var banks = List<Bank>(), too_intricate = List<Size>()
-  for index, encoding in encodings {
-    places = places_of(encoding.ranges)
-    if not Bank.new().has_room(places.size) {
-      too_intricate.push(index)
-      continue
+  shapes = encodings.map(encoding => Shape.of(encoding))
+  banks = shapes.chunks(bank_size).map(group => Bank.of(group))
+  Matcher { encodings, shapes, banks }
+}
+
+fn Bank.of(shapes: [Shape]) -> Bank {
+  var bank = Bank { firsts: [0; 128], ascii_laters: [0; 128], other_laters: [0; 128] }
+  for j, each in shapes {
+    for i, flags in each.other_flags {
+      bank.firsts[i] |= (flags & (shape.pair | shape.triple)) << (2 * j)
+      if (flags & shape.unusual) != 0 { bank.firsts[i] |= unusual_in_any }
+      if (flags & shape.may_follow) != 0 { bank.other_laters[i] |= u8(1) << j }
     }
 
-    slot = banks.find_where(bank => bank.has_room(places.size)) else banks.size
-    if slot == banks.size { banks.push(Bank.new()) }
-    banks[slot].add(index, encoding, places)
-  }
-
-  Matcher { encodings, banks, too_intricate }
-}
-
-// Lists the places that a machine can reach. Those between two characters come first.
-fn places_of(ranges: Ranges) -> List<Place> {
-  var places: List<Place> = [Place { role: :first }]
-  if ranges.following[first_non_ascii..].has(some([])) {
-    places.push(Place { role: :first_after_single })
-  }
-
-  for form in ranges.following {
-    following = form else continue
-    for done in 0..following.size { places.push_unique(needing(following[done..])) }
-  }
-
-  places
-}
-
-fn needing(needed: [ByteSet]) -> Place {
-  Place { role: if needed.is_empty() { :first } else { :following }, needed }
-}
-
-// Returns none if the byte is invalid here.
-fn Place.after(self, byte: u8, ranges: Ranges) -> Place? {
-  if @needed.first() is some(permitted) {
-    return if permitted[byte] { needing(@needed[1..]) } else { none }
-  }
-
-  following = try ranges.following[byte]
-  is_single = following.is_empty() and byte >= first_non_ascii
-  if is_single { Place { role: :first_after_single } } else { needing(following) }
-}
-
-fn Bank.new() -> Bank {
-  Bank { rows: [Row { next: [rejected; lanes], cost: [0; lanes] }; 256] }
-}
-
-fn Bank.has_room(self, state_count: Size) -> Bool { @states_used + state_count <= lanes }
-
-fn Bank.add(edit self, index: Size, encoding: Encoding, places: [Place]) {
-  require @has_room(places.size)
-
-  start = @states_used
-  for i, place in places {
-    for byte in u8(0)..=255 {
-      next = place.after(byte, encoding.ranges) else continue
-      @rows[byte].next[start + i] = u8(start + (places.find(next) else panic("it's reachable")))
-      @rows[byte].cost[start + i] = encoding.cost(place.role, byte)
+    for i, flags in each.ascii_flags {
+      if (flags & shape.may_follow) != 0 { bank.ascii_laters[i] |= u8(1) << j }
+      if (flags & shape.ends_line) != 0 { bank.ascii_laters[i] |= ends_line }
     }
   }
 
-  complete_count = places.count(place => place.needed.is_empty())
-  @machines.push(Machine {
-    encoding: index,
-    start: u8(start),
-    last_complete: u8(start + complete_count - 1),
+  bank
+}
+
+// A mask for each line, of the window that begins at its first non-ASCII byte.
+type Column = [u64; batch_size]
+
+// What a bank's lookups gave.
+data Marks {
+  pairs: [Column; bank_size] = [[0; batch_size]; bank_size],
+  triples: [Column; bank_size] = [[0; batch_size]; bank_size],
+  may_follows: [Column; bank_size] = [[0; batch_size]; bank_size],
+  unusual: Column = [0; batch_size],
+  endings: Column = [0; batch_size],
+  backslashes: Column = [0; batch_size],
+}
+
+// What's known of the lines in one encoding. Bit i of each u64 is about line i.
+data Finding {
+  valid: u64 = 0,
+  may_warn: u64 = 0,  // Has at least the valid lines with a false backslash.
+  long: u64 = 0,      // These go on past their first window, which has no stop.
+  unusual: u64 = 0,   // These are left to the plain decoder.
+  following: Column = [0; batch_size],
+  // Only those of doubtful lines are meant to be read.
+  costs: [Cost; batch_size] = [0; batch_size],
+}
+
+pub type Batch {
+  // Bit i is set if line i is valid in some encoding, and if it's valid in several.
+  pub readonly known: u64 = 0,
+  pub readonly doubtful: u64 = 0,
+  findings: List<Finding>,
+  marks: Box<Marks> = Box.of(Marks {}),
+}
+
+pub fn Batch.new(matcher: Matcher) -> Batch {
+  Batch { findings: List.filled(matcher.encodings.size, Finding {}) }
+}
+
+// `firsts` has the offset of each line's first non-ASCII byte. The ASCII before that is valid in
+// every encoding, and costs nothing.
+pub fn Batch.test(edit self, matcher: Matcher, chunk: Chunk, lines: Lines, firsts: [Size]) {
+  require 1 <= firsts.size <= batch_size
+
+  @known = 0
+  @doubtful = 0
+  for index, edit finding in @findings {
+    if index % bank_size == 0 {
+      matcher.banks[index / bank_size].mark(chunk.bytes, firsts, edit @marks)
+    }
+
+    finding.split(@marks, index % bank_size, firsts.size)
+    if finding.long != 0 {
+      finding.walk_long(matcher.shapes[index], chunk.bytes, firsts)
+    }
+
+    each_bit(finding.unusual, i => {
+      finding.decode(i, matcher.encodings[index], chunk.bytes[firsts[i]..lines.end_of(firsts[i])])
+    })
+
+    @doubtful |= @known & finding.valid
+    @known |= finding.valid
+  }
+
+  for index, edit finding in @findings {
+    wanted = @doubtful & finding.valid & ~finding.unusual
+    if wanted != 0 {
+      finding.weigh(wanted, matcher.shapes[index], chunk.bytes, firsts, @marks.endings)
+    }
+  }
+}
+
+simd fn Bank.mark(self, text: [u8], firsts: [Size], edit marks: Marks) {
+  require firsts.size <= batch_size
+
+  for i, first in firsts {
+    row = shape.load(text, first)
+    as_first = shape.look_up(row, [0; 128], @firsts)
+    as_later = shape.look_up(row, @ascii_laters, @other_laters)
+    for j in 0..bank_size {
+      marks.pairs[j][i] = mask_of(as_first, shape.pair << (2 * j))
+      marks.triples[j][i] = mask_of(as_first, shape.triple << (2 * j))
+      marks.may_follows[j][i] = mask_of(as_later, u8(1) << j)
+    }
+
+    marks.unusual[i] = mask_of(as_first, unusual_in_any)
+    marks.endings[i] = mask_of(as_later, ends_line)
+    marks.backslashes[i] = shape.backslashes_in(row)
+  }
+}
+
+// Answers for each line's first window, in encoding j of the bank.
+simd fn Finding.split(edit self, marks: Marks, j: Size, count: Size) {
+  require j < bank_size, 1 <= count <= batch_size
+
+  var clear: u64 = 0, ended: u64 = 0, unusual: u64 = 0, may_warn: u64 = 0
+  for at in 0..count by lanes {
+    var stops = [u64(0); lanes], unusual_stops = [u64(0); lanes], false_ones = [u64(0); lanes]
+    for k in 0..lanes {
+      i = at + k
+      (following, all_stops) =
+        shape.split(marks.pairs[j][i], marks.triples[j][i], marks.may_follows[j][i])
+      in_line = bits_through_first(marks.endings[i])
+      @following[i] = following
+      stops[k] = all_stops & in_line
+      unusual_stops[k] = stops[k] & bits_through_first(stops[k]) & marks.unusual[i] & ~following
+      false_ones[k] = marks.backslashes[i] & following & in_line
+    }
+
+    clear |= u64(masks.bitmask_x16(k => stops[k] == 0)) <<% at
+    ended |= u64(masks.bitmask_x16(k => marks.endings[at + k] != 0)) <<% at
+    unusual |= u64(masks.bitmask_x16(k => unusual_stops[k] != 0)) <<% at
+    may_warn |= u64(masks.bitmask_x16(k => false_ones[k] != 0)) <<% at
+  }
+
+  // The lanes past the last line have masks from an earlier batch.
+  used = first_lines(count)
+  @valid = clear & ended & used
+  @long = clear & ~ended & used
+  @unusual = unusual & used
+  @may_warn = may_warn
+}
+
+// The mask of a batch's first lines.
+pub inline fn first_lines(count: Size) -> u64 {
+  require 1 <= count <= batch_size
+
+  u64.max_value() >> (batch_size - count)
+}
+
+simd fn Finding.walk_long(edit self, encoding: Shape, text: [u8], firsts: [Size]) {
+  each_bit(@long, i => {
+    var false_ones: u64 = 0
+    validity = encoding.walk(text, firsts[i] + shape.last_start(@following[i]), (window, row) => {
+      false_ones |= shape.backslashes_in(row) & window.following & window.inside
+    })
+
+    @valid |= u64(Int(validity is :valid)) << i
+    @unusual |= u64(Int(validity is :has_unusual)) << i
+    @may_warn |= u64(Int(false_ones != 0)) << i
+  })
+}
+
+fn Finding.decode(edit self, i: masks.Lane64, encoding: Encoding, line: [u8]) {
+  @costs[i] = encoding.weigh(line) else return
+  @valid |= u64(1) << i
+  @may_warn |= u64(Int(line.has('\\'))) << i
+}
+
+simd fn Finding.weigh(
+  edit self,
+  wanted: u64,
+  encoding: Shape,
+  text: [u8],
+  firsts: [Size],
+  endings: Column,
+) {
+  each_bit(wanted & ~@long, i => {
+    window = Window {
+      at: firsts[i],
+      inside: bits_through_first(endings[i]),
+      following: @following[i],
+    }
+
+    @costs[i] = encoding.weigh(window, shape.load(text, firsts[i]), false).0
   })
 
-  @states_used += places.size
+  each_bit(wanted & @long, i => {
+    var total: Cost = 0, is_after_single = false
+    _ = encoding.walk(text, firsts[i], (window, row) => {
+      (cost, ends_in_single) = encoding.weigh(window, row, is_after_single)
+      total += cost
+      is_after_single = ends_in_single
+    })
+
+    @costs[i] = total
+  })
 }
 
-// Sets each encoding's cost for the line, or none if the line is invalid in it.
-pub fn Matcher.weigh(self, line: [u8], edit costs: [Cost?]) {
-  require costs.size == @encodings.size
-
-  for bank in @banks { bank.weigh(line, edit costs) }
-  for index in @too_intricate { costs[index] = @encodings[index].weigh(line) }
-}
-
-simd fn Bank.weigh(self, line: [u8], edit costs: [Cost?]) {
-  var states: [State; lanes] = [0, 1, 2, 3, 4, 5, 6, 7, 8, 9, 10, 11, 12, 13, 14, 15]
-  var totals = [u64(0); lanes]
-  for piece in line.chunks(bytes_per_sum) {
-    var sums = [u16(0); lanes]
-    for byte in piece {
-      next = @rows[byte].next
-      cost = @rows[byte].cost
-      for k in 0..lanes { sums[k] = sums[k] +% u16(cost[states[k]]) }
-      for k in 0..lanes { states[k] = next[states[k]] }
-    }
-
-    // No line is long enough for this to wrap.
-    for k in 0..lanes { totals[k] = totals[k] +% u64(sums[k]) }
-  }
-
-  for machine in @machines {
-    is_valid = machine.start <= states[machine.start] <= machine.last_complete
-    costs[machine.encoding] = if is_valid { Int(totals[machine.start]) } else { none }
+// Sets line i's cost in each encoding, or none where it's invalid. If it isn't doubtful, its cost
+// makes no difference, and is given as 0.
+pub fn Batch.costs(self, i: masks.Lane64, edit costs: [Cost?]) {
+  for index, finding in @findings {
+    cost = if has_bit(@doubtful, i) { finding.costs[i] } else { 0 }
+    costs[index] = if has_bit(finding.valid, i) { cost } else { none }
   }
 }
+
+// The lines that may have a false backslash in this encoding.
+pub inline fn Batch.may_warn(self, encoding: Size) -> u64 { @findings[encoding].may_warn }

@@ -1,7 +1,6 @@
 import sim
-
-// The model of an encoding. A form has the lowest and the highest value of each of its bytes.
-type Form = List<(Int, Int)>
+import ./buffer { Buffer }
+import ./inputs { Form, any_encodings, any_valid_text, encoding_of }
 
 // A plain decoder that shares nothing with the program.
 fn decodes(forms: [Form], line: [u8]) -> Bool {
@@ -14,81 +13,105 @@ fn begins_with(line: [u8], form: Form) -> Bool {
   line.size >= form.size and every i, (low, high) in form { low <= line[i] <= high }
 }
 
-fn encoding_of(forms: [Form], sample: [u8]) -> Encoding {
-  source = forms.map(form => form.map(((low, high)) => "{low.hex(2)}-{high.hex(2)}").join(" "))
-  Encoding.learn("test", Ranges.parse(source.join("\n")), sample)
+// Tests the lines, and returns each one's costs.
+fn costs_of(matcher: Matcher, all_lines: [List<u8>]) -> List<List<Cost?>> {
+  text = all_lines.flat_map(line => line + ['\n'])
+  var buffer = Buffer(1 << 16), lines = Lines(), batch = Batch(matcher), at: Size = 0
+  var found = List<List<Cost?>>()
+  _ = buffer.each_chunk(
+    (edit into) => inputs.read(text, edit at, edit into),
+    chunk => {
+      lines.find(chunk)
+
+      // With several batches, the lines of one mustn't show through in the next.
+      for firsts in lines.firsts().chunks(sim.one_of([7, batch_size])) {
+        batch.test(matcher, chunk, lines, firsts)
+        for i in 0..firsts.size {
+          var costs: List<Cost?> = List.filled(matcher.encodings.size, some(12_345))
+          batch.costs(i, edit costs)
+          found.push(costs)
+        }
+      }
+
+      true
+    },
+  )
+
+  found
 }
 
-fn costs_of(matcher: Matcher, line: [u8]) -> List<Cost?> {
-  // These stand for the line before, which mustn't show through.
-  var costs: List<Cost?> = List.filled(matcher.encodings.size, some(12_345))
-  matcher.weigh(line, edit costs)
-  costs
-}
-
-// The ranges are drawn from a few bytes, so that encodings often accept each other's lines.
-fn any_forms() -> List<Form> {
-  var forms = List<Form>()
-  for i in 0..1 + Sim.below(8) {
-    var form: Form = [(0x80 + 2 * i, 0x80 + 2 * i + Sim.below(2))]
-    for _ in 0..Sim.below(6) {
-      low = 0x7c + Sim.below(12)
-      form.push((low, low + Sim.below(12)))
-    }
-
-    forms.push(form)
-  }
-
-  forms
-}
-
-fn any_valid_text(forms: [Form], char_count: Int) -> List<u8> {
-  var text = List<u8>()
-  for _ in 0..char_count {
-    if Sim.below(4) == 0 { text.push(0x7f) }
-    for (low, high) in sim.one_of(forms) { text.push(u8(low + Sim.below(high - low + 1))) }
-  }
-
-  text
+// Each encoding is given twice, so that every valid line is doubtful, and is weighed.
+fn expect_plain_costs(encodings: List<Encoding>, all_lines: [List<u8>]) {
+  twice = encodings + encodings
+  expect costs_of(Matcher(twice), all_lines)
+    == all_lines.map(line => twice.map(encoding => encoding.weigh(line)))
 }
 
 test "validity and costs match a plain decoder's, for any encodings" (count: u8) {
-  models = List.filled_by(1 + Int(count % 6), _ => any_forms())
-  matcher = Matcher(models.map(forms => encoding_of(forms, any_valid_text(forms, 9))))
-  for _ in 0..20 {
-    var line = any_valid_text(sim.one_of(models), sim.one_of([1, 2, 5, 120]))
-    match Sim.below(3) {
-      0 => line[Sim.below(line.size)] = u8(0x7b + Sim.below(24))
-      1 => line.truncate(Sim.below(line.size))
-      else => {}
-    }
+  (models, encodings) = any_encodings(1 + Int(count % 6))
+  all_lines = List
+    .filled_by(20, _ => {
+      var line = any_valid_text(sim.one_of(models), sim.one_of([1, 2, 5, 30, 120]))
+      match Sim.below(3) {
+        0 => line[Sim.below(line.size)] = u8(0x7b + Sim.below(24))
+        1 => line.truncate(Sim.below(line.size))
+        else => {}
+      }
 
-    costs = costs_of(matcher, line)
-    expect costs.map(cost => cost is not none) == models.map(forms => decodes(forms, line))
-    expect costs == matcher.encodings.map(encoding => encoding.weigh(line))
-  }
+      line
+    })
+    .filter(line => not line.is_ascii())
+
+  expect costs_of(Matcher(encodings), all_lines).map(costs => costs.map(cost => cost is not none))
+    == all_lines.map(line => models.map(forms => decodes(forms, line)))
+  expect_plain_costs(encodings, all_lines)
 }
 
-// Has one character, of `size` bytes, and so that many states.
+// Has one character, of `size` bytes.
 fn one_long_character(size: Size) -> Encoding {
-  encoding_of([List.filled(size, (0x80, 0x80))], List.filled(size, u8(0x80)))
+  encoding_of("long", [List.filled(size, (0x80, 0x80))], List.filled(size, u8(0x80)))
 }
 
-test "banks are filled to their last state, and a larger encoding goes to the plain decoder" {
-  sizes: List<Size> = [8, 15, 16, 7, 2]
+test "there may be several banks, and characters of any size" {
+  sizes: List<Size> = [8, 15, 16, 7, 2, 1, 3, 65]
   matcher = Matcher(sizes.map(size => one_long_character(size)))
-  expect matcher.banks.map(bank => bank.states_used) == [16, 16, 3]
-  expect matcher.too_intricate == [2]
+  expect matcher.banks.size == 3
 
-  length = each(0..=32)
-  expect costs_of(matcher, List.filled(length, u8(0x80))).map(cost => cost is not none)
-    == sizes.map(size => length % size == 0)
+  lengths = List.filled_by(135, i => i + 1)
+  costs = costs_of(matcher, lengths.map(length => List.filled(length, u8(0x80))))
+  expect costs.map(of_line => of_line.map(cost => cost is not none))
+    == lengths.map(length => sizes.map(size => length % size == 0))
+}
+
+test "each kind of character may lie across the end of a window, whole or cut off" {
+  // These are a single, a pair, a triple, a pair with an ASCII byte and an unusual character.
+  forms: List<Form> = [
+    [(0x80, 0x81)],
+    [(0x82, 0x83), (0x5c, 0x83)],
+    [(0x84, 0x85), (0x5c, 0x83), (0x5c, 0x83)],
+    [(0x86, 0x86), (0x80, 0x80)],
+  ]
+
+  chars: List<List<u8>> = [[0x80], [0x82, 0x82], [0x84, 0x82, 0x80], [0x83, '\\'], [0x86, 0x80]]
+  encoding = encoding_of("mixed", forms, concat([chars.flatten(), [0x81, 0x81, 0x81]]))
+  before = each(chars)
+  var all_lines = List<List<u8>>()
+  for start in 58..=65 {
+    padding = List.filled(start - 1 - before.size, u8('a'))
+    for char in chars {
+      line = concat([[0x81], padding, before, char])
+      all_lines.extend([line, line + [0x81], copy line[..line.size - 1]])
+    }
+  }
+
+  expect_plain_costs([encoding], all_lines)
 }
 
 test "a long line's cost doesn't wrap" {
-  matcher = Matcher([encoding_of([[(0x80, 0x81), (0x40, 0x40)]], [0x80, 0x40])])
-  rare_cost = Int(matcher.encodings[0].cost(:first, 0x81))
+  encoding = encoding_of("pairs", [[(0x80, 0x81), (0x40, 0x40)]], [0x80, 0x40])
+  rare_cost = Int(encoding.cost(:first, 0x81))
   expect rare_cost * 10_000 > 1 << 16
-  expect costs_of(matcher, List.filled_by(20_000, i => if i % 2 == 0 { u8(0x81) } else { 0x40 }))
-    == [some(rare_cost * 10_000)]
+  line = List.filled_by(20_000, i => if i % 2 == 0 { u8(0x81) } else { 0x40 })
+  expect costs_of(Matcher([encoding, encoding]), [line])
+    == [List.filled(2, some(rare_cost * 10_000))]
 }

@@ -4,7 +4,8 @@ import ./buffer { Buffer, Chunk }
 import ./encoding { Cost }
 import ./ledger { Ledger }
 import ./lines { Lines }
-import ./matcher { Matcher }
+import ./matcher { Batch, Matcher, batch_size }
+import ./shape { has_bit }
 import ./stretches { Layout, Place, Stretch }
 import ./warnings { Backslash, Warnings }
 
@@ -12,10 +13,10 @@ import ./warnings { Backslash, Warnings }
 pub data Survey { stretches: List<Stretch>, warnings: Warnings }
 
 // Has the memory that one survey after another works in.
-pub type Surveyor { buffer: Buffer, lines: Lines = Lines() }
+pub type Surveyor { buffer: Buffer, lines: Lines = Lines(), batch: Batch }
 
-pub fn Surveyor.new(chunk_size: Size = 64 * 1024) -> Surveyor {
-  Surveyor { buffer: Buffer(chunk_size) }
+pub fn Surveyor.new(matcher: Matcher, chunk_size: Size = 64 * 1024) -> Surveyor {
+  Surveyor { buffer: Buffer(chunk_size), batch: Batch(matcher) }
 }
 
 // `read` puts the file's next bytes in its argument and returns their number, or 0 at the end.
@@ -27,7 +28,11 @@ pub fn Surveyor.survey<E>(
   var ledger = Ledger(matcher.encodings.size), line_count: Size = 0
   size = @buffer.each_chunk(read, chunk => {
     @lines.find(chunk)
-    add_chunk(edit ledger, chunk, @lines, line_count, matcher)
+    for firsts in @lines.firsts().chunks(batch_size) {
+      @batch.test(matcher, chunk, @lines, firsts)
+      add_batch(edit ledger, @batch, firsts, chunk, @lines, line_count, matcher)
+    }
+
     line_count += @lines.count_before(chunk.size)
     true
   })
@@ -39,26 +44,27 @@ pub fn Surveyor.survey<E>(
   }
 }
 
-fn add_chunk(
+fn add_batch(
   edit ledger: Ledger,
+  batch: Batch,
+  firsts: [Size],
   chunk: Chunk,
   lines: Lines,
   lines_before: Size,
   matcher: Matcher,
 ) {
   var costs: List<Cost?> = List.filled(matcher.encodings.size, none)
-  for first in lines.firsts() {
+  for i, first in firsts {
     start = lines.start_of(first)
     bytes = chunk.bytes[start..lines.end_of(first)]
-
-    // The ASCII that a line begins with is valid in every encoding, and costs nothing.
-    matcher.weigh(bytes[first - start..], edit costs)
+    batch.costs(i, edit costs)
     place = Place {
       number: lines_before + lines.count_before(first) + 1,
       start: chunk.offset + start,
     }
 
     ledger.add(place, costs, (encoding, edit out) => {
+      if not has_bit(batch.may_warn(encoding), i) { return }
       for found in backslashes.find(matcher.encodings[encoding].ranges, bytes) {
         out.add(place.number, :false_backslash(Backslash {
           encoding,

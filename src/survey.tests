@@ -32,7 +32,7 @@ fn text_of(pieces: [Piece]) -> List<u8> {
 
 // The chunks are of any size, from one line to many batches of them.
 fn survey_of(text: [u8], matcher: Matcher) -> Survey {
-  var surveyor = Surveyor(sim.one_of([1 << 16, 1 << 16, 1000, 1])), at: Size = 0
+  var surveyor = Surveyor(matcher, sim.one_of([1 << 16, 1 << 16, 1000, 1])), at: Size = 0
   surveyor.survey(matcher, (edit into) => inputs.read(text, edit at, edit into))
 }
 
