@@ -27,6 +27,17 @@ pub fn Ledger.favorite(self) -> Size? {
   if @waiting.is_empty() { @last_encoding } else { none }
 }
 
+// Adds lines that need no waiting: each is valid in the run's encoding alone, or is cheapest in it
+// and comes after such a line, or after the ledger's favorite. `warn` adds their warnings.
+pub inline fn Ledger.add_settled(edit self, run: Run, warn: fn(edit Warnings)) {
+  require run.encoding is not none
+
+  @settle_waiting(run.encoding)
+  @last_encoding = run.encoding
+  @record(run)
+  warn(edit @warnings)
+}
+
 // Adds any line, by its cost in each encoding. `warn` adds the warnings that it has in one of them.
 pub inline fn Ledger.add(edit self, line: Place, costs: [Cost?], warn: fn(Size, edit Warnings)) {
   if @waiting.is_empty() { @settler.restart(after: @last_encoding) }

@@ -5,6 +5,7 @@
 // vector. That answers for most lines. Those that are long or have an unusual character are
 // finished singly.
 import masks
+import ./backslashes { FalseBackslash }
 import ./buffer { Chunk }
 import ./encoding { Cost, Encoding }
 import ./lines { Lines }
@@ -229,6 +230,56 @@ pub fn Batch.costs(self, i: masks.Lane64, edit costs: [Cost?]) {
   for index, finding in @findings {
     cost = if has_bit(@doubtful, i) { finding.costs[i] } else { 0 }
     costs[index] = if has_bit(finding.valid, i) { cost } else { none }
+  }
+}
+
+// The first encoding in which line i is valid.
+pub inline fn Batch.first_valid(self, i: masks.Lane64) -> Size? {
+  @findings.find_where(finding => has_bit(finding.valid, i))
+}
+
+// The lines that are valid in this encoding, and cost more in every other that they're valid in.
+pub simd fn Batch.cheapest_in(self, encoding: Size) -> u64 {
+  own = @findings[encoding]
+  var cheapest = own.valid
+  for index, other in @findings {
+    rivals = own.valid & other.valid
+    if index == encoding or rivals == 0 { continue }
+    cheapest &= ~rivals | masks.bitmask_x64(k => own.costs[k] < other.costs[k])
+  }
+
+  cheapest
+}
+
+// Visits the false backslashes of line i, which is `text[first..end]` and is valid in the encoding.
+// Their offsets are into the text.
+pub inline fn Batch.each_false_backslash(
+  self,
+  i: masks.Lane64,
+  matcher: Matcher,
+  encoding: Size,
+  text: [u8],
+  first: Size,
+  end: Size,
+  visit: fn(FalseBackslash),
+) {
+  finding = @findings[encoding]
+  if has_bit(finding.unusual, i) {
+    for found in backslashes.find(matcher.encodings[encoding].ranges, text[first..end]) {
+      visit(FalseBackslash {
+        at: first + found.at,
+        char_start: first + found.char_start,
+        char_end: first + found.char_end,
+      })
+    }
+  } else if has_bit(finding.long, i) {
+    _ = matcher.shapes[encoding].walk(text, first, (window, row) => {
+      window.each_false_backslash(shape.backslashes_in(row), visit)
+    })
+  } else {
+    inside = bits_through_first(@marks.endings[i])
+    window = Window { at: first, inside, following: finding.following[i] }
+    window.each_false_backslash(@marks.backslashes[i], visit)
   }
 }
 

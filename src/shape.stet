@@ -4,6 +4,7 @@
 // bytes all come from one set. In the supplied encodings, that leaves out EUC-JP's 8E and 8F, and
 // UTF-8's E0, ED and F0 to F4. A line that has an unusual character goes to the plain decoder.
 import masks
+import ./backslashes { FalseBackslash }
 import ./encoding { Cost, Encoding, Role }
 import ./ranges { ByteSet, Ranges, first_non_ascii }
 
@@ -125,6 +126,15 @@ pub inline fn mask_of(flags: Row, flag: u8) -> u64 {
 
 // Whole characters of a line, in the bits of `inside`. Bit 0 is the byte at offset `at`.
 pub data Window { at: Size, inside: u64, following: u64 }
+
+// Takes the mask of all the window's backslashes.
+pub inline fn Window.each_false_backslash(self, all: u64, visit: fn(FalseBackslash)) {
+  each_bit(all & @following & @inside, k => visit(FalseBackslash {
+    at: @at + k,
+    char_start: @at + last_start(@following | (u64.max_value() <<% k)),
+    char_end: @at + k + masks.first_set_bit(~@following >> k),
+  }))
+}
 
 pub type Validity = valid | invalid | has_unusual
 

@@ -1,12 +1,12 @@
 // Surveys one file: which stretches are in which encoding, and what to warn about.
-import ./backslashes
+import masks
 import ./buffer { Buffer, Chunk }
 import ./encoding { Cost }
 import ./ledger { Ledger }
 import ./lines { Lines }
-import ./matcher { Batch, Matcher, batch_size }
-import ./shape { has_bit }
-import ./stretches { Layout, Place, Stretch }
+import ./matcher { Batch, Matcher, batch_size, first_lines }
+import ./shape { bits_through_first, each_bit, has_bit }
+import ./stretches { Layout, Place, Run, Stretch }
 import ./warnings { Backslash, Warnings }
 
 // Both lists are in the order of the file.
@@ -26,11 +26,21 @@ pub fn Surveyor.survey<E>(
   read: fn(edit [u8]) -> Size fails E,
 ) -> Survey {
   var ledger = Ledger(matcher.encodings.size), line_count: Size = 0
+  var costs: List<Cost?> = List.filled(matcher.encodings.size, none)
   size = @buffer.each_chunk(read, chunk => {
     @lines.find(chunk)
     for firsts in @lines.firsts().chunks(batch_size) {
       @batch.test(matcher, chunk, @lines, firsts)
-      add_batch(edit ledger, @batch, firsts, chunk, @lines, line_count, matcher)
+      tested_lines = Tested {
+        matcher,
+        chunk,
+        lines: @lines,
+        lines_before: line_count,
+        batch: @batch,
+        firsts,
+      }
+
+      tested_lines.add_to(edit ledger, first_lines(firsts.size), edit costs)
     }
 
     line_count += @lines.count_before(chunk.size)
@@ -44,35 +54,62 @@ pub fn Surveyor.survey<E>(
   }
 }
 
-fn add_batch(
-  edit ledger: Ledger,
-  batch: Batch,
-  firsts: [Size],
+// A batch of lines that have been tested, and where they're from.
+data Tested {
+  matcher: read Matcher,
   chunk: Chunk,
-  lines: Lines,
+  lines: read Lines,
   lines_before: Size,
-  matcher: Matcher,
-) {
-  var costs: List<Cost?> = List.filled(matcher.encodings.size, none)
-  for i, first in firsts {
-    start = lines.start_of(first)
-    bytes = chunk.bytes[start..lines.end_of(first)]
-    batch.costs(i, edit costs)
-    place = Place {
-      number: lines_before + lines.count_before(first) + 1,
-      start: chunk.offset + start,
-    }
+  batch: read Batch,
+  firsts: [Size],
+}
 
-    ledger.add(place, costs, (encoding, edit out) => {
-      if not has_bit(batch.may_warn(encoding), i) { return }
-      for found in backslashes.find(matcher.encodings[encoding].ranges, bytes) {
-        out.add(place.number, :false_backslash(Backslash {
-          encoding,
-          column: found.at + 1,
-          character: bytes[found.char_start..found.char_end],
-          is_last: bytes[found.at + 1..].all(byte => byte.is_space()),
-        }))
+// Adds the lines in a mask. Those that are settled in the same encoding go in together.
+simd fn Tested.add_to(self, edit ledger: Ledger, wanted: u64, edit costs: [Cost?]) {
+  var rest = wanted
+  while rest != 0 {
+    i = masks.first_set_bit(rest)
+    likely = if has_bit(@batch.doubtful, i) { ledger.favorite() } else { @batch.first_valid(i) }
+    others = rest & ~(likely.map(encoding => @batch.cheapest_in(encoding)) else 0)
+    settled = rest & ~others & bits_through_first(others)
+    if likely is some(encoding) and settled != 0 {
+      run = Run {
+        encoding,
+        first: @place(i),
+        non_ascii_count: settled.count_ones(),
+        doubtful_count: (settled & @batch.doubtful).count_ones(),
       }
-    })
+
+      ledger.add_settled(run, (edit out) => @warn(settled, encoding, edit out))
+      rest &= ~settled
+    } else {
+      @batch.costs(i, edit costs)
+      ledger.add(@place(i), costs, (encoding, edit out) => @warn(u64(1) << i, encoding, edit out))
+      rest = masks.clear_first_set_bit(rest)
+    }
   }
+}
+
+inline fn Tested.place(self, i: masks.Lane64) -> Place {
+  Place {
+    number: @lines_before + @lines.count_before(@firsts[i]) + 1,
+    start: @chunk.offset + @lines.start_of(@firsts[i]),
+  }
+}
+
+// Adds the warnings that the lines in a mask get in an encoding.
+simd fn Tested.warn(self, wanted: u64, encoding: Size, edit out: Warnings) {
+  text = @chunk.bytes
+  each_bit(wanted & @batch.may_warn(encoding), i => {
+    line = @place(i)
+    end = @lines.end_of(@firsts[i])
+    @batch.each_false_backslash(i, @matcher, encoding, text, @firsts[i], end, found => {
+      out.add(line.number, :false_backslash(Backslash {
+        encoding,
+        column: @chunk.offset + found.at - line.start + 1,
+        character: text[found.char_start..found.char_end],
+        is_last: text[found.at + 1..end].all(byte => byte.is_space()),
+      }))
+    })
+  })
 }
