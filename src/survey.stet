@@ -12,6 +12,13 @@ import ./warnings { Backslash, Warnings }
 // Both lists are in the order of the file.
 pub data Survey { stretches: List<Stretch>, warnings: Warnings }
 
+pub fn Survey.size(self) -> Size { @stretches.last()?.end else 0 }
+
+pub fn Survey.has_warnings(self) -> Bool { @warnings.byte_count() > 0 }
+
+// About how much memory it takes.
+pub fn Survey.byte_count(self) -> Size { 64 * @stretches.size + @warnings.byte_count() }
+
 // Has the memory that one survey after another works in.
 pub type Surveyor { buffer: Buffer, lines: Lines = Lines(), batch: Batch }
 

@@ -1,0 +1,178 @@
+// Surveys the files on all the cores, and prints their reports in order.
+import cli
+import cores
+import io
+import printf
+import system
+import tasks
+import ./board { Board, Job, Outcome }
+import ./matcher { Matcher }
+import ./report
+import ./survey { Survey, Surveyor }
+
+// A run exits with the highest code that any file gave.
+const no_warnings: u8 = 0
+const has_warnings: u8 = 1
+const failed: u8 = 2
+
+// How the work is divided. The tests make these small.
+pub data Sizes { files_per_job: Size = 32, bytes_per_job: Size = 1 << 20 }
+
+locked port Jobs = Board { next, add_files, finish, printed, exit_code, has_work_to_share }
+
+const changed = tasks.Notify.new()
+
+// Returns the exit code. It only fails if output is lost.
+pub fn run(files: [cli.FileOrDash], matcher: Matcher, sizes: Sizes = Sizes {}) -> u8 {
+  with Jobs = Board(files.size, sizes.files_per_job, changed) {
+    // Starting the other cores takes longer than a few small files do.
+    if not work(files, matcher, sizes, until: () => Jobs.has_work_to_share()) {
+      cores.each(cores.count(), _ => { _ = work(files, matcher, sizes, until: () => false) })
+    }
+
+    Jobs.exit_code()
+  }
+}
+
+// What a core works with.
+data Worker { files: [cli.FileOrDash], matcher: read Matcher, sizes: Sizes, surveyor: Surveyor }
+
+// Returns true if no work is left.
+fn work(files: [cli.FileOrDash], matcher: Matcher, sizes: Sizes, until: fn() -> Bool) -> Bool {
+  var worker = Worker { files, matcher, sizes, surveyor: Surveyor(matcher) }
+  while not until() {
+    // A core is only canceled when another has failed.
+    :ok(job) = changed.wait_for_item(() => Jobs.next()) else return true
+    match take job {
+      :survey_files(from, to) => worker.survey_files(from, to)
+      :print(outcome) => Jobs.printed(worker.print(outcome))
+      :stop => return true
+    }
+  }
+
+  false
+}
+
+// Words the reports of as many of these files as make one job, and gives the others back.
+fn Worker.survey_files(edit self, from: Size, to: Size) {
+  var text = List<u8>(), exit_code = no_warnings, byte_count = 0, file = from
+  var put_off: Outcome? = none
+  while file < to and byte_count < @sizes.bytes_per_job {
+    found = match take @try_survey(file) {
+      :surveyed(found) => found
+      :put_off(outcome) => {
+        put_off = outcome
+        break
+      }
+    }
+
+    report.add(edit text, @name(file), found, @matcher.encodings, (edit _) => {})
+    exit_code = max(exit_code, exit_code_of(found))
+    byte_count += found.size()
+    file += 1
+  }
+
+  // What's left may have files as large as these, so it's dealt out in smaller jobs.
+  Jobs.add_files(file + Int(put_off is not none), to, max((file - from) / 2, 1))
+  if file > from { Jobs.finish(from, file, :reports(text, exit_code)) }
+  if take put_off is some(outcome) { Jobs.finish(file, file + 1, outcome) }
+}
+
+type Attempt = surveyed(Survey) | put_off(Outcome)
+
+// A survey that's larger than this isn't worded until it can be printed.
+const max_worded_bytes = 16 * 1024
+
+// Only surveys an ordinary file that can be read. Anything else waits for its turn, so that
+// standard input and pipes are read in order, and errors are reported in order.
+fn Worker.try_survey(edit self, file: Size) -> Attempt {
+  again: Attempt = :put_off(:read_in_turn(file, none))
+  opened = io.open(@files[file].path() else return again) catch _ { return again }
+  stat = opened.stat() catch _ { return again }
+
+  // A pipe has to stay open, or its writer would find that it has no reader.
+  if stat.kind is not :file { return :put_off(:read_in_turn(file, opened)) }
+
+  // The files that the system makes up as they're read say that they're empty.
+  found = (if stat.size == 0 {
+    @survey_stream(opened.reader())
+  } else {
+    @survey_file(opened, stat.size)
+  }) catch _ {
+    return again
+  }
+
+  if found.byte_count() > max_worded_bytes {
+    :put_off(:long_report(file, found))
+  } else {
+    :surveyed(found)
+  }
+}
+
+fn Worker.survey_file(edit self, opened: io.File, size: Size) -> Survey {
+  var at: Size = 0
+  @surveyor.survey(@matcher, (edit into) => read_next(opened, size, edit at, edit into))
+}
+
+// If the file has grown, this stops at the size that it had. It fails if the file is shorter.
+fn read_next(opened: io.File, size: Size, edit at: Size, edit into: [u8]) -> Size {
+  count = min(into.size, size - at)
+  if count > 0 and opened.read_at(at, edit into[..count]) < count { fail opened.error(:changed) }
+  at += count
+  count
+}
+
+fn Worker.survey_stream(edit self, take from: io.Reader) -> Survey {
+  @surveyor.survey(@matcher, (edit into) => {
+    count = min(from.fill(1), into.size)
+    into[..count].copy_from(from.buffered()[..count])
+    from.skip(count)
+    count
+  })
+}
+
+// Returns the outcome's exit code.
+fn Worker.print(edit self, take outcome: Outcome) -> u8 {
+  match take outcome {
+    :reports(text, exit_code) => {
+      io.with_stdout(add => add(text))
+      exit_code
+    }
+    :long_report(file, found) => @print_survey(file, found)
+    :read_in_turn(file, opened) => {
+      found = @survey_stream(@reader(file, opened)) catch e { return report_error("{e}") }
+      @print_survey(file, found)
+    }
+  }
+}
+
+fn Worker.reader(self, file: Size, take opened: io.File?) -> io.Reader {
+  match take opened {
+    some(each) => each.into_reader()
+    none => io.reader_or_stdin(@files[file].path())
+  }
+}
+
+fn Worker.print_survey(self, file: Size, found: Survey) -> u8 {
+  io.with_stdout(add => {
+    var text = List<u8>()
+    report.add(edit text, @name(file), found, @matcher.encodings, (edit piece) => {
+      add(piece)
+      piece.clear()
+    })
+
+    add(text)
+  })
+
+  exit_code_of(found)
+}
+
+fn Worker.name(self, file: Size) -> Text { printf.replace_control_chars(@files[file].text()) }
+
+fn exit_code_of(found: Survey) -> u8 {
+  if found.has_warnings() { has_warnings } else { no_warnings }
+}
+
+pub fn report_error(message: Str) -> u8 {
+  io.report(failed, "encsurvey: {system.unquoted_line(message)}")
+}

@@ -1,0 +1,57 @@
+import sim
+import server/scenarios { CommandResult, run_command, write_file }
+import ./inputs
+import ./plain
+
+data Options { files: List<cli.FileOrDash> }
+
+Options is cli.Cli { files as "FILE" }
+
+const japanese = Matcher(inputs.japanese)
+
+// Is the command, with jobs so small that a few short files keep all the cores busy.
+fn in_small_jobs() -> u8 {
+  options = cli.read<Options>("encsurvey") catch e { return cli.report(e) }
+  run(options.files, japanese, Sizes { files_per_job: 3, bytes_per_job: 400 }) catch _ { 99 }
+}
+
+test "several cores print what the plain version does" (count: u8) with scenarios {
+  var names = List<Text>(), expected = CommandResult {}, input = List<u8>()
+  scenarios.run(in_small_jobs, autostart: false, () => {
+    for i in 0..1 + Int(count % 12) {
+      var text = inputs.any_japanese_file(sim.one_of([0, 2, 5, 30]))
+      name = sim.one_of(["f{i}", "f{i}", "f{i}", "f{i}", "gone", "-"])
+      match name {
+        "gone" => {
+          text = []
+          expected.stderr.add("encsurvey: \"gone\": no such file or folder\n")
+        }
+        "-" => if names.has("-") { text = [] } else { input = text }
+        else => write_file(name, text)
+      }
+
+      names.push(name)
+      expected.stdout.add(plain.report(name, text, inputs.japanese))
+    }
+
+    expected.exit_code = if names.has("gone") {
+      2
+    } else {
+      Int(expected.stdout.contains("warning"))
+    }
+
+    simulate(only: [], () => { expect run_command(names.join(" "), input) == expected })
+  })
+}
+
+test "a report that's too long to hold is printed in its place" with scenarios {
+  scenarios.run(in_small_jobs, autostart: false, () => {
+    long = List.filled_by(2 * max_worded_bytes / 5, i => if i % 2 == 0 { u8(0x95) } else { '\\' })
+    write_file("long", long + [0x95, '\\', '\n', 0xff])
+    write_file("a", "a")
+    expect run_command("a long a").stdout
+      == "a:1-1: ASCII, bytes 0-0\n"
+        + plain.report("long", long + [0x95, '\\', '\n', 0xff], inputs.japanese)
+        + "a:1-1: ASCII, bytes 0-0\n"
+  })
+}
