@@ -15,14 +15,16 @@ pub fn Buffer.new(read_size: Size) -> Buffer {
   Buffer { bytes: List.filled(read_size + padding, 0), read_size: read_size }
 }
 
-// Visits the chunks until `visit` returns false, and returns how many bytes were read. `read` puts
-// the next bytes in its argument and returns their number, which is 0 at the end of the file.
+// Visits the chunks until `visit` returns false, and returns the offset that reading reached.
+// `read` puts the next bytes in its argument and returns their number, which is 0 at the end of the
+// file. The first of them is at the offset `start`.
 pub fn Buffer.each_chunk<E>(
   edit self,
+  start: Size,
   read: fn(edit [u8]) -> Size fails E,
   visit: fn(Chunk) -> Bool,
 ) -> Size {
-  var offset: Size = 0, filled: Size = 0
+  var offset = start, filled: Size = 0
   loop {
     // The start of a line may be left over. If it's long, it gets more room.
     end = if 2 * filled < @read_size { @read_size } else { filled + @read_size }

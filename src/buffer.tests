@@ -12,6 +12,7 @@ test "the chunks have the file's lines, however it's read" (kinds: List<Kind>, a
   var buffer = Buffer(1 + Int(a % 8)), at: Size = 0
   var joined = List<u8>(), starts = List<Size>()
   size = buffer.each_chunk(
+    0,
     (edit into) => inputs.read(text, edit at, edit into, 1 + Int(b % 8)),
     chunk => {
       expect chunk.offset == joined.size and chunk.bytes[chunk.size - 1] is '\n' | '\r'

@@ -123,4 +123,4 @@ pub inline fn Lines.end_of(self, at: Size) -> Size {
   block * block_size + masks.first_set_bit(endings) + 1
 }
 
-inline fn bits_below(position: masks.Lane64) -> u64 { (u64(1) << position) - 1 }
+pub inline fn bits_below(position: masks.Lane64) -> u64 { (u64(1) << position) - 1 }

@@ -9,6 +9,7 @@ fn find(text: [u8]) -> Layout {
   var layout = Layout { size: text.size, line_count: 0, non_ascii: [] }
   var buffer = Buffer(700), lines = Lines(), at: Size = 0
   _ = buffer.each_chunk(
+    0,
     (edit into) => inputs.read(text, edit at, edit into),
     chunk => {
       lines.find(chunk)

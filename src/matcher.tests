@@ -19,6 +19,7 @@ fn costs_of(matcher: Matcher, all_lines: [List<u8>]) -> List<List<Cost?>> {
   var buffer = Buffer(1 << 16), lines = Lines(), batch = Batch(matcher), at: Size = 0
   var found = List<List<Cost?>>()
   _ = buffer.each_chunk(
+    0,
     (edit into) => inputs.read(text, edit at, edit into),
     chunk => {
       lines.find(chunk)

@@ -22,7 +22,7 @@ pub fn add<E>(
     if out.size >= piece_size { flush(edit out) }
   }
 
-  found.warnings.each((line_number, problem) => {
+  found.each_warning((line_number, problem) => {
     add_warning(edit out, file, line_number, problem, encodings)
     if out.size >= piece_size { flush(edit out) }
   })

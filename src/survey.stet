@@ -1,23 +1,58 @@
 // Surveys one file: which stretches are in which encoding, and what to warn about.
+//
+// A large file can be surveyed in parts, which need nothing from each other. They're cut just
+// before a *sure* line, which is valid in one encoding only. No choice on one side of it affects
+// the other.
 import masks
+import system
 import ./buffer { Buffer, Chunk }
 import ./encoding { Cost }
 import ./ledger { Ledger }
-import ./lines { Lines }
+import ./lines { Lines, bits_below }
 import ./matcher { Batch, Matcher, batch_size, first_lines }
 import ./shape { bits_through_first, each_bit, has_bit }
 import ./stretches { Layout, Place, Run, Stretch }
-import ./warnings { Backslash, Warnings }
+import ./warnings { Backslash, Problem, Warnings }
 
-// Both lists are in the order of the file.
-pub data Survey { stretches: List<Stretch>, warnings: Warnings }
+// The lines of a part are numbered from 1, and its offsets are into the file.
+pub data Part { line_count: Size, runs: List<Run>, warnings: Warnings }
+
+// Everything is in the order of the file. Each part's warnings come with the lines before that
+// part.
+pub type Survey { pub readonly stretches: List<Stretch>, warnings: List<(Size, Warnings)> }
+
+pub fn Survey.join(size: Size, take parts: List<Part>) -> Survey {
+  var layout = Layout { size, line_count: 0, runs: [] }, all_warnings = List<(Size, Warnings)>()
+  for part in take parts {
+    for run in part.runs {
+      first = Place { ..run.first, number: layout.line_count + run.first.number }
+      layout.runs.push(Run { ..run, first })
+    }
+
+    if part.warnings.byte_count() > 0 { all_warnings.push((layout.line_count, take part.warnings)) }
+    layout.line_count += part.line_count
+  }
+
+  Survey { stretches: stretches.divide(layout), warnings: all_warnings }
+}
+
+// Visits each warning's line number and problem.
+pub fn Survey.each_warning<E>(self, visit: fn(Size, Problem) fails E) {
+  for (lines_before, of_part) in @warnings {
+    of_part.each((number, problem) => visit(lines_before + number, problem))
+  }
+}
 
 pub fn Survey.size(self) -> Size { @stretches.last()?.end else 0 }
 
-pub fn Survey.has_warnings(self) -> Bool { @warnings.byte_count() > 0 }
+pub fn Survey.has_warnings(self) -> Bool { not @warnings.is_empty() }
 
 // About how much memory it takes.
-pub fn Survey.byte_count(self) -> Size { 64 * @stretches.size + @warnings.byte_count() }
+pub fn Survey.byte_count(self) -> Size {
+  64 * @stretches.size + @warnings.sum(((_, of_part)) => of_part.byte_count())
+}
+
+pub fn Part.byte_count(self) -> Size { 48 * @runs.size + @warnings.byte_count() }
 
 // Has the memory that one survey after another works in.
 pub type Surveyor { buffer: Buffer, lines: Lines = Lines(), batch: Batch }
@@ -32,13 +67,60 @@ pub fn Surveyor.survey<E>(
   matcher: Matcher,
   read: fn(edit [u8]) -> Size fails E,
 ) -> Survey {
-  var ledger = Ledger(matcher.encodings.size), line_count: Size = 0
+  (part, size) = @scan(matcher, 0, system.no_limit, read)
+  Survey.join(size, [part])
+}
+
+// A sure line is usually near, so this much is read past a part's end at first.
+const look_ahead = 2048
+
+// Surveys from the first sure line that starts at `start` or later, up to the first that starts at
+// `end` or later. The file's start and end count as such lines. `read` is given an offset too.
+pub fn Surveyor.survey_part<E>(
+  edit self,
+  matcher: Matcher,
+  start: Size,
+  end: Size,
+  read: fn(Size, edit [u8]) -> Size fails E,
+) -> Part {
+  require start < end
+
+  var at = read_from(start), has_line_start = start == 0
+  (part, _) = @scan(matcher, start, end, (edit into) => {
+    // A part that's all inside one line is empty, however long that line is.
+    if at >= end and not has_line_start { return 0 }
+
+    wanted = min(into.size, max(end + look_ahead - at, at - end))
+    count = read(at, edit into[..wanted])
+    has_line_start = has_line_start or into[..count].has('\n') or into[..count].has('\r')
+    at += count
+    count
+  })
+
+  part
+}
+
+// The byte before a part says whether a line starts with it.
+fn read_from(start: Size) -> Size { max(start - 1, 0) }
+
+// Returns the part, and the offset that reading reached.
+fn Surveyor.scan<E>(
+  edit self,
+  matcher: Matcher,
+  start: Size,
+  end: Size,
+  read: fn(edit [u8]) -> Size fails E,
+) -> (Part, Size) {
+  var ledger = Ledger(matcher.encodings.size), has_begun = start == 0, next: Size? = none
   var costs: List<Cost?> = List.filled(matcher.encodings.size, none)
-  size = @buffer.each_chunk(read, chunk => {
+
+  // The part's lines before the chunk. It's negative if the part begins inside the chunk.
+  var line_count = 0
+  reached = @buffer.each_chunk(read_from(start), read, chunk => {
     @lines.find(chunk)
     for firsts in @lines.firsts().chunks(batch_size) {
       @batch.test(matcher, chunk, @lines, firsts)
-      tested_lines = Tested {
+      var found = Tested {
         matcher,
         chunk,
         lines: @lines,
@@ -47,18 +129,31 @@ pub fn Surveyor.survey<E>(
         firsts,
       }
 
-      tested_lines.add_to(edit ledger, first_lines(firsts.size), edit costs)
+      var wanted = first_lines(firsts.size)
+      if not has_begun {
+        i = found.first_sure_from(start) else continue
+        line_count = -@lines.count_before(firsts[i])
+        found.lines_before = line_count
+        wanted &= ~bits_below(i)
+        has_begun = true
+      }
+
+      if found.first_sure_from(end) is some(i) {
+        found.add_to(edit ledger, wanted & bits_below(i), edit costs)
+        line_count += @lines.count_before(firsts[i])
+        next = @batch.first_valid(i)
+        return false
+      }
+
+      found.add_to(edit ledger, wanted, edit costs)
     }
 
-    line_count += @lines.count_before(chunk.size)
-    true
+    if has_begun { line_count += @lines.count_before(chunk.size) }
+    has_begun or chunk.offset + chunk.size < end
   })
 
-  (runs, found_warnings) = ledger.finish(none)
-  Survey {
-    stretches: stretches.divide(Layout { size, line_count, runs }),
-    warnings: found_warnings,
-  }
+  (runs, found_warnings) = ledger.finish(next)
+  (Part { line_count, runs, warnings: found_warnings }, reached)
 }
 
 // A batch of lines that have been tested, and where they're from.
@@ -66,9 +161,22 @@ data Tested {
   matcher: read Matcher,
   chunk: Chunk,
   lines: read Lines,
-  lines_before: Size,
+  lines_before: Int,
   batch: read Batch,
   firsts: [Size],
+}
+
+// The first sure line that starts at this offset in the file, or later.
+inline fn Tested.first_sure_from(self, offset: Size) -> masks.Lane64? {
+  if @chunk.offset + @firsts[@firsts.size - 1] < offset { return none }
+  var sure = @batch.known & ~@batch.doubtful
+  while sure != 0 {
+    i = masks.first_set_bit(sure)
+    if @chunk.offset + @lines.start_of(@firsts[i]) >= offset { return i }
+    sure = masks.clear_first_set_bit(sure)
+  }
+
+  none
 }
 
 // Adds the lines in a mask. Those that are settled in the same encoding go in together.

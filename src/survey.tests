@@ -26,9 +26,9 @@ table Piece  | hex: Str                       | valid_in: [Bool; 3] {
   code       | "5c6e"                         | [true, true, true]  // \n
 }
 
-fn text_of(pieces: [Piece]) -> List<u8> {
-  pieces.flat_map(piece => codec.from_hex("{piece.hex}0a") else panic("it's hexadecimal"))
-}
+fn bytes_of(piece: Piece) -> List<u8> { codec.from_hex(piece.hex) else panic("it's hexadecimal") }
+
+fn text_of(pieces: [Piece]) -> List<u8> { pieces.flat_map(piece => bytes_of(piece) + ['\n']) }
 
 // The chunks are of any size, from one line to many batches of them.
 fn survey_of(text: [u8], matcher: Matcher) -> Survey {
@@ -90,20 +90,46 @@ test "only false backslashes and unknown lines get warnings" (pieces: List<Piece
     }
   }
 
-  survey_of(text_of(pieces), japanese).warnings
-    .each((line_number, problem) => { warnings.push("{line_number} {problem}") })
+  survey_of(text_of(pieces), japanese)
+    .each_warning((line_number, problem) => { warnings.push("{line_number} {problem}") })
 
   expect warnings == expected
 }
 
-fn report_of(text: [u8], matcher: Matcher) -> Text {
+fn survey_in_parts(text: [u8], matcher: Matcher, part_size: Size) -> Survey {
+  var surveyor = Surveyor(matcher, sim.one_of([1 << 16, 100]))
+  Survey.join(text.size, List.filled_by(text.size.ceil_div(part_size), i => {
+    surveyor.survey_part(matcher, i * part_size, (i + 1) * part_size, (offset, edit into) => {
+      var at = offset
+      inputs.read(text, edit at, edit into)
+    })
+  }))
+}
+
+fn report_of(found: Survey, matcher: Matcher) -> Text {
   var out = List<u8>()
-  report.add(edit out, "f", survey_of(text, matcher), matcher.encodings, (edit _) => {})
+  report.add(edit out, "f", found, matcher.encodings, (edit _) => {})
   out.into_text_lossy()
 }
 
+// Surveys the text whole, and in up to five parts.
 fn expect_plain_report(text: [u8], matcher: Matcher) {
-  expect report_of(text, matcher) == plain.report("f", text, matcher.encodings)
+  expected = plain.report("f", text, matcher.encodings)
+  expect report_of(survey_of(text, matcher), matcher) == expected
+
+  part_size = 1 + text.size / 5 + Sim.below(1 + text.size / 3)
+  expect report_of(survey_in_parts(text, matcher, part_size), matcher) == expected
+}
+
+type FewPieces = List<Piece> where it.size <= 8
+
+test "a file may be cut into parts at every byte" (pieces: FewPieces) {
+  text = pieces.flat_map(piece => {
+    concat([sim.one_of(["", "a"]), bytes_of(piece), sim.one_of(["\n", "\r\n", "\r"])])
+  })
+
+  expect report_of(survey_in_parts(text, japanese, sim.one_of([1, 2, 7])), japanese)
+    == plain.report("f", text, japanese.encodings)
 }
 
 test "agrees with the plain version on real Japanese" (line_count: u8) {
