@@ -1,4 +1,14 @@
 import sim
+import system { FileTime }
+import ./warnings { Warnings }
+
+const any_stat = io.Stat {
+  kind: :file,
+  size: 0,
+  modified: FileTime.of(Moment.epoch()),
+  device: 0,
+  inode: 0,
+}
 
 fn report_on(from: Size, to: Size) -> Outcome {
   :reports(List.filled_by(to - from, i => u8(from + i)), u8(from % 3))
@@ -20,10 +30,23 @@ test "however the cores take turns, each file is printed once, in order" (count:
 
     // The first job is often slow, so that the others' outcomes pile up.
     match take running.remove(sim.one_of([running.size - 1, Sim.below(running.size)])) {
+      :survey_files(from, to) if from % 5 == 0 => {
+        board.add_parts(LargeFile { file: from, stat: any_stat, part_count: 1 + Sim.below(6) })
+        board.add_files(from + 1, to, 1)
+      }
+      :survey_part(large, index) => {
+        board.finish_part(large, index, Part { line_count: index, runs: [], warnings: Warnings() })
+      }
+      :print(:parts(large, parts)) => {
+        expect parts.filter_map(part => part?.line_count)
+          == List.filled_by(large.part_count, i => i)
+        printed.push(u8(large.file))
+        board.printed(0)
+      }
       :survey_files(from, to) => {
         reached = from + 1 + Sim.below(to - from)
         board.add_files(reached, to, 1 + Sim.below(3))
-        board.finish(from, reached, report_on(from, reached))
+        board.finish_files(from, reached, report_on(from, reached))
       }
       :print(:reports(text, exit_code)) => {
         printed.extend(text)
@@ -44,11 +67,11 @@ test "when much is waiting to be printed, only the work that it waits for is beg
   expect board.next() is some(:survey_files(0, 2))
   expect board.next() is some(:survey_files(2, 4))
   board.add_files(3, 4, 1)
-  board.finish(2, 3, :reports(List.filled(max_held_bytes, 0), 0))
+  board.finish_files(2, 3, :reports(List.filled(max_held_bytes, 0), 0))
   expect board.next() is none
 
   board.add_files(1, 2, 1)
-  board.finish(0, 1, report_on(0, 1))
+  board.finish_files(0, 1, report_on(0, 1))
   expect board.next() is some(:print(_))
   expect board.next() is some(:survey_files(1, 2))
   expect board.next() is none

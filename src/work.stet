@@ -5,10 +5,10 @@ import io
 import printf
 import system
 import tasks
-import ./board { Board, Job, Outcome }
+import ./board { Board, Job, LargeFile, Outcome }
 import ./matcher { Matcher }
 import ./report
-import ./survey { Survey, Surveyor }
+import ./survey { Part, Survey, Surveyor }
 
 // A run exits with the highest code that any file gave.
 const no_warnings: u8 = 0
@@ -18,7 +18,16 @@ const failed: u8 = 2
 // How the work is divided. The tests make these small.
 pub data Sizes { files_per_job: Size = 32, bytes_per_job: Size = 1 << 20 }
 
-locked port Jobs = Board { next, add_files, finish, printed, exit_code, has_work_to_share }
+locked port Jobs = Board {
+  next,
+  add_files,
+  add_parts,
+  finish_files,
+  finish_part,
+  printed,
+  exit_code,
+  has_work_to_share,
+}
 
 const changed = tasks.Notify.new()
 
@@ -45,6 +54,7 @@ fn work(files: [cli.FileOrDash], matcher: Matcher, sizes: Sizes, until: fn() -> 
     :ok(job) = changed.wait_for_item(() => Jobs.next()) else return true
     match take job {
       :survey_files(from, to) => worker.survey_files(from, to)
+      :survey_part(large, index) => Jobs.finish_part(large, index, worker.survey_part(large, index))
       :print(outcome) => Jobs.printed(worker.print(outcome))
       :stop => return true
     }
@@ -55,30 +65,30 @@ fn work(files: [cli.FileOrDash], matcher: Matcher, sizes: Sizes, until: fn() -> 
 
 // Words the reports of as many of these files as make one job, and gives the others back.
 fn Worker.survey_files(edit self, from: Size, to: Size) {
-  var text = List<u8>(), exit_code = no_warnings, byte_count = 0, file = from
-  var put_off: Outcome? = none
+  var text = List<u8>(), exit_code = no_warnings, byte_count = 0, file = from, left = from
   while file < to and byte_count < @sizes.bytes_per_job {
-    found = match take @try_survey(file) {
-      :surveyed(found) => found
-      :put_off(outcome) => {
-        put_off = outcome
-        break
+    match take @try_survey(file) {
+      :surveyed(found) => {
+        report.add(edit text, @name(file), found, @matcher.encodings, (edit _) => {})
+        exit_code = max(exit_code, exit_code_of(found))
+        byte_count += found.size()
+        file += 1
+        continue
       }
+      :large(large) => Jobs.add_parts(large)
+      :put_off(outcome) => Jobs.finish_files(file, file + 1, outcome)
     }
 
-    report.add(edit text, @name(file), found, @matcher.encodings, (edit _) => {})
-    exit_code = max(exit_code, exit_code_of(found))
-    byte_count += found.size()
-    file += 1
+    left = file + 1
+    break
   }
 
   // What's left may have files as large as these, so it's dealt out in smaller jobs.
-  Jobs.add_files(file + Int(put_off is not none), to, max((file - from) / 2, 1))
-  if file > from { Jobs.finish(from, file, :reports(text, exit_code)) }
-  if take put_off is some(outcome) { Jobs.finish(file, file + 1, outcome) }
+  Jobs.add_files(max(left, file), to, max((file - from) / 2, 1))
+  if file > from { Jobs.finish_files(from, file, :reports(text, exit_code)) }
 }
 
-type Attempt = surveyed(Survey) | put_off(Outcome)
+type Attempt = surveyed(Survey) | large(LargeFile) | put_off(Outcome)
 
 // A survey that's larger than this isn't worded until it can be printed.
 const max_worded_bytes = 16 * 1024
@@ -92,6 +102,10 @@ fn Worker.try_survey(edit self, file: Size) -> Attempt {
 
   // A pipe has to stay open, or its writer would find that it has no reader.
   if stat.kind is not :file { return :put_off(:read_in_turn(file, opened)) }
+
+  if stat.size > 2 * @sizes.bytes_per_job {
+    return :large(LargeFile { file, stat, part_count: stat.size.ceil_div(@sizes.bytes_per_job) })
+  }
 
   // The files that the system makes up as they're read say that they're empty.
   found = (if stat.size == 0 {
@@ -111,14 +125,31 @@ fn Worker.try_survey(edit self, file: Size) -> Attempt {
 
 fn Worker.survey_file(edit self, opened: io.File, size: Size) -> Survey {
   var at: Size = 0
-  @surveyor.survey(@matcher, (edit into) => read_next(opened, size, edit at, edit into))
+  @surveyor.survey(@matcher, (edit into) => {
+    count = read_at(opened, size, at, edit into)
+    at += count
+    count
+  })
+}
+
+// Each part opens the file again. It's none if that fails, or if the name has gone to another file.
+fn Worker.survey_part(edit self, large: LargeFile, index: Size) -> Part? {
+  start = index * @sizes.bytes_per_job
+  {
+    opened = io.open(try @files[large.file].path())
+    if not opened.stat().is_same_file(large.stat) { return none }
+    @surveyor.survey_part(@matcher, start, start + @sizes.bytes_per_job, (at, edit into) => {
+      read_at(opened, large.stat.size, at, edit into)
+    })
+  } catch _ {
+    none
+  }
 }
 
 // If the file has grown, this stops at the size that it had. It fails if the file is shorter.
-fn read_next(opened: io.File, size: Size, edit at: Size, edit into: [u8]) -> Size {
+fn read_at(opened: io.File, size: Size, at: Size, edit into: [u8]) -> Size {
   count = min(into.size, size - at)
   if count > 0 and opened.read_at(at, edit into[..count]) < count { fail opened.error(:changed) }
-  at += count
   count
 }
 
@@ -139,11 +170,21 @@ fn Worker.print(edit self, take outcome: Outcome) -> u8 {
       exit_code
     }
     :long_report(file, found) => @print_survey(file, found)
-    :read_in_turn(file, opened) => {
-      found = @survey_stream(@reader(file, opened)) catch e { return report_error("{e}") }
-      @print_survey(file, found)
+    :parts(large, parts) => {
+      var all = List<Part>()
+      for part in take parts {
+        all.push(take part else return @print_in_turn(large.file, none))
+      }
+
+      @print_survey(large.file, Survey.join(large.stat.size, all))
     }
+    :read_in_turn(file, opened) => @print_in_turn(file, opened)
   }
+}
+
+fn Worker.print_in_turn(edit self, file: Size, take opened: io.File?) -> u8 {
+  found = @survey_stream(@reader(file, opened)) catch e { return report_error("{e}") }
+  @print_survey(file, found)
 }
 
 fn Worker.reader(self, file: Size, take opened: io.File?) -> io.Reader {

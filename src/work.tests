@@ -9,10 +9,12 @@ Options is cli.Cli { files as "FILE" }
 
 const japanese = Matcher(inputs.japanese)
 
-// Is the command, with jobs so small that a few short files keep all the cores busy.
-fn in_small_jobs() -> u8 {
+// These jobs are so small that a few short files keep all the cores busy.
+fn in_small_jobs() -> u8 { command(Sizes { files_per_job: 3, bytes_per_job: 400 }) }
+
+fn command(sizes: Sizes) -> u8 {
   options = cli.read<Options>("encsurvey") catch e { return cli.report(e) }
-  run(options.files, japanese, Sizes { files_per_job: 3, bytes_per_job: 400 }) catch _ { 99 }
+  run(options.files, japanese, sizes) catch _ { 99 }
 }
 
 test "several cores print what the plain version does" (count: u8) with scenarios {
@@ -45,7 +47,8 @@ test "several cores print what the plain version does" (count: u8) with scenario
 }
 
 test "a report that's too long to hold is printed in its place" with scenarios {
-  scenarios.run(in_small_jobs, autostart: false, () => {
+  sizes = each(Sizes {}, Sizes { bytes_per_job: 1000 })
+  scenarios.run(() => command(sizes), autostart: false, () => {
     long = List.filled_by(2 * max_worded_bytes / 5, i => if i % 2 == 0 { u8(0x95) } else { '\\' })
     write_file("long", long + [0x95, '\\', '\n', 0xff])
     write_file("a", "a")
