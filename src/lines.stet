@@ -4,7 +4,7 @@
 // of them ever need their number, start or end, so those are worked out when they're asked for.
 import masks
 import ./buffer { Chunk }
-import ./ranges { first_non_ascii }
+import ./shape
 
 const block_size = 64
 
@@ -12,7 +12,7 @@ const block_size = 64
 const max_firsts_in_block = block_size / 2
 
 // Bit k of `endings` is set if byte k of the block is the last of a line ending.
-data Block { endings: u64, endings_before: Size }
+data Block { endings: u64, endings_before: Int }
 
 // Both lists are only grown, and may have items from an earlier chunk at their ends.
 pub type Lines {
@@ -38,7 +38,7 @@ pub fn Lines.find(edit self, chunk: Chunk) {
 }
 
 // `is_past_first` is 1 if the line that the block begins in has had a non-ASCII byte.
-data Search { block: Size = 0, found: Size = 0, ending_count: Size = 0, is_past_first: u64 = 0 }
+data Search { block: Size = 0, found: Size = 0, ending_count: Int = 0, is_past_first: u64 = 0 }
 
 // Goes on to the last block, or until `firsts` is nearly full.
 simd fn Search.resume(self, text: [u8], edit blocks: [Block], edit firsts: [Size]) -> Search {
@@ -66,12 +66,11 @@ simd fn Search.resume(self, text: [u8], edit blocks: [Block], edit firsts: [Size
 inline fn mark(bytes: [u8]) -> (u64, u64) {
   require bytes.size == block_size + 1
 
-  var row = [u8(0); block_size], next = [u8(0); block_size]
-  for k in 0..block_size { row[k] = bytes[k] }
-  for k in 0..block_size { next[k] = bytes[k + 1] }
-  non_ascii = masks.bitmask_x64(k => row[k] >= first_non_ascii)
-  endings = masks.bitmask_x64(k => (row[k] == '\n') | ((row[k] == '\r') & (next[k] != '\n')))
-  (non_ascii, endings)
+  row = shape.load(bytes, 0)
+  feeds = masks.bitmask_x64(k => row[k] == '\n')
+  returns = masks.bitmask_x64(k => row[k] == '\r')
+  before_feeds = (feeds >> 1) | (u64(Int(bytes[block_size] == '\n')) << 63)
+  (shape.top_bits(row), feeds | (returns & ~before_feeds))
 }
 
 // Writes the offsets of a mask's bits, and returns their number. It always writes two, since a

@@ -15,12 +15,12 @@ pub const batch_size = 64
 const bank_size = 3
 const lanes = 16
 
-// Encoding j has bits 2j and 2j + 1 of `firsts`, for `pair` and `triple`, and bit j of the other
-// tables, for `may_follow`.
+// Encoding j has bits 2j and 2j + 1 of `firsts`, for `pair` and `triple`, and bit 7 - j of the
+// other tables, for `may_follow`. The highest bits are the quickest to turn into masks.
 type Bank { firsts: Half, ascii_laters: Half, other_laters: Half }
 
-const unusual_in_any: u8 = 1 << (2 * bank_size)
-const ends_line: u8 = 1 << bank_size
+const unusual_in_any: u8 = 0x80
+const ends_line: u8 = 0x80 >> bank_size
 
 pub type Matcher { pub readonly encodings: List<Encoding>, shapes: List<Shape>, banks: List<Bank> }
 
@@ -36,11 +36,11 @@ fn Bank.of(shapes: [Shape]) -> Bank {
     for i, flags in each.other_flags {
       bank.firsts[i] |= (flags & (shape.pair | shape.triple)) << (2 * j)
       if (flags & shape.unusual) != 0 { bank.firsts[i] |= unusual_in_any }
-      if (flags & shape.may_follow) != 0 { bank.other_laters[i] |= u8(1) << j }
+      if (flags & shape.may_follow) != 0 { bank.other_laters[i] |= u8(0x80) >> j }
     }
 
     for i, flags in each.ascii_flags {
-      if (flags & shape.may_follow) != 0 { bank.ascii_laters[i] |= u8(1) << j }
+      if (flags & shape.may_follow) != 0 { bank.ascii_laters[i] |= u8(0x80) >> j }
       if (flags & shape.ends_line) != 0 { bank.ascii_laters[i] |= ends_line }
     }
   }
@@ -122,16 +122,17 @@ simd fn Bank.mark(self, text: [u8], firsts: [Size], edit marks: Marks) {
 
   for i, first in firsts {
     row = shape.load(text, first)
-    as_first = shape.look_up(row, [0; 128], @firsts)
-    as_later = shape.look_up(row, @ascii_laters, @other_laters)
+    as_first = shape.look_up_others(row, @firsts)
+    var as_later = shape.look_up(row, @ascii_laters, @other_laters)
     for j in 0..bank_size {
       marks.pairs[j][i] = mask_of(as_first, shape.pair << (2 * j))
       marks.triples[j][i] = mask_of(as_first, shape.triple << (2 * j))
-      marks.may_follows[j][i] = mask_of(as_later, u8(1) << j)
+      marks.may_follows[j][i] = shape.top_bits(as_later)
+      as_later = shape.doubled(as_later)
     }
 
-    marks.unusual[i] = mask_of(as_first, unusual_in_any)
-    marks.endings[i] = mask_of(as_later, ends_line)
+    marks.unusual[i] = shape.top_bits(as_first)
+    marks.endings[i] = shape.top_bits(as_later)
     marks.backslashes[i] = shape.backslashes_in(row)
   }
 }

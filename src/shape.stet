@@ -111,13 +111,45 @@ pub inline fn load(text: [u8], at: Size) -> Row {
 }
 
 pub inline fn look_up(row: Row, for_ascii: Half, for_others: Half) -> Row {
+  signed = as_signed(row)
   var found: Row = [0; window_size]
   for k in 0..window_size {
     i = Int(row[k] & 127)
-    found[k] = if row[k] >= first_non_ascii { for_others[i] } else { for_ascii[i] }
+    found[k] = if signed[k] < 0 { for_others[i] } else { for_ascii[i] }
   }
 
   found
+}
+
+// Gives 0 for ASCII.
+pub inline fn look_up_others(row: Row, for_others: Half) -> Row {
+  signed = as_signed(row)
+  var found: Row = [0; window_size]
+  for k in 0..window_size {
+    found[k] = if signed[k] < 0 { for_others[Int(row[k] & 127)] } else { 0 }
+  }
+
+  found
+}
+
+// On x86, a test of signs doesn't compete with lookups and other tests, which all need the same
+// unit.
+inline fn as_signed(row: Row) -> [i8; window_size] {
+  var signed = [i8(0); window_size]
+  for k in 0..window_size { signed[k] = i8.wrap(row[k]) }
+  signed
+}
+
+// The mask of each byte's top bit.
+pub inline fn top_bits(row: Row) -> u64 {
+  signed = as_signed(row)
+  masks.bitmask_x64(k => signed[k] < 0)
+}
+
+pub inline fn doubled(row: Row) -> Row {
+  var twice: Row = [0; window_size]
+  for k in 0..window_size { twice[k] = row[k] +% row[k] }
+  twice
 }
 
 pub inline fn mask_of(flags: Row, flag: u8) -> u64 {
@@ -163,7 +195,7 @@ pub inline fn Shape.walk(self, text: [u8], from: Size, visit: fn(Window, Row)) -
 
 // Returns the cost of a window, and whether its last character is a single.
 pub inline fn Shape.weigh(self, window: Window, row: Row, is_after_single: Bool) -> (Cost, Bool) {
-  charged = masks.bitmask_x64(k => row[k] >= first_non_ascii) & window.inside
+  charged = top_bits(row) & window.inside
 
   // A first byte that comes straight after another one comes after a single.
   firsts = charged & ~window.following
@@ -176,9 +208,9 @@ pub inline fn Shape.weigh(self, window: Window, row: Row, is_after_single: Bool)
     costs[k] = if has_bit(charged, k) { cost } else { 0 }
   }
 
-  var total: u32 = 0
+  var total: u64 = 0
   for k in 0..window_size { total += costs[k] }
-  (total, firsts > window.inside >> 1)
+  (Int(total), firsts > window.inside >> 1)
 }
 
 pub inline fn has_bit(mask: u64, k: masks.Lane64) -> Bool { ((mask >> k) & 1) != 0 }
