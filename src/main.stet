@@ -1,6 +1,7 @@
 // encsurvey --encodings FOLDER FILE...
 import cli
 import io
+import system { Setting }
 import ./folder
 import ./matcher { Matcher }
 import ./work { report_error }
@@ -17,15 +18,28 @@ type Files = List<cli.FileOrDash> where it.size > 0
 Options is cli.Cli { encodings as "-e --encodings FOLDER", files as "FILE" }
 
 fn main() -> u8 {
+  // The parser takes 300 bytes for each argument, so the usual command line goes round it.
+  args = Env.args()
+  if is_usual(args) { return run("{args[1]}", args[2..]) }
+
   options = cli.read<Options>("encsurvey") catch e { return cli.report(e) }
-  encodings = folder.load(options.encodings.path()) catch e {
+  run(options.encodings.path(), options.files.map(file => file.file()?.setting() else "-"))
+}
+
+// Whether the arguments are the option, its folder and some files, with no other dashes.
+fn is_usual(args: [Setting]) -> Bool {
+  args.size > 2
+    and (args[0] == "-e" or args[0] == "--encodings")
+    and args[1..].all(arg => not arg.is_empty() and not arg.starts_with("-"))
+}
+
+fn run(encodings_folder: Path, files: [Setting]) -> u8 {
+  encodings = folder.load(encodings_folder) catch e {
     return match e {
       folder.BadFolder(bad) => report_error(bad.message)
       io.Error(reason) => report_error("{reason}")
     }
   }
 
-  work.run(options.files, Matcher(encodings)) catch e {
-    report_error("the output is incomplete: {e}")
-  }
+  work.run(files, Matcher(encodings)) catch e { report_error("the output is incomplete: {e}") }
 }

@@ -99,6 +99,16 @@ test "a tie goes to the name that sorts first" with scenarios {
   })
 }
 
+test "the usual command line means what it does to the parser" with scenarios {
+  with_tool(() => {
+    write_file("old.c", mixed_file())
+    write_file("help", "a")
+    files = each("old.c", "help old.c old.c", "gone ./old.c", "old.c ''", "old.c -x", "old.c -")
+    expect run_command("{each("-e", "--encodings")} e {files}")
+      == run_command("--encodings=e {files}")
+  })
+}
+
 test "it needs the encodings and a file" with scenarios {
   with_tool(() => {
     expect run_command(each("-e e", "old.c")).exit_code == 2

@@ -1,9 +1,8 @@
 // Surveys the files on all the cores, and prints their reports in order.
-import cli
 import cores
 import io
 import printf
-import system
+import system { Setting }
 import tasks
 import ./board { Board, Job, LargeFile, Outcome }
 import ./matcher { Matcher }
@@ -32,7 +31,7 @@ locked port Jobs = Board {
 const changed = tasks.Notify.new()
 
 // Returns the exit code. It only fails if output is lost.
-pub fn run(files: [cli.FileOrDash], matcher: Matcher, sizes: Sizes = Sizes {}) -> u8 {
+pub fn run(files: [Setting], matcher: Matcher, sizes: Sizes = Sizes {}) -> u8 {
   with Jobs = Board(files.size, sizes.files_per_job, changed) {
     // Starting the other cores takes longer than a few small files do.
     if not work(files, matcher, sizes, until: () => Jobs.has_work_to_share()) {
@@ -44,10 +43,10 @@ pub fn run(files: [cli.FileOrDash], matcher: Matcher, sizes: Sizes = Sizes {}) -
 }
 
 // What a core works with.
-data Worker { files: [cli.FileOrDash], matcher: read Matcher, sizes: Sizes, surveyor: Surveyor }
+data Worker { files: [Setting], matcher: read Matcher, sizes: Sizes, surveyor: Surveyor }
 
 // Returns true if no work is left.
-fn work(files: [cli.FileOrDash], matcher: Matcher, sizes: Sizes, until: fn() -> Bool) -> Bool {
+fn work(files: [Setting], matcher: Matcher, sizes: Sizes, until: fn() -> Bool) -> Bool {
   var worker = Worker { files, matcher, sizes, surveyor: Surveyor(matcher) }
   while not until() {
     // A core is only canceled when another has failed.
@@ -97,7 +96,7 @@ const max_worded_bytes = 16 * 1024
 // standard input and pipes are read in order, and errors are reported in order.
 fn Worker.try_survey(edit self, file: Size) -> Attempt {
   again: Attempt = :put_off(:read_in_turn(file, none))
-  opened = io.open(@files[file].path() else return again) catch _ { return again }
+  opened = io.open(@path(file) else return again) catch _ { return again }
   stat = opened.stat() catch _ { return again }
 
   // A pipe has to stay open, or its writer would find that it has no reader.
@@ -136,7 +135,7 @@ fn Worker.survey_file(edit self, opened: io.File, size: Size) -> Survey {
 fn Worker.survey_part(edit self, large: LargeFile, index: Size) -> Part? {
   start = index * @sizes.bytes_per_job
   {
-    opened = io.open(try @files[large.file].path())
+    opened = io.open(try @path(large.file))
     if not opened.stat().is_same_file(large.stat) { return none }
     @surveyor.survey_part(@matcher, start, start + @sizes.bytes_per_job, (at, edit into) => {
       read_at(opened, large.stat.size, at, edit into)
@@ -190,7 +189,7 @@ fn Worker.print_in_turn(edit self, file: Size, take opened: io.File?) -> u8 {
 fn Worker.reader(self, file: Size, take opened: io.File?) -> io.Reader {
   match take opened {
     some(each) => each.into_reader()
-    none => io.reader_or_stdin(@files[file].path())
+    none => io.reader_or_stdin(@path(file))
   }
 }
 
@@ -208,7 +207,14 @@ fn Worker.print_survey(self, file: Size, found: Survey) -> u8 {
   exit_code_of(found)
 }
 
-fn Worker.name(self, file: Size) -> Text { printf.replace_control_chars(@files[file].text()) }
+// Returns none for standard input.
+fn Worker.path(self, file: Size) -> Path? {
+  if @files[file] == "-" { return none }
+  path: Path = "{@files[file]}"
+  path
+}
+
+fn Worker.name(self, file: Size) -> Text { printf.replace_control_chars(@files[file]) }
 
 fn exit_code_of(found: Survey) -> u8 {
   if found.has_warnings() { has_warnings } else { no_warnings }

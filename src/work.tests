@@ -3,18 +3,13 @@ import server/scenarios { CommandResult, run_command, write_file }
 import ./inputs
 import ./plain
 
-data Options { files: List<cli.FileOrDash> }
-
-Options is cli.Cli { files as "FILE" }
-
 const japanese = Matcher(inputs.japanese)
 
 // These jobs are so small that a few short files keep all the cores busy.
 fn in_small_jobs() -> u8 { command(Sizes { files_per_job: 3, bytes_per_job: 400 }) }
 
 fn command(sizes: Sizes) -> u8 {
-  options = cli.read<Options>("encsurvey") catch e { return cli.report(e) }
-  run(options.files, japanese, sizes) catch _ { 99 }
+  run(Env.args(), japanese, sizes) catch _ { 99 }
 }
 
 test "several cores print what the plain version does" (count: u8) with scenarios {
