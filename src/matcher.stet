@@ -9,6 +9,7 @@ import ./backslashes { FalseBackslash }
 import ./buffer { Chunk }
 import ./encoding { Cost, Encoding }
 import ./lines { Lines }
+import ./ranges { first_non_ascii }
 import ./shape { Half, Row, Shape, Window, bits_through_first, each_bit, has_bit, mask_of }
 
 pub const batch_size = 64
@@ -176,16 +177,25 @@ pub inline fn first_lines(count: Size) -> u64 {
   u64.max_value() >> (batch_size - count)
 }
 
+// Goes through what the first window left of each long line. It's weighed on the way, since that
+// takes less than coming back to the lines that turn out to be doubtful.
 simd fn Finding.walk_long(edit self, encoding: Shape, text: [u8], firsts: [Size]) {
   each_bit(@long, i => {
-    var false_ones: u64 = 0
-    validity = encoding.walk(text, firsts[i] + shape.last_start(@following[i]), (window, row) => {
+    done = shape.last_start(@following[i])
+    var is_after_single =
+      has_bit(~@following[i], done - 1) & (text[firsts[i] + done - 1] >= first_non_ascii)
+    var false_ones: u64 = 0, total: Cost = 0
+    validity = encoding.walk(text, firsts[i] + done, (window, row) => {
       false_ones |= shape.backslashes_in(row) & window.following & window.inside
+      (cost, ends_in_single) = encoding.weigh(window, row, is_after_single)
+      total += cost
+      is_after_single = ends_in_single
     })
 
     @valid |= u64(Int(validity is :valid)) << i
     @unusual |= u64(Int(validity is :has_unusual)) << i
     @may_warn |= u64(Int(false_ones != 0)) << i
+    @costs[i] = total
   })
 }
 
@@ -195,6 +205,7 @@ fn Finding.decode(edit self, i: masks.Lane64, encoding: Encoding, line: [u8]) {
   @may_warn |= u64(Int(line.has('\\'))) << i
 }
 
+// Weighs each line's first window. A long line already has the cost of the others.
 simd fn Finding.weigh(
   edit self,
   wanted: u64,
@@ -203,25 +214,10 @@ simd fn Finding.weigh(
   firsts: [Size],
   endings: Column,
 ) {
-  each_bit(wanted & ~@long, i => {
-    window = Window {
-      at: firsts[i],
-      inside: bits_through_first(endings[i]),
-      following: @following[i],
-    }
-
-    @costs[i] = encoding.weigh(window, shape.load(text, firsts[i]), false).0
-  })
-
-  each_bit(wanted & @long, i => {
-    var total: Cost = 0, is_after_single = false
-    _ = encoding.walk(text, firsts[i], (window, row) => {
-      (cost, ends_in_single) = encoding.weigh(window, row, is_after_single)
-      total += cost
-      is_after_single = ends_in_single
-    })
-
-    @costs[i] = total
+  each_bit(wanted, i => {
+    window = Window.of(firsts[i], @following[i], endings[i])
+    (cost, _) = encoding.weigh(window, shape.load(text, firsts[i]), false)
+    @costs[i] = cost + @costs[i] * Int(endings[i] == 0)
   })
 }
 
@@ -278,8 +274,7 @@ pub inline fn Batch.each_false_backslash(
       window.each_false_backslash(shape.backslashes_in(row), visit)
     })
   } else {
-    inside = bits_through_first(@marks.endings[i])
-    window = Window { at: first, inside, following: finding.following[i] }
+    window = Window.of(first, finding.following[i], @marks.endings[i])
     window.each_false_backslash(@marks.backslashes[i], visit)
   }
 }

@@ -159,6 +159,16 @@ pub inline fn mask_of(flags: Row, flag: u8) -> u64 {
 // Whole characters of a line, in the bits of `inside`. Bit 0 is the byte at offset `at`.
 pub data Window { at: Size, inside: u64, following: u64 }
 
+// It reaches the line's ending, or else stops short of its last character, which may be cut off.
+pub inline fn Window.of(at: Size, following: u64, endings: u64) -> Window {
+  before_last = (u64(1) << last_start(following)) - 1
+  Window {
+    at,
+    inside: if endings != 0 { bits_through_first(endings) } else { before_last },
+    following,
+  }
+}
+
 // Takes the mask of all the window's backslashes.
 pub inline fn Window.each_false_backslash(self, all: u64, visit: fn(FalseBackslash)) {
   each_bit(all & @following & @inside, k => visit(FalseBackslash {
@@ -185,11 +195,9 @@ pub inline fn Shape.walk(self, text: [u8], from: Size, visit: fn(Window, Row)) -
       return if is_unusual { :has_unusual } else { :invalid }
     }
 
-    size = last_start(following)
-    inside = if endings != 0 { in_line } else { (u64(1) << size) - 1 }
-    visit(Window { at, inside, following }, row)
+    visit(Window.of(at, following, endings), row)
     if endings != 0 { return :valid }
-    at += size
+    at += last_start(following)
   }
 }
 
