@@ -37,19 +37,19 @@ pub fn divide(layout: Layout) -> List<Stretch> {
   require layout.is_orderly()
 
   // The stretches cover every byte and every line exactly once.
-  tested claim result.is_empty() == (layout.size == 0)
-  tested claim are_end_to_end(result)
-  tested claim if result.last() is some(last) {
+  claim result.is_empty() == (layout.size == 0)
+  claim are_end_to_end(result)
+  claim if result.last() is some(last) {
     last.end == layout.size and last.last_line == layout.line_count
   }
 
   // Each run begins in a stretch with its own label.
-  tested claim every run in layout.runs {
+  claim every run in layout.runs {
     any stretch in result { holds(stretch, run.first) and stretch.label == label_of(run) }
   }
 
   // A new stretch only begins where a run does, and with a new label.
-  tested claim every s in 1..result.size {
+  claim every s in 1..result.size {
     result[s].label != result[s - 1].label
       and any run in layout.runs { begins_at(result[s], run.first) }
   }
@@ -59,7 +59,27 @@ pub fn divide(layout: Layout) -> List<Stretch> {
   // The open stretch runs to the end of the file, until a change of label cuts it short.
   var closed = List<Stretch>()
   var open = rest_of(layout, layout.runs.first().map(first => label_of(first)) else :ascii, 1, 0)
-  for run in layout.runs {
+  for i, run in layout.runs {
+    invariant are_end_to_end(closed + [open])
+    invariant open.end == layout.size and open.last_line == layout.line_count
+    invariant if i == 0 {
+      closed.is_empty() and (layout.runs.is_empty() or open.label == label_of(layout.runs[0]))
+    } else {
+      open.start <= layout.runs[i - 1].first.start
+        and open.first_line <= layout.runs[i - 1].first.number
+    }
+
+    invariant every j in 0..i {
+      earlier = layout.runs[j]
+      closed.any(stretch => holds(stretch, earlier.first) and stretch.label == label_of(earlier))
+        or (holds(open, earlier.first) and open.label == label_of(earlier))
+    }
+
+    invariant every j in 0..i {
+      layout.runs[j].first.start <= layout.runs[i - 1].first.start
+        and layout.runs[j].first.number <= layout.runs[i - 1].first.number
+    }
+
     label = label_of(run)
     if label != open.label {
       closed.push(Stretch { ..open, last_line: run.first.number - 1, end: run.first.start })
