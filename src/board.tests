@@ -35,7 +35,13 @@ test "however the cores take turns, each file is printed once, in order" (count:
         board.add_files(from + 1, to, 1)
       }
       :survey_part(large, index) => {
-        board.finish_part(large, index, Part { line_count: index, runs: [], warnings: Warnings() })
+        board.finish_part(large, index, Part {
+          start: 0,
+          end: 0,
+          line_count: index,
+          runs: [],
+          warnings: Warnings(),
+        })
       }
       :print(:parts(large, parts)) => {
         expect parts.filter_map(part => part?.line_count)

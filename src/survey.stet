@@ -14,14 +14,28 @@ import ./shape { bits_through_first, each_bit, has_bit }
 import ./stretches { Layout, Place, Run, Stretch }
 import ./warnings { Backslash, Problem, Warnings }
 
-// The lines of a part are numbered from 1, and its offsets are into the file.
-pub data Part { line_count: Size, runs: List<Run>, warnings: Warnings }
+// The survey of the bytes in `start..end`. Its lines are numbered from 1.
+pub data Part { start: Size, end: Size, line_count: Size, runs: List<Run>, warnings: Warnings }
+
+// Whether the parts cover the file exactly once. They may not if it changed as they were read.
+pub fn cover(parts: [Part], size: Size) -> Bool {
+  var at = 0
+  for part in parts {
+    if part.start == part.end { continue }
+    if part.start != at { return false }
+    at = part.end
+  }
+
+  at == size
+}
 
 // Everything is in the order of the file. Each part's warnings come with the lines before that
 // part.
 pub type Survey { pub readonly stretches: List<Stretch>, warnings: List<(Size, Warnings)> }
 
 pub fn Survey.join(size: Size, take parts: List<Part>) -> Survey {
+  require cover(parts, size)
+
   var layout = Layout { size, line_count: 0, runs: [] }, all_warnings = List<(Size, Warnings)>()
   for part in take parts {
     for run in part.runs {
@@ -67,8 +81,9 @@ pub fn Surveyor.survey<E>(
   matcher: Matcher,
   read: fn(edit [u8]) -> Size fails E,
 ) -> Survey {
-  (part, size) = @scan(matcher, 0, system.no_limit, read)
-  Survey.join(size, [part])
+  whole = @scan(matcher, 0, system.no_limit, read)
+  size = whole.end
+  Survey.join(size, [whole])
 }
 
 // A sure line is usually near, so this much is read past a part's end at first.
@@ -86,7 +101,7 @@ pub fn Surveyor.survey_part<E>(
   require start < end
 
   var at = read_from(start), has_line_start = start == 0
-  (part, _) = @scan(matcher, start, end, (edit into) => {
+  @scan(matcher, start, end, (edit into) => {
     // A part that's all inside one line is empty, however long that line is.
     if at >= end and not has_line_start { return 0 }
 
@@ -96,22 +111,20 @@ pub fn Surveyor.survey_part<E>(
     at += count
     count
   })
-
-  part
 }
 
 // The byte before a part says whether a line starts with it.
 fn read_from(start: Size) -> Size { max(start - 1, 0) }
 
-// Returns the part, and the offset that reading reached.
 fn Surveyor.scan<E>(
   edit self,
   matcher: Matcher,
   start: Size,
   end: Size,
   read: fn(edit [u8]) -> Size fails E,
-) -> (Part, Size) {
-  var ledger = Ledger(matcher.encodings.size), has_begun = start == 0, next: Size? = none
+) -> Part {
+  var ledger = Ledger(matcher.encodings.size), next: Size? = none
+  var first_cut: Size? = if start == 0 { 0 } else { none }, last_cut: Size? = none
   var costs: List<Cost?> = List.filled(matcher.encodings.size, none)
 
   // The part's lines before the chunk. It's negative if the part begins inside the chunk.
@@ -130,17 +143,18 @@ fn Surveyor.scan<E>(
       }
 
       var wanted = first_lines(firsts.size)
-      if not has_begun {
+      if first_cut is none {
         i = found.first_sure_from(start) else continue
         line_count = -@lines.count_before(firsts[i])
         found.lines_before = line_count
         wanted &= ~bits_below(i)
-        has_begun = true
+        first_cut = found.start_of(i)
       }
 
       if found.first_sure_from(end) is some(i) {
         found.add_to(edit ledger, wanted & bits_below(i), edit costs)
         line_count += @lines.count_before(firsts[i])
+        last_cut = found.start_of(i)
         next = @batch.first_valid(i)
         return false
       }
@@ -148,12 +162,13 @@ fn Surveyor.scan<E>(
       found.add_to(edit ledger, wanted, edit costs)
     }
 
-    if has_begun { line_count += @lines.count_before(chunk.size) }
-    has_begun or chunk.offset + chunk.size < end
+    if first_cut is not none { line_count += @lines.count_before(chunk.size) }
+    first_cut is not none or chunk.offset + chunk.size < end
   })
 
   (runs, found_warnings) = ledger.finish(next)
-  (Part { line_count, runs, warnings: found_warnings }, reached)
+  part_end = last_cut else reached
+  Part { start: first_cut else part_end, end: part_end, line_count, runs, warnings: found_warnings }
 }
 
 // A batch of lines that have been tested, and where they're from.
@@ -172,7 +187,7 @@ inline fn Tested.first_sure_from(self, offset: Size) -> masks.Lane64? {
   var sure = @batch.known & ~@batch.doubtful
   while sure != 0 {
     i = masks.first_set_bit(sure)
-    if @chunk.offset + @lines.start_of(@firsts[i]) >= offset { return i }
+    if @start_of(i) >= offset { return i }
     sure = masks.clear_first_set_bit(sure)
   }
 
@@ -205,11 +220,13 @@ simd fn Tested.add_to(self, edit ledger: Ledger, wanted: u64, edit costs: [Cost?
   }
 }
 
+// The offset in the file at which line i starts.
+inline fn Tested.start_of(self, i: masks.Lane64) -> Size {
+  @chunk.offset + @lines.start_of(@firsts[i])
+}
+
 inline fn Tested.place(self, i: masks.Lane64) -> Place {
-  Place {
-    number: @lines_before + @lines.count_before(@firsts[i]) + 1,
-    start: @chunk.offset + @lines.start_of(@firsts[i]),
-  }
+  Place { number: @lines_before + @lines.count_before(@firsts[i]) + 1, start: @start_of(i) }
 }
 
 // Adds the warnings that the lines in a mask get in an encoding.

@@ -148,3 +148,18 @@ test "agrees with the plain version in any encodings" (count: u8, line_count: u8
 test "agrees with the plain version on any bytes" (text: List<u8>) {
   expect_plain_report(text, japanese)
 }
+
+test "parts of a file that changed between them are found not to meet" {
+  before = text_of([:sjis_table, :sjis_table, :sjis_table])
+  after = text_of([:sjis_table, :sjis_data, :sjis_table])
+  var surveyor = Surveyor(japanese)
+  parts = [(before, 0, 5), (after, 5, 15)].map(((text, start, end)) => {
+    surveyor.survey_part(japanese, start, end, (offset, edit into) => {
+      var at = offset
+      inputs.read(text, edit at, edit into)
+    })
+  })
+
+  expect parts.map(part => (part.start, part.end)) == [(0, 5), (10, 15)]
+  expect not cover(parts, 15)
+}

@@ -64,7 +64,7 @@ fn work(files: [Setting], matcher: Matcher, sizes: Sizes, until: fn() -> Bool) -
 
 // Words the reports of as many of these files as make one job, and gives the others back.
 fn Worker.survey_files(edit self, from: Size, to: Size) {
-  var text = List<u8>(), exit_code = no_warnings, byte_count = 0, file = from, left = from
+  var text = List<u8>(), exit_code = no_warnings, byte_count = 0, file = from, is_handed_on = false
   while file < to and byte_count < @sizes.bytes_per_job {
     match take @try_survey(file) {
       :surveyed(found) => {
@@ -78,12 +78,12 @@ fn Worker.survey_files(edit self, from: Size, to: Size) {
       :put_off(outcome) => Jobs.finish_files(file, file + 1, outcome)
     }
 
-    left = file + 1
+    is_handed_on = true
     break
   }
 
   // What's left may have files as large as these, so it's dealt out in smaller jobs.
-  Jobs.add_files(max(left, file), to, max((file - from) / 2, 1))
+  Jobs.add_files(file + Int(is_handed_on), to, max((file - from) / 2, 1))
   if file > from { Jobs.finish_files(from, file, :reports(text, exit_code)) }
 }
 
@@ -169,16 +169,20 @@ fn Worker.print(edit self, take outcome: Outcome) -> u8 {
       exit_code
     }
     :long_report(file, found) => @print_survey(file, found)
-    :parts(large, parts) => {
-      var all = List<Part>()
-      for part in take parts {
-        all.push(take part else return @print_in_turn(large.file, none))
-      }
-
-      @print_survey(large.file, Survey.join(large.stat.size, all))
-    }
+    :parts(large, parts) => @print_parts(large, parts)
     :read_in_turn(file, opened) => @print_in_turn(file, opened)
   }
+}
+
+// If a part couldn't be read, or the file changed so that they don't meet, it's read afresh.
+fn Worker.print_parts(edit self, large: LargeFile, take parts: List<Part?>) -> u8 {
+  var all = List<Part>()
+  for part in take parts {
+    all.push(take part else return @print_in_turn(large.file, none))
+  }
+
+  if not survey.cover(all, large.stat.size) { return @print_in_turn(large.file, none) }
+  @print_survey(large.file, Survey.join(large.stat.size, all))
 }
 
 fn Worker.print_in_turn(edit self, file: Size, take opened: io.File?) -> u8 {

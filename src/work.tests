@@ -2,6 +2,7 @@ import sim
 import server/scenarios { CommandResult, run_command, write_file }
 import ./inputs
 import ./plain
+import ./warnings { Warnings }
 
 const japanese = Matcher(inputs.japanese)
 
@@ -52,4 +53,31 @@ test "a report that's too long to hold is printed in its place" with scenarios {
         + plain.report("long", long + [0x95, '\\', '\n', 0xff], inputs.japanese)
         + "a:1-1: ASCII, bytes 0-0\n"
   })
+}
+
+test "a file is read afresh if its parts are missing or don't meet" with scenarios {
+  is_missing = each(false, true)
+  scenarios.run(
+    () => {
+      var worker = Worker {
+        files: Env.args(),
+        matcher: japanese,
+        sizes: Sizes {},
+        surveyor: Surveyor(japanese),
+      }
+
+      part = Part { start: 0, end: 1, line_count: 1, runs: [], warnings: Warnings() }
+      {
+        large = LargeFile { file: 0, stat: io.open("a").stat(), part_count: 1 }
+        worker.print_parts(large, [if is_missing { none } else { part }])
+      } catch _ {
+        99
+      }
+    },
+    autostart: false,
+    () => {
+      write_file("a", "a\nb\n")
+      expect run_command("a") == CommandResult { stdout: "a:1-2: ASCII, bytes 0-3\n" }
+    },
+  )
 }
