@@ -10,6 +10,9 @@
   that's "unknown". Those at the top of a file belong to the first stretch.
 - **Does a lone CR end a line?** For now it does, as in files from an old Mac. Tools that count only
   LF give other line numbers for such a file, and the same byte offsets.
+- **Is the limit `may read args` in package.stet worth its cost?** With 50,000 files it takes about a
+  fifth of the time and a third of the memory. It's kept, since without it the program could read any
+  file.
 
 ## Rules that must always hold
 1. A line is never assigned an encoding in which it's invalid.
@@ -25,5 +28,8 @@
 - If two encodings fit equally well, the one whose name sorts first is chosen. If changing encoding
   and staying fit equally well, a line takes the encoding of the line after it.
 - Neither ASCII lines nor unknown lines separate neighbors, however many there are.
-- Each file is surveyed by itself, and is read whole into memory.
+- Each file is surveyed by itself, and afresh each time that it's named. If it can't be read to its
+  end, it gets an error and no report.
+- Reports and errors come in the order of the command line, though a file may be read before the
+  reports ahead of it are printed. Standard input and pipes are only read in their turn.
 - A byte-order mark in a surveyed file is a character like any other.
