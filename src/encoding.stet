@@ -1,4 +1,5 @@
 // An encoding: its ranges, and how often each byte appears in its sample.
+import ./model { are_permitted, char_start }
 import ./ranges { Ranges, first_non_ascii }
 
 // How unlikely some bytes are in an encoding. A byte that's half as frequent costs one bit more.
@@ -41,6 +42,9 @@ pub fn Encoding.learn(name: Str, take ranges: Ranges, sample: [u8]) -> Encoding 
 fn decode(ranges: Ranges, text: [u8], visit: fn(Role, u8)) -> Size {
   var at: Size = 0, role = Role.first
   while at < text.size {
+    invariant at <= text.size and char_start(ranges, text, at) == at
+    invariant are_permitted(ranges, text, 0, at)
+
     size = ranges.char_size(text, at) else break
     visit(role, text[at])
     for byte in text[at + 1..at + size] { visit(:following, byte) }
@@ -68,6 +72,10 @@ pub fn Encoding.cost(self, role: Role, byte: u8) -> u8 { @costs[Int(role)][byte]
 
 // Decodes a line a character at a time. Returns its cost, or none if it's invalid.
 pub fn Encoding.weigh(self, line: [u8]) -> Cost? {
+  claim (result is not none)
+    == (are_permitted(@ranges, line, 0, line.size)
+      and char_start(@ranges, line, line.size) == line.size)
+
   var total: Cost = 0
   end = decode(@ranges, line, (role, byte) => { total += @cost(role, byte) })
   if end == line.size { total } else { none }

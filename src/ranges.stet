@@ -7,6 +7,7 @@
 //     81-9F,E0-FC  40-7E,80-FC   # two bytes
 //
 // ASCII isn't listed, since it's the same in every encoding.
+import ./model { are_permitted, char_start }
 
 pub const first_non_ascii: u8 = 0x80
 
@@ -17,6 +18,13 @@ pub type Ranges {
   // For each first byte, what has to follow it, or none if no character begins with it.
   pub readonly following: [List<ByteSet>?; 256],
 }
+  // An ASCII byte is a whole character, and no character goes past the end of a line.
+  claim every byte in 0..first_non_ascii { @following[byte] is some(sets) and sets.is_empty() }
+  claim every form in @following {
+    if form is some(sets) {
+      every set in sets { not set['\n'] and not set['\r'] }
+    }
+  }
 
 pub table Mistake  | message: Str {
   bad_range        | "expected hexadecimal bytes or ranges, such as 40-7E,80-FC"
@@ -81,6 +89,18 @@ pub fn Ranges.char_size(self, text: [u8], at: Size) -> Size? {
     @following[text[at]] is some(sets) and size == 1 + sets.size and size <= text.size - at
   }
 
+  // Where a character begins, it's read just if its bytes are all there and permitted.
+  claim if char_start(self, text, at) == at {
+    match result {
+      some(size) => are_permitted(self, text, at, at + size)
+        and char_start(self, text, at + size) == at + size
+        and every p in at..at + size { char_start(self, text, p) == at }
+      none => not are_permitted(self, text, at, text.size)
+        or char_start(self, text, text.size) < text.size
+    }
+  }
+
+  proof if char_start(self, text, at) == at { model.reads_char(self, text, at) }
   following = try @following[text[at]]
   if following.size >= text.size - at { return none }
   for i, set in following {
