@@ -10,7 +10,7 @@ import ./buffer { Chunk }
 import ./encoding { Cost, Encoding }
 import ./lines { Lines }
 import ./ranges { first_non_ascii }
-import ./shape { Half, Row, Shape, Window, bits_through_first, each_bit, has_bit, mask_of }
+import ./shape { Half, Masks, Row, Shape, Window, bits_through_first, each_bit, is_set, mask_of }
 
 pub const batch_size = 64
 const bank_size = 3
@@ -60,6 +60,17 @@ data Marks {
   unusual: Column = [0; batch_size],
   endings: Column = [0; batch_size],
   backslashes: Column = [0; batch_size],
+}
+
+// Line i's masks in encoding j of the bank.
+inline fn Marks.of_line(self, i: Size, j: Size) -> Masks {
+  Masks {
+    pairs: @pairs[j][i],
+    triples: @triples[j][i],
+    may_follows: @may_follows[j][i],
+    endings: @endings[i],
+    unusual: @unusual[i],
+  }
 }
 
 // What's known of the lines in one encoding. Bit i of each u64 is about line i.
@@ -147,13 +158,11 @@ simd fn Finding.split(edit self, marks: Marks, j: Size, count: Size) {
     var stops = [u64(0); lanes], unusual_stops = [u64(0); lanes], false_ones = [u64(0); lanes]
     for k in 0..lanes {
       i = at + k
-      (following, all_stops) =
-        shape.split(marks.pairs[j][i], marks.triples[j][i], marks.may_follows[j][i])
-      in_line = bits_through_first(marks.endings[i])
-      @following[i] = following
-      stops[k] = all_stops & in_line
-      unusual_stops[k] = stops[k] & bits_through_first(stops[k]) & marks.unusual[i] & ~following
-      false_ones[k] = marks.backslashes[i] & following & in_line
+      found = marks.of_line(i, j).split()
+      @following[i] = found.following
+      stops[k] = found.stops
+      unusual_stops[k] = found.unusual_stop
+      false_ones[k] = marks.backslashes[i] & found.following & bits_through_first(found.endings)
     }
 
     clear |= u64(masks.bitmask_x16(k => stops[k] == 0)) <<% at
@@ -183,7 +192,7 @@ simd fn Finding.walk_long(edit self, encoding: Shape, text: [u8], firsts: [Size]
   each_bit(@long, i => {
     done = shape.last_start(@following[i])
     var is_after_single =
-      has_bit(~@following[i], done - 1) & (text[firsts[i] + done - 1] >= first_non_ascii)
+      is_set(~@following[i], done - 1) & (text[firsts[i] + done - 1] >= first_non_ascii)
     var false_ones: u64 = 0, total: Cost = 0
     validity = encoding.walk(text, firsts[i] + done, (window, row) => {
       false_ones |= shape.backslashes_in(row) & window.following & window.inside
@@ -225,14 +234,14 @@ simd fn Finding.weigh(
 // makes no difference, and is given as 0.
 pub fn Batch.costs(self, i: masks.Lane64, edit costs: [Cost?]) {
   for index, finding in @findings {
-    cost = if has_bit(@doubtful, i) { finding.costs[i] } else { 0 }
-    costs[index] = if has_bit(finding.valid, i) { cost } else { none }
+    cost = if is_set(@doubtful, i) { finding.costs[i] } else { 0 }
+    costs[index] = if is_set(finding.valid, i) { cost } else { none }
   }
 }
 
 // The first encoding in which line i is valid.
 pub inline fn Batch.first_valid(self, i: masks.Lane64) -> Size? {
-  @findings.find_where(finding => has_bit(finding.valid, i))
+  @findings.find_where(finding => is_set(finding.valid, i))
 }
 
 // The lines that are valid in this encoding, and cost more in every other that they're valid in.
@@ -261,7 +270,7 @@ pub inline fn Batch.each_false_backslash(
   visit: fn(FalseBackslash),
 ) {
   finding = @findings[encoding]
-  if has_bit(finding.unusual, i) {
+  if is_set(finding.unusual, i) {
     for found in backslashes.find(matcher.encodings[encoding].ranges, text[first..end]) {
       visit(FalseBackslash {
         at: first + found.at,
@@ -269,7 +278,7 @@ pub inline fn Batch.each_false_backslash(
         char_end: first + found.char_end,
       })
     }
-  } else if has_bit(finding.long, i) {
+  } else if is_set(finding.long, i) {
     _ = matcher.shapes[encoding].walk(text, first, (window, row) => {
       window.each_false_backslash(shape.backslashes_in(row), visit)
     })

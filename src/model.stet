@@ -66,7 +66,16 @@ pub spec fn is_valid(ranges: Ranges, text: [u8], at: Int) -> Bool {
   are_permitted(ranges, text, line_start(text, at), line_end(text, at))
 }
 
+// The same, for the rest of its line.
+pub spec fn is_valid_from(ranges: Ranges, text: [u8], at: Int) -> Bool {
+  are_permitted(ranges, text, at, line_end(text, at))
+}
+
 // Whether it has a backslash's value, but is part of a character that began before it.
 pub spec fn is_false_backslash(ranges: Ranges, text: [u8], at: Int) -> Bool {
   0 <= at < text.size and text[at] == '\\' and char_start(ranges, text, at) < at
+}
+
+pub spec fn has_no_false_backslash(ranges: Ranges, text: [u8], from: Int, to: Int) -> Bool {
+  every at in from..to { not is_false_backslash(ranges, text, at) }
 }

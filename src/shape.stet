@@ -3,9 +3,13 @@
 // That works for an encoding's usual characters: singles, and pairs and triples whose following
 // bytes all come from one set. In the supplied encodings, that leaves out EUC-JP's 8E and 8F, and
 // UTF-8's E0, ED and F0 to F4. A line that has an unusual character goes to the plain decoder.
+part proofs/shape
+
 import masks
 import ./backslashes { FalseBackslash }
 import ./encoding { Cost, Encoding, Role }
+import ./model { are_permitted, char_start, is_break, is_permitted, line_end }
+import ./model { has_no_false_backslash, is_false_backslash, is_valid_from }
 import ./ranges { ByteSet, Ranges, first_non_ascii }
 
 pub const window_size = 64
@@ -30,7 +34,35 @@ pub type Shape {
   following_costs: Half,
 }
 
+pub spec fn Shape.flags(self, byte: u8) -> u8 {
+  if byte < 128 { @ascii_flags[byte] } else { @other_flags[byte - 128] }
+}
+
+pub spec fn Shape.has(self, byte: u8, flag: u8) -> Bool { (@flags(byte) & flag) != 0 }
+
+// Whether the flags tell the truth about these ranges.
+pub spec fn Shape.fits(self, ranges: Ranges) -> Bool {
+  opaque
+  every byte: u8 {
+    @has(byte, ends_line) == is_break(byte)
+      and not (is_break(byte) and @has(byte, may_follow))
+      and (byte >= 128 or not (@has(byte, pair) or @has(byte, triple) or @has(byte, unusual)))
+      and if @has(byte, pair) and @has(byte, triple) {
+        @has(byte, unusual) or ranges.following[byte] is none
+      } else {
+        ranges.following[byte] is some(sets)
+          and sets.size == Int(@has(byte, pair)) + 2 * Int(@has(byte, triple))
+          and not (@has(byte, triple) and @has(byte, may_follow))
+          and every set in sets {
+            every later: u8 { set[later] == @has(later, may_follow) }
+          }
+      }
+  }
+}
+
 pub fn Shape.of(encoding: Encoding) -> Shape {
+  claim result.fits(encoding.ranges)
+
   usual = usual_set(encoding.ranges)
   Shape {
     ascii_flags: half(0, byte => flags_of(byte, encoding.ranges, usual)),
@@ -42,6 +74,9 @@ pub fn Shape.of(encoding: Encoding) -> Shape {
 }
 
 pub fn half(from: u8, value_of: fn(u8) -> u8) -> Half {
+  require from <= 128
+  claim every i in u8(0)..128 { result[i] == value_of(from + i) }
+
   var values: Half = [0; 128]
   for i in u8(0)..128 { values[i] = value_of(from + i) }
   values
@@ -53,6 +88,8 @@ fn costs_of(encoding: Encoding, role: Role) -> Half {
 
 // Returns the set that follows the most first bytes.
 fn usual_set(ranges: Ranges) -> ByteSet {
+  claim not result['\n'] and not result['\r']
+
   var sets = List<ByteSet>(), counts = List<Size>()
   for form in ranges.following {
     set = (form else continue).first() else continue
@@ -68,6 +105,18 @@ fn usual_set(ranges: Ranges) -> ByteSet {
 }
 
 fn flags_of(byte: u8, ranges: Ranges, usual: ByteSet) -> u8 {
+  claim ((result & may_follow) != 0) == usual[byte]
+  claim ((result & ends_line) != 0) == (is_break(byte) and not usual[byte])
+  claim byte >= 128 or (result & (pair | triple | unusual)) == 0
+  claim if (result & pair) != 0 and (result & triple) != 0 {
+    (result & unusual) != 0 or ranges.following[byte] is none
+  } else {
+    ranges.following[byte] is some(sets)
+      and sets.size == Int((result & pair) != 0) + 2 * Int((result & triple) != 0)
+      and not ((result & triple) != 0 and usual[byte])
+      and every set in sets { set == usual }
+  }
+
   as_later: u8 = if usual[byte] { may_follow } else if byte is '\n' | '\r' { ends_line } else { 0 }
   following = ranges.following[byte] else return as_later | pair | triple
 
@@ -83,10 +132,77 @@ fn flags_of(byte: u8, ranges: Ranges, usual: ByteSet) -> u8 {
 
 const odd_bits: u64 = 0xaaaa_aaaa_aaaa_aaaa
 
-// Takes the masks of three flags, in a window that begins with a character. Returns the masks of
-// the following bytes, and of the stops: the bytes that no usual character explains. Both are right
-// only as far as the first stop.
-pub inline fn split(pairs: u64, triples: u64, may_follows: u64) -> (u64, u64) {
+// The mask of each flag in a window that begins with a character.
+pub data Masks { pairs: u64, triples: u64, may_follows: u64, endings: u64, unusual: u64 }
+
+// `unusual` may have extra bits, which only send more lines to the plain decoder.
+pub spec fn Masks.are_of(self, shape: Shape, text: [u8], at: Int) -> Bool {
+  0 <= at <= text.size - window_size and every k in 0..window_size {
+    has_bit(@pairs, k) == shape.has(text[at + k], pair)
+      and has_bit(@triples, k) == shape.has(text[at + k], triple)
+      and has_bit(@may_follows, k) == shape.has(text[at + k], may_follow)
+      and has_bit(@endings, k) == shape.has(text[at + k], ends_line)
+      and (has_bit(@unusual, k) or not shape.has(text[at + k], unusual))
+  }
+}
+
+// The stops are the line's bytes that no usual character explains. The masks are right only as far
+// as the first of them, which is also in `unusual_stop` if it begins an unusual character.
+pub data Split { following: u64, stops: u64, unusual_stop: u64, endings: u64 }
+
+pub inline fn Masks.split(self) -> Split {
+  (following, all_stops) = split(@pairs, @triples, @may_follows)
+  stops = all_stops & bits_through_first(@endings)
+  unusual_stop = stops & bits_through_first(stops) & @unusual & ~following
+  Split { following, stops, unusual_stop, endings: @endings }
+}
+
+// How many bytes a window with no stop accounts for.
+pub spec fn Split.size(self) -> Int {
+  if @endings != 0 { masks.first_set_bit(@endings) + 1 } else { last_start(@following) }
+}
+
+// Whether it tells the truth about the line, from the character at `at`.
+pub spec fn Split.is_right(self, ranges: Ranges, text: [u8], at: Int) -> Bool {
+  spec end = at + @size()
+  0 <= at <= text.size - window_size
+    and if @stops != 0 {
+      @unusual_stop != 0 or not is_valid_from(ranges, text, at)
+    } else {
+      @unusual_stop == 0
+        and at < end <= at + window_size
+        and end <= line_end(text, at)
+        and are_permitted(ranges, text, at, end)
+        and char_start(ranges, text, end) == end
+        and (every k in 0..@size() {
+          has_bit(@following, k) == (char_start(ranges, text, at + k) < at + k)
+        })
+        and if @endings != 0 {
+          is_valid_from(ranges, text, at)
+            and has_no_false_backslash(ranges, text, end, line_end(text, at))
+        } else {
+          end < line_end(text, at) and line_end(text, end) == line_end(text, at)
+        }
+    }
+}
+
+pub inline fn Shape.split(self, row: Row) -> Split { @masks(row).split() }
+
+inline fn Shape.masks(self, row: Row) -> Masks {
+  claim result.are_of(self, row, 0)
+
+  flags = look_up(row, @ascii_flags, @other_flags)
+  Masks {
+    pairs: mask_of(flags, pair),
+    triples: mask_of(flags, triple),
+    may_follows: mask_of(flags, may_follow),
+    endings: mask_of(flags, ends_line),
+    unusual: mask_of(flags, unusual),
+  }
+}
+
+// Returns the masks of the following bytes and of the stops, as if the line didn't end.
+inline fn split(pairs: u64, triples: u64, may_follows: u64) -> (u64, u64) {
   only_triples = triples & ~pairs
   in_triples = (only_triples <<% 1) | (only_triples <<% 2)
 
@@ -104,6 +220,8 @@ pub inline fn bits_through_first(mask: u64) -> u64 { mask ^ (mask -% 1) }
 pub inline fn last_start(following: u64) -> Size { (~following >> 1).bit_width() }
 
 pub inline fn load(text: [u8], at: Size) -> Row {
+  claim at + window_size <= text.size and every k in 0..window_size { result[k] == text[at + k] }
+
   bytes = text[at..at + window_size]
   var row: Row = [0; window_size]
   for k in 0..window_size { row[k] = bytes[k] }
@@ -111,6 +229,10 @@ pub inline fn load(text: [u8], at: Size) -> Row {
 }
 
 pub inline fn look_up(row: Row, for_ascii: Half, for_others: Half) -> Row {
+  claim every k, byte in row {
+    result[k] == if byte < 128 { for_ascii[byte] } else { for_others[byte - 128] }
+  }
+
   signed = as_signed(row)
   var found: Row = [0; window_size]
   for k in 0..window_size {
@@ -123,6 +245,10 @@ pub inline fn look_up(row: Row, for_ascii: Half, for_others: Half) -> Row {
 
 // Gives 0 for ASCII.
 pub inline fn look_up_others(row: Row, for_others: Half) -> Row {
+  claim every k, byte in row {
+    result[k] == if byte < 128 { 0 } else { for_others[byte - 128] }
+  }
+
   signed = as_signed(row)
   var found: Row = [0; window_size]
   for k in 0..window_size {
@@ -135,6 +261,8 @@ pub inline fn look_up_others(row: Row, for_others: Half) -> Row {
 // On x86, a test of signs doesn't compete with lookups and other tests, which all need the same
 // unit.
 inline fn as_signed(row: Row) -> [i8; window_size] {
+  claim every k, byte in row { (result[k] < 0) == (byte >= 128) }
+
   var signed = [i8(0); window_size]
   for k in 0..window_size { signed[k] = i8.wrap(row[k]) }
   signed
@@ -142,17 +270,23 @@ inline fn as_signed(row: Row) -> [i8; window_size] {
 
 // The mask of each byte's top bit.
 pub inline fn top_bits(row: Row) -> u64 {
+  claim every k in 0..window_size { has_bit(result, k) == (row[k] >= 128) }
+
   signed = as_signed(row)
   masks.bitmask_x64(k => signed[k] < 0)
 }
 
 pub inline fn doubled(row: Row) -> Row {
+  claim every k in 0..window_size { result[k] == row[k] +% row[k] }
+
   var twice: Row = [0; window_size]
   for k in 0..window_size { twice[k] = row[k] +% row[k] }
   twice
 }
 
 pub inline fn mask_of(flags: Row, flag: u8) -> u64 {
+  claim every k in 0..window_size { has_bit(result, k) == ((flags[k] & flag) != 0) }
+
   masks.bitmask_x64(k => (flags[k] & flag) != 0)
 }
 
@@ -185,19 +319,14 @@ pub inline fn Shape.walk(self, text: [u8], from: Size, visit: fn(Window, Row)) -
   var at = from
   loop {
     row = load(text, at)
-    flags = look_up(row, @ascii_flags, @other_flags)
-    (following, stops) =
-      split(mask_of(flags, pair), mask_of(flags, triple), mask_of(flags, may_follow))
-    endings = mask_of(flags, ends_line)
-    in_line = bits_through_first(endings)
-    if (stops & in_line) != 0 {
-      is_unusual = (mask_of(flags, unusual) & ~following & stops & bits_through_first(stops)) != 0
-      return if is_unusual { :has_unusual } else { :invalid }
+    found = @split(row)
+    if found.stops != 0 {
+      return if found.unusual_stop != 0 { :has_unusual } else { :invalid }
     }
 
-    visit(Window.of(at, following, endings), row)
-    if endings != 0 { return :valid }
-    at += last_start(following)
+    visit(Window.of(at, found.following, found.endings), row)
+    if found.endings != 0 { return :valid }
+    at += last_start(found.following)
   }
 }
 
@@ -211,9 +340,9 @@ pub inline fn Shape.weigh(self, window: Window, row: Row, is_after_single: Bool)
   var costs: Row = [0; window_size]
   for k in 0..window_size {
     i = Int(row[k] & 127)
-    as_first = if has_bit(after_firsts, k) { @after_single_costs[i] } else { @first_costs[i] }
-    cost = if has_bit(window.following, k) { @following_costs[i] } else { as_first }
-    costs[k] = if has_bit(charged, k) { cost } else { 0 }
+    as_first = if is_set(after_firsts, k) { @after_single_costs[i] } else { @first_costs[i] }
+    cost = if is_set(window.following, k) { @following_costs[i] } else { as_first }
+    costs[k] = if is_set(charged, k) { cost } else { 0 }
   }
 
   var total: u64 = 0
@@ -221,7 +350,7 @@ pub inline fn Shape.weigh(self, window: Window, row: Row, is_after_single: Bool)
   (Int(total), firsts > window.inside >> 1)
 }
 
-pub inline fn has_bit(mask: u64, k: masks.Lane64) -> Bool { ((mask >> k) & 1) != 0 }
+pub inline fn is_set(mask: u64, k: masks.Lane64) -> Bool { ((mask >> k) & 1) != 0 }
 
 pub inline fn each_bit(mask: u64, visit: fn(masks.Lane64)) {
   var rest = mask

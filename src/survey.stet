@@ -10,7 +10,7 @@ import ./encoding { Cost }
 import ./ledger { Ledger }
 import ./lines { Lines, bits_below }
 import ./matcher { Batch, Matcher, batch_size, first_lines }
-import ./shape { bits_through_first, each_bit, has_bit }
+import ./shape { bits_through_first, each_bit, is_set }
 import ./stretches { Layout, Place, Run, Stretch }
 import ./warnings { Backslash, Problem, Warnings }
 
@@ -199,7 +199,7 @@ simd fn Tested.add_to(self, edit ledger: Ledger, wanted: u64, edit costs: [Cost?
   var rest = wanted
   while rest != 0 {
     i = masks.first_set_bit(rest)
-    likely = if has_bit(@batch.doubtful, i) { ledger.favorite() } else { @batch.first_valid(i) }
+    likely = if is_set(@batch.doubtful, i) { ledger.favorite() } else { @batch.first_valid(i) }
     others = rest & ~(likely.map(encoding => @batch.cheapest_in(encoding)) else 0)
     settled = rest & ~others & bits_through_first(others)
     if likely is some(encoding) and settled != 0 {

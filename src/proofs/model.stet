@@ -55,3 +55,22 @@ spec fn is_char(ranges: Ranges, text: [u8], start: Int) -> Bool {
     and start + sets.size < text.size
     and every i, set in sets { set[text[start + 1 + i]] }
 }
+
+// Two offsets with no ending between them are in the same line.
+pub proof fn same_line(text: [u8], a: Int, b: Int) {
+  require 0 <= a <= b < text.size, every at in a..b { not is_ending(text, at) }
+  claim line_start(text, a) == line_start(text, b), line_end(text, a) == line_end(text, b)
+}
+
+// After a line's first CR or LF there's at most an LF, which is a valid character.
+pub proof fn ends_at_break(ranges: Ranges, text: [u8], from: Int, to: Int) {
+  require 0 <= from <= to < text.size,
+    is_break(text[to]),
+    every at in from..to { not is_break(text[at]) }
+  claim to < line_end(text, from), char_start(ranges, text, to + 1) == to + 1
+  claim are_permitted(ranges, text, to + 1, line_end(text, from))
+  claim has_no_false_backslash(ranges, text, to + 1, line_end(text, from))
+
+  same_line(text, from, to)
+  prove line_end(text, to) == to + 1 or (line_end(text, to) == to + 2 and text[to + 1] == '\n')
+}
