@@ -1,5 +1,7 @@
 // Encodings and files for the tests: real ones, and generated ones.
 import sim
+import system
+import ./buffer { Buffer, Chunk }
 import ./encoding { Encoding }
 import ./ranges { Ranges }
 
@@ -135,4 +137,15 @@ pub fn read(text: [u8], edit at: Size, edit into: [u8], limit: Size = 1 << 20) -
   into[..piece.size].copy_from(piece)
   at += piece.size
   piece.size
+}
+
+// Visits the text's chunks, and returns the offset that reading reached.
+pub fn each_chunk(text: [u8], read_size: Size, limit: Size, visit: fn(Chunk)) -> Size {
+  var buffer = Buffer(read_size), at: Size = 0
+  while not buffer.is_done() {
+    buffer.advance(system.no_limit, (edit into) => read(text, edit at, edit into, limit))
+    if buffer.chunk().size > 0 { visit(buffer.chunk()) }
+  }
+
+  buffer.reached()
 }

@@ -1,4 +1,3 @@
-import ./buffer { Buffer }
 import ./inputs
 
 data Line { number: Size, start: Size, first_non_ascii: Size, end: Size }
@@ -7,25 +6,20 @@ data Layout { size: Size, line_count: Size, non_ascii: List<Line> }
 // Asks for everything about each line that's found.
 fn find(text: [u8]) -> Layout {
   var layout = Layout { size: text.size, line_count: 0, non_ascii: [] }
-  var buffer = Buffer(700), lines = Lines(), at: Size = 0
-  _ = buffer.each_chunk(
-    0,
-    (edit into) => inputs.read(text, edit at, edit into),
-    chunk => {
-      lines.find(chunk)
-      for first in lines.firsts() {
-        layout.non_ascii.push(Line {
-          number: layout.line_count + lines.count_before(first) + 1,
-          start: chunk.offset + lines.start_of(first),
-          first_non_ascii: chunk.offset + first,
-          end: min(chunk.offset + lines.end_of(first), text.size),
-        })
-      }
+  var lines = Lines()
+  _ = inputs.each_chunk(text, 700, 1 << 20, chunk => {
+    lines.find(chunk)
+    for first in lines.firsts() {
+      layout.non_ascii.push(Line {
+        number: layout.line_count + lines.count_before(first) + 1,
+        start: chunk.offset + lines.start_of(first),
+        first_non_ascii: chunk.offset + first,
+        end: min(chunk.offset + lines.end_of(first), text.size),
+      })
+    }
 
-      layout.line_count += lines.count_before(chunk.size)
-      true
-    },
-  )
+    layout.line_count += lines.count_before(chunk.size)
+  })
 
   layout
 }

@@ -1,5 +1,4 @@
 import sim
-import ./buffer { Buffer }
 import ./inputs { Form, any_encodings, any_valid_text, encoding_of }
 
 // A plain decoder that shares nothing with the program.
@@ -16,27 +15,21 @@ fn begins_with(line: [u8], form: Form) -> Bool {
 // Tests the lines, and returns each one's costs.
 fn costs_of(matcher: Matcher, all_lines: [List<u8>]) -> List<List<Cost?>> {
   text = all_lines.flat_map(line => line + ['\n'])
-  var buffer = Buffer(1 << 16), lines = Lines(), batch = Batch(matcher), at: Size = 0
+  var lines = Lines(), batch = Batch(matcher)
   var found = List<List<Cost?>>()
-  _ = buffer.each_chunk(
-    0,
-    (edit into) => inputs.read(text, edit at, edit into),
-    chunk => {
-      lines.find(chunk)
+  _ = inputs.each_chunk(text, 1 << 16, 1 << 20, chunk => {
+    lines.find(chunk)
 
-      // With several batches, the lines of one mustn't show through in the next.
-      for firsts in lines.firsts().chunks(sim.one_of([7, batch_size])) {
-        batch.test(matcher, chunk, lines, firsts)
-        for i in 0..firsts.size {
-          var costs: List<Cost?> = List.filled(matcher.encodings.size, some(12_345))
-          batch.costs(i, edit costs)
-          found.push(costs)
-        }
+    // With several batches, the lines of one mustn't show through in the next.
+    for firsts in lines.firsts().chunks(sim.one_of([7, batch_size])) {
+      batch.test(matcher, chunk, lines, firsts)
+      for i in 0..firsts.size {
+        var costs: List<Cost?> = List.filled(matcher.encodings.size, some(12_345))
+        batch.costs(i, edit costs)
+        found.push(costs)
       }
-
-      true
-    },
-  )
+    }
+  })
 
   found
 }

@@ -6,6 +6,17 @@ part proofs/model
 
 import ./ranges { Ranges }
 
+// A parameter that names a file's bytes, for a function's claims to speak of. They're proved
+// whatever it is, so only a caller that has claims of its own needs to pass one.
+pub type File = ProofOnly<List<u8>>
+
+pub fn any_file() -> File { proof_only([]) }
+
+// A file's text. Its last line has an ending, even if the file stops short of one.
+pub spec fn with_ending(file: [u8]) -> [u8] {
+  if file.size == 0 or file[file.size - 1] == '\n' { file } else { file + ['\n'] }
+}
+
 pub spec fn is_break(byte: u8) -> Bool { byte == '\n' or byte == '\r' }
 
 // Whether it's the last byte of a line ending, which is LF, CR LF or CR.

@@ -100,14 +100,10 @@ pub fn Surveyor.survey_part<E>(
 ) -> Part {
   require start < end
 
-  var at = read_from(start), has_line_start = start == 0
+  var at = read_from(start)
   @scan(matcher, start, end, (edit into) => {
-    // A part that's all inside one line is empty, however long that line is.
-    if at >= end and not has_line_start { return 0 }
-
     wanted = min(into.size, max(end + look_ahead - at, at - end))
     count = read(at, edit into[..wanted])
-    has_line_start = has_line_start or into[..count].has('\n') or into[..count].has('\r')
     at += count
     count
   })
@@ -129,7 +125,16 @@ fn Surveyor.scan<E>(
 
   // The part's lines before the chunk. It's negative if the part begins inside the chunk.
   var line_count = 0
-  reached = @buffer.each_chunk(read_from(start), read, chunk => {
+  @buffer.restart(read_from(start))
+
+  // A part that's all inside one line is empty, however long that line is.
+  var limit = if start == 0 { system.no_limit } else { end }
+  while last_cut is none and not @buffer.is_done() {
+    @buffer.advance(limit, read)
+    limit = system.no_limit
+    chunk = @buffer.chunk()
+    if chunk.size == 0 { break }
+
     @lines.find(chunk)
     for firsts in @lines.firsts().chunks(batch_size) {
       @batch.test(matcher, chunk, @lines, firsts)
@@ -156,18 +161,21 @@ fn Surveyor.scan<E>(
         line_count += @lines.count_before(firsts[i])
         last_cut = found.start_of(i)
         next = @batch.first_valid(i)
-        return false
+        break
       }
 
       found.add_to(edit ledger, wanted, edit costs)
     }
 
-    if first_cut is not none { line_count += @lines.count_before(chunk.size) }
-    first_cut is not none or chunk.offset + chunk.size < end
-  })
+    if first_cut is none {
+      if chunk.offset + chunk.size >= end { break }
+    } else if last_cut is none {
+      line_count += @lines.count_before(chunk.size)
+    }
+  }
 
   (runs, found_warnings) = ledger.finish(next)
-  part_end = last_cut else reached
+  part_end = last_cut else @buffer.reached()
   Part { start: first_cut else part_end, end: part_end, line_count, runs, warnings: found_warnings }
 }
 

@@ -163,3 +163,15 @@ test "parts of a file that changed between them are found not to meet" {
   expect parts.map(part => (part.start, part.end)) == [(0, 5), (10, 15)]
   expect not cover(parts, 15)
 }
+
+test "a part that's inside one long line reads little of it" {
+  text = List.filled(100_000, u8(0xb1))
+  var surveyor = Surveyor(japanese), at: Size = 999
+  part = surveyor.survey_part(
+    japanese,
+    1000,
+    2000,
+    (_, edit into) => inputs.read(text, edit at, edit into),
+  )
+  expect part.start == part.end and at <= 2000 + look_ahead
+}
