@@ -45,6 +45,22 @@ pub spec fn line_end(text: [u8], at: Int) -> Int {
   if is_ending(text, at) { at + 1 } else { line_end(text, at + 1) }
 }
 
+// How many lines end before it.
+pub spec fn lines_before(text: [u8], at: Int) -> Int {
+  claim 0 <= result <= max(at, 0)
+
+  if at <= 0 { 0 } else { lines_before(text, at - 1) + Int(is_ending(text, at - 1)) }
+}
+
+pub spec fn is_ascii(text: [u8], from: Int, to: Int) -> Bool {
+  0 <= from and to <= text.size and every at in from..to { text[at] < 128 }
+}
+
+// Whether it's the first byte of its line that isn't ASCII.
+pub spec fn is_first(text: [u8], at: Int) -> Bool {
+  0 <= at < text.size and text[at] >= 128 and is_ascii(text, line_start(text, at), at)
+}
+
 // Where its character begins, if each one in the line is as long as its first byte says.
 pub spec fn char_start(ranges: Ranges, text: [u8], at: Int) -> Int {
   require 0 <= at <= text.size

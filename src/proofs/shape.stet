@@ -25,7 +25,7 @@ spec fn is_called_for(pairs: u64, triples: u64, following: u64, k: Int) -> Bool 
     or (not has_bit(following, k - 2) and has_bit(triples, k - 2))
 }
 
-proof fn has_no_bits(mask: u64) {
+pub proof fn has_no_bits(mask: u64) {
   require every k in 0..64 { not has_bit(mask, k) }
   claim mask == 0
 
