@@ -244,7 +244,7 @@ pub inline fn Lines.start_of(self, at: Size) -> Size {
 // The offset just past the ending of the line that has this offset.
 pub inline fn Lines.end_of(self, at: Size) -> Size {
   require at < @size
-  claim result == line_end(@text, at), result <= @size
+  claim result == line_end(@text, at), result <= @size, is_ending(@text, result - 1)
 
   proof keeps_bits(@blocks[at / block_size].endings, at % block_size)
   var block = at / block_size, endings = @blocks[block].endings & ~bits_below(at % block_size)

@@ -4,12 +4,17 @@
 // masks in all three. The masks are then split into characters with a line in each lane of a
 // vector. That answers for most lines. Those that are long or have an unusual character are
 // finished singly.
+part proofs/matcher
+
 import masks
 import ./backslashes { FalseBackslash }
 import ./buffer { Chunk }
 import ./encoding { Cost, Encoding }
 import ./lines { Lines }
-import ./ranges { first_non_ascii }
+import ./model { are_permitted, char_start, has_no_false_backslash, is_break, is_first, is_valid }
+import ./model { is_valid_from, line_end, line_start }
+import ./ranges { Ranges, first_non_ascii }
+import ./shape { take_first }
 import ./shape { Half, Masks, Row, Shape, Window, bits_through_first, each_bit, is_set, mask_of }
 
 pub const batch_size = 64
@@ -24,29 +29,69 @@ const unusual_in_any: u8 = 0x80
 const ends_line: u8 = 0x80 >> bank_size
 
 pub type Matcher { pub readonly encodings: List<Encoding>, shapes: List<Shape>, banks: List<Bank> }
+  claim @shapes.size == @encodings.size, @shapes.size <= @banks.size * bank_size
+  claim every index, each in @shapes {
+    each.fits(@encodings[index].ranges) and @banks[index / bank_size].holds(each, index % bank_size)
+  }
 
 pub fn Matcher.new(take encodings: List<Encoding>) -> Matcher {
+  claim result.encodings == encodings
+
   shapes = encodings.map(encoding => Shape.of(encoding))
-  banks = shapes.chunks(bank_size).map(group => Bank.of(group))
+  var banks = List<Bank>()
+  while banks.size * bank_size < shapes.size {
+    invariant every index in 0..min(banks.size * bank_size, shapes.size) {
+      banks[index / bank_size].holds(shapes[index], index % bank_size)
+    }
+
+    from = banks.size * bank_size
+    group = shapes[from..min(from + bank_size, shapes.size)]
+    prove every j, each in group { marks_breaks(each) } by {
+      unfold each.fits(encodings[from + j].ranges)
+    }
+
+    banks.push(Bank.of(group))
+  }
+
   Matcher { encodings, shapes, banks }
 }
 
 fn Bank.of(shapes: [Shape]) -> Bank {
-  var bank = Bank { firsts: [0; 128], ascii_laters: [0; 128], other_laters: [0; 128] }
-  for j, each in shapes {
-    for i, flags in each.other_flags {
-      bank.firsts[i] |= (flags & (shape.pair | shape.triple)) << (2 * j)
-      if (flags & shape.unusual) != 0 { bank.firsts[i] |= unusual_in_any }
-      if (flags & shape.may_follow) != 0 { bank.other_laters[i] |= u8(0x80) >> j }
-    }
+  require shapes.size <= bank_size
+  proved require every each in shapes { marks_breaks(each) }
+  claim every j, each in shapes { result.holds(each, j) }
 
-    for i, flags in each.ascii_flags {
-      if (flags & shape.may_follow) != 0 { bank.ascii_laters[i] |= u8(0x80) >> j }
-      if (flags & shape.ends_line) != 0 { bank.ascii_laters[i] |= ends_line }
-    }
+  bank = Bank {
+    firsts: shape.half(first_non_ascii, byte => flags_of(shapes, byte).0),
+    ascii_laters: shape.half(0, byte => flags_of(shapes, byte).1),
+    other_laters: shape.half(first_non_ascii, byte => flags_of(shapes, byte).1),
   }
 
+  prove every byte: u8 { bank.as_later(byte) == flags_of(shapes, byte).1 }
+  prove every byte: u8 {
+    byte < 128 or bank.as_first(byte) == flags_of(shapes, byte).0
+  }
+
+  prove every j, each in shapes { bank.holds(each, j) } by { unfold bank.holds(each, j) }
   bank
+}
+
+// Returns a byte's flags as a first byte, and as a later one.
+fn flags_of(shapes: [Shape], byte: u8) -> (u8, u8) {
+  require shapes.size <= bank_size
+  claim never panics
+  claim every j, each in shapes { are_flags(result.0, result.1, each, j, byte) }
+
+  var as_first: u8 = 0, as_later: u8 = if byte is '\n' | '\r' { ends_line } else { 0 }
+  for j in 0..bank_size {
+    if j >= shapes.size { continue }
+    flags = shapes[j].flags(byte)
+    as_first |= (flags & (shape.pair | shape.triple)) << (2 * j)
+    if (flags & shape.unusual) != 0 { as_first |= unusual_in_any }
+    if (flags & shape.may_follow) != 0 { as_later |= u8(0x80) >> j }
+  }
+
+  (as_first, as_later)
 }
 
 // A mask for each line, of the window that begins at its first non-ASCII byte.
@@ -96,65 +141,147 @@ pub fn Batch.new(matcher: Matcher) -> Batch {
   Batch { findings: List.filled(matcher.encodings.size, Finding {}) }
 }
 
+// Whether line i was found to be valid in this encoding.
+pub spec fn Batch.accepts(self, i: Int, encoding: Int) -> Bool {
+  0 <= encoding < @findings.size and has_bit(@findings[encoding].valid, i)
+}
+
+// Whether each line is accepted in just the encodings that it's valid in, and `may_warn` has it
+// wherever it has a false backslash in one of those.
+pub spec fn Batch.is_right(self, encodings: [Encoding], text: [u8], firsts: [Size]) -> Bool {
+  @findings.size == encodings.size and every index, encoding in encodings {
+    every i, first in firsts {
+      @accepts(i, index) == is_valid(encoding.ranges, text, first)
+        and if @accepts(i, index) and not has_bit(@may_warn(index), i) {
+          has_no_false_backslash(encoding.ranges, text, first, line_end(text, first))
+        }
+    }
+  }
+}
+
 // `firsts` has the offset of each line's first non-ASCII byte. The ASCII before that is valid in
 // every encoding, and costs nothing.
 pub fn Batch.test(edit self, matcher: Matcher, chunk: Chunk, lines: Lines, firsts: [Size]) {
-  require 1 <= firsts.size <= batch_size
+  require 1 <= firsts.size <= batch_size, @findings.size == matcher.encodings.size
+  proved require lines.text == chunk.bytes, every first in firsts { is_first(chunk.bytes, first) }
+  claim @is_right(matcher.encodings, chunk.bytes, firsts)
 
+  text = chunk.bytes
   @known = 0
   @doubtful = 0
   for index, edit finding in @findings {
-    if index % bank_size == 0 {
-      matcher.banks[index / bank_size].mark(chunk.bytes, firsts, edit @marks)
+    invariant index % bank_size == 0
+      or @marks.are_of(matcher.banks[index / bank_size], text, firsts)
+    invariant every done in 0..index {
+      @findings[done].is_right(matcher.encodings[done].ranges, text, firsts)
     }
+
+    encoding = matcher.encodings[index]
+    bank = matcher.banks[index / bank_size]
+    if index % bank_size == 0 { bank.mark(text, firsts, edit @marks) }
 
     finding.split(@marks, index % bank_size, firsts.size)
+    proof judges_first_windows(
+      finding,
+      @marks,
+      bank,
+      index % bank_size,
+      matcher.shapes[index],
+      encoding.ranges,
+      text,
+      firsts,
+    )
     if finding.long != 0 {
-      finding.walk_long(matcher.shapes[index], chunk.bytes, firsts)
+      finding.walk_long(matcher.shapes[index], encoding.ranges, text, firsts)
     }
 
-    each_bit(finding.unusual, i => {
-      finding.decode(i, matcher.encodings[index], chunk.bytes[firsts[i]..lines.end_of(firsts[i])])
-    })
-
+    if finding.unusual != 0 { finding.decode_unusual(encoding, text, lines, firsts) }
     @doubtful |= @known & finding.valid
     @known |= finding.valid
   }
 
   for index, edit finding in @findings {
+    invariant every each in 0..@findings.size {
+      @findings[each].is_right(matcher.encodings[each].ranges, text, firsts)
+    }
+
     wanted = @doubtful & finding.valid & ~finding.unusual
     if wanted != 0 {
-      finding.weigh(wanted, matcher.shapes[index], chunk.bytes, firsts, @marks.endings)
+      finding.weigh(wanted, matcher.shapes[index], text, firsts, @marks.endings)
     }
+  }
+
+  prove every encoding in matcher.encodings {
+    every first in firsts {
+      is_valid(encoding.ranges, text, first) == is_valid_from(encoding.ranges, text, first)
+    }
+  } by {
+    model.skips_ascii(encoding.ranges, text, first)
   }
 }
 
 simd fn Bank.mark(self, text: [u8], firsts: [Size], edit marks: Marks) {
   require firsts.size <= batch_size
+  claim marks.are_of(self, text, firsts)
 
   for i, first in firsts {
-    row = shape.load(text, first)
-    as_first = shape.look_up_others(row, @firsts)
-    var as_later = shape.look_up(row, @ascii_laters, @other_laters)
-    for j in 0..bank_size {
-      marks.pairs[j][i] = mask_of(as_first, shape.pair << (2 * j))
-      marks.triples[j][i] = mask_of(as_first, shape.triple << (2 * j))
-      marks.may_follows[j][i] = shape.top_bits(as_later)
-      as_later = shape.doubled(as_later)
+    invariant marks.are_of(self, text, firsts[..i])
+
+    @mark_line(text, first, i, edit marks)
+  }
+}
+
+inline fn Bank.mark_line(self, text: [u8], first: Size, i: masks.Lane64, edit marks: Marks) {
+  claim shape.are_backslashes(marks.backslashes[i], text, first)
+  claim every j in 0..bank_size { @gives(marks.of_line(i, j), j, text, first) }
+  claim marks.keep_all_but(i, old marks)
+
+  row = shape.load(text, first)
+  as_first = shape.look_up_others(row, @firsts)
+  var as_later = shape.look_up(row, @ascii_laters, @other_laters)
+  for j in 0..bank_size {
+    invariant marks.keep_all_but(i, old marks)
+    invariant every k in 0..64 { as_later[k] == @as_later(row[k]) <<% j }
+    invariant every done in 0..j {
+      every k in 0..64 {
+        has_bit(marks.pairs[done][i], k) == has_bit(@as_first(row[k]), 2 * done)
+          and has_bit(marks.triples[done][i], k) == has_bit(@as_first(row[k]), 2 * done + 1)
+          and has_bit(marks.may_follows[done][i], k) == has_bit(@as_later(row[k]), 7 - done)
+      }
     }
 
-    marks.unusual[i] = shape.top_bits(as_first)
-    marks.endings[i] = shape.top_bits(as_later)
-    marks.backslashes[i] = shape.backslashes_in(row)
+    proof tests_flags(j)
+    marks.pairs[j][i] = mask_of(as_first, shape.pair << (2 * j))
+    marks.triples[j][i] = mask_of(as_first, shape.triple << (2 * j))
+    marks.may_follows[j][i] = shape.top_bits(as_later)
+    as_later = shape.doubled(as_later)
   }
+
+  marks.unusual[i] = shape.top_bits(as_first)
+  marks.endings[i] = shape.top_bits(as_later)
+  marks.backslashes[i] = shape.backslashes_in(row)
 }
 
 // Answers for each line's first window, in encoding j of the bank.
 simd fn Finding.split(edit self, marks: Marks, j: Size, count: Size) {
   require j < bank_size, 1 <= count <= batch_size
+  claim @is_split_of(marks, j, count)
 
   var clear: u64 = 0, ended: u64 = 0, unusual: u64 = 0, may_warn: u64 = 0
   for at in 0..count by lanes {
+    invariant every i in 0..64 {
+      if i < at {
+        spec found = marks.of_line(i, j).split()
+        @following[i] == found.following
+          and has_bit(clear, i) == (found.stops == 0)
+          and has_bit(ended, i) == (found.endings != 0)
+          and has_bit(unusual, i) == (found.unusual_stop != 0)
+          and has_bit(may_warn, i) == (found.false_backslashes(marks.backslashes[i]) != 0)
+      } else {
+        not has_bit(clear | ended | unusual | may_warn, i)
+      }
+    }
+
     var stops = [u64(0); lanes], unusual_stops = [u64(0); lanes], false_ones = [u64(0); lanes]
     for k in 0..lanes {
       i = at + k
@@ -162,7 +289,7 @@ simd fn Finding.split(edit self, marks: Marks, j: Size, count: Size) {
       @following[i] = found.following
       stops[k] = found.stops
       unusual_stops[k] = found.unusual_stop
-      false_ones[k] = marks.backslashes[i] & found.following & bits_through_first(found.endings)
+      false_ones[k] = found.false_backslashes(marks.backslashes[i])
     }
 
     clear |= u64(masks.bitmask_x16(k => stops[k] == 0)) <<% at
@@ -182,36 +309,64 @@ simd fn Finding.split(edit self, marks: Marks, j: Size, count: Size) {
 // The mask of a batch's first lines.
 pub inline fn first_lines(count: Size) -> u64 {
   require 1 <= count <= batch_size
+  claim every i in 0..batch_size { has_bit(result, i) == (i < count) } by bits
 
   u64.max_value() >> (batch_size - count)
 }
 
 // Goes through what the first window left of each long line. It's weighed on the way, since that
 // takes less than coming back to the lines that turn out to be doubtful.
-simd fn Finding.walk_long(edit self, encoding: Shape, text: [u8], firsts: [Size]) {
-  each_bit(@long, i => {
-    done = shape.last_start(@following[i])
-    var is_after_single =
-      is_set(~@following[i], done - 1) & (text[firsts[i] + done - 1] >= first_non_ascii)
-    var false_ones: u64 = 0, total: Cost = 0
-    validity = encoding.walk(text, firsts[i] + done, (window, row) => {
-      false_ones |= shape.backslashes_in(row) & window.following & window.inside
-      (cost, ends_in_single) = encoding.weigh(window, row, is_after_single)
-      total += cost
-      is_after_single = ends_in_single
-    })
+simd fn Finding.walk_long(edit self, encoding: Shape, ranges: Ranges, text: [u8], firsts: [Size]) {
+  proved require encoding.fits(ranges), @is_right_except(@long | @unusual, ranges, text, firsts)
+  proved require every i in 0..batch_size {
+    if has_bit(@long, i) { @is_begun(i, ranges, text, firsts) }
+  }
 
-    @valid |= u64(Int(validity is :valid)) << i
-    @unusual |= u64(Int(validity is :has_unusual)) << i
-    @may_warn |= u64(Int(false_ones != 0)) << i
-    @costs[i] = total
-  })
+  claim @is_right_except(@unusual, ranges, text, firsts)
+
+  var rest = @long
+  while rest != 0 {
+    invariant @is_right_except(rest | @unusual, ranges, text, firsts)
+    invariant every i in 0..batch_size {
+      if has_bit(rest, i) { @is_begun(i, ranges, text, firsts) }
+    }
+
+    i = take_first(edit rest)
+    done = shape.last_start(@following[i])
+    is_after_single =
+      is_set(~@following[i], done - 1) & (text[firsts[i] + done - 1] >= first_non_ascii)
+    walk = encoding.walk(ranges, text, firsts[i] + done, is_after_single)
+    @valid = with_bit(@valid, i, walk.validity is :valid)
+    @unusual = with_bit(@unusual, i, walk.validity is :has_unusual)
+    @may_warn = with_bit(@may_warn, i, walk.may_warn)
+    @costs[i] = walk.cost
+  }
 }
 
-fn Finding.decode(edit self, i: masks.Lane64, encoding: Encoding, line: [u8]) {
-  @costs[i] = encoding.weigh(line) else return
-  @valid |= u64(1) << i
-  @may_warn |= u64(Int(line.has('\\'))) << i
+inline fn with_bit(mask: u64, i: masks.Lane64, is_wanted: Bool) -> u64 {
+  claim every k in 0..64 {
+    has_bit(result, k) == (has_bit(mask, k) or (k == i and is_wanted))
+  }
+
+  mask | (u64(Int(is_wanted)) << i)
+}
+
+fn Finding.decode_unusual(edit self, encoding: Encoding, text: [u8], lines: Lines, firsts: [Size]) {
+  proved require lines.text == text, every first in firsts { is_first(text, first) }
+  proved require @is_right_except(@unusual, encoding.ranges, text, firsts)
+  claim @is_right(encoding.ranges, text, firsts)
+
+  var rest = @unusual
+  while rest != 0 {
+    invariant @is_right_except(rest, encoding.ranges, text, firsts)
+
+    i = take_first(edit rest)
+    line = text[firsts[i]..lines.end_of(firsts[i])]
+    proof decodes_alone(encoding.ranges, text, firsts[i], line)
+    @costs[i] = encoding.weigh(line) else continue
+    @valid = with_bit(@valid, i, true)
+    @may_warn = with_bit(@may_warn, i, line.has('\\'))
+  }
 }
 
 // Weighs each line's first window. A long line already has the cost of the others.
@@ -233,6 +388,9 @@ simd fn Finding.weigh(
 // Sets line i's cost in each encoding, or none where it's invalid. If it isn't doubtful, its cost
 // makes no difference, and is given as 0.
 pub fn Batch.costs(self, i: masks.Lane64, edit costs: [Cost?]) {
+  require costs.size == @findings.size
+  claim every index, cost in costs { (cost is not none) == @accepts(i, index) }
+
   for index, finding in @findings {
     cost = if is_set(@doubtful, i) { finding.costs[i] } else { 0 }
     costs[index] = if is_set(finding.valid, i) { cost } else { none }
@@ -241,11 +399,21 @@ pub fn Batch.costs(self, i: masks.Lane64, edit costs: [Cost?]) {
 
 // The first encoding in which line i is valid.
 pub inline fn Batch.first_valid(self, i: masks.Lane64) -> Size? {
+  claim if result is some(index) {
+    @accepts(i, index)
+  } else {
+    every index in 0..@findings.size { not @accepts(i, index) }
+  }
+
   @findings.find_where(finding => is_set(finding.valid, i))
 }
 
 // The lines that are valid in this encoding, and cost more in every other that they're valid in.
 pub simd fn Batch.cheapest_in(self, encoding: Size) -> u64 {
+  claim every i in 0..batch_size {
+    if has_bit(result, i) { @accepts(i, encoding) }
+  }
+
   own = @findings[encoding]
   var cheapest = own.valid
   for index, other in @findings {
@@ -279,9 +447,15 @@ pub inline fn Batch.each_false_backslash(
       })
     }
   } else if is_set(finding.long, i) {
-    _ = matcher.shapes[encoding].walk(text, first, (window, row) => {
-      window.each_false_backslash(shape.backslashes_in(row), visit)
-    })
+    var at = first
+    loop {
+      row = shape.load(text, at)
+      found = matcher.shapes[encoding].masks(row).split()
+      Window.of(at, found.following, found.endings)
+        .each_false_backslash(shape.backslashes_in(row), visit)
+      if found.endings != 0 { break }
+      at += shape.last_start(found.following)
+    }
   } else {
     window = Window.of(first, finding.following[i], @marks.endings[i])
     window.each_false_backslash(@marks.backslashes[i], visit)

@@ -27,14 +27,14 @@ pub const ends_line: u8 = 8
 pub const unusual: u8 = 16
 
 pub type Shape {
-  pub readonly ascii_flags: Half,
-  pub readonly other_flags: Half,
+  ascii_flags: Half,
+  other_flags: Half,
   first_costs: Half,
   after_single_costs: Half,
   following_costs: Half,
 }
 
-pub spec fn Shape.flags(self, byte: u8) -> u8 {
+pub fn Shape.flags(self, byte: u8) -> u8 {
   if byte < 128 { @ascii_flags[byte] } else { @other_flags[byte - 128] }
 }
 
@@ -162,6 +162,11 @@ pub spec fn Split.size(self) -> Int {
   if @endings != 0 { masks.first_set_bit(@endings) + 1 } else { last_start(@following) }
 }
 
+// Takes the mask of all the window's backslashes. Any in its last character are included.
+pub inline fn Split.false_backslashes(self, all: u64) -> u64 {
+  all & @following & bits_through_first(@endings)
+}
+
 // Whether it tells the truth about the line, from the character at `at`.
 pub spec fn Split.is_right(self, ranges: Ranges, text: [u8], at: Int) -> Bool {
   spec end = at + @size()
@@ -186,9 +191,7 @@ pub spec fn Split.is_right(self, ranges: Ranges, text: [u8], at: Int) -> Bool {
     }
 }
 
-pub inline fn Shape.split(self, row: Row) -> Split { @masks(row).split() }
-
-inline fn Shape.masks(self, row: Row) -> Masks {
+pub inline fn Shape.masks(self, row: Row) -> Masks {
   claim result.are_of(self, row, 0)
 
   flags = look_up(row, @ascii_flags, @other_flags)
@@ -314,18 +317,53 @@ pub inline fn Window.each_false_backslash(self, all: u64, visit: fn(FalseBacksla
 
 pub type Validity = valid | invalid | has_unusual
 
-// Visits the line in windows, from a character at `from` to its ending. The text has to be padded.
-pub inline fn Shape.walk(self, text: [u8], from: Size, visit: fn(Window, Row)) -> Validity {
-  var at = from
+// The last two only count if it's valid.
+pub data Walk { validity: Validity, may_warn: Bool, cost: Cost }
+
+// Tests and weighs a line in windows, from a character at `from` to its ending. The text has to be
+// padded.
+pub inline fn Shape.walk(
+  self,
+  ranges: Ranges,
+  text: [u8],
+  from: Size,
+  starts_after_single: Bool,
+) -> Walk {
+  proved require @fits(ranges), from <= text.size, char_start(ranges, text, from) == from
+  claim if result.validity is not :has_unusual {
+    (result.validity is :valid) == is_valid_from(ranges, text, from)
+  }
+
+  claim if result.validity is :valid and not result.may_warn {
+    has_no_false_backslash(ranges, text, from, line_end(text, from))
+  }
+
+  var at = from, false_ones: u64 = 0, total: Cost = 0, is_after_single = starts_after_single
   loop {
+    invariant from <= at <= text.size and char_start(ranges, text, at) == at
+    invariant are_permitted(ranges, text, from, at) and line_end(text, at) == line_end(text, from)
+    invariant false_ones != 0 or has_no_false_backslash(ranges, text, from, at)
+
     row = load(text, at)
-    found = @split(row)
+    flags = @masks(row)
+    found = flags.split()
+    proof splits_right(self, ranges, text, at, flags)
     if found.stops != 0 {
-      return if found.unusual_stop != 0 { :has_unusual } else { :invalid }
+      validity: Validity = if found.unusual_stop != 0 { :has_unusual } else { :invalid }
+      return Walk { validity, may_warn: false, cost: 0 }
     }
 
-    visit(Window.of(at, found.following, found.endings), row)
-    if found.endings != 0 { return :valid }
+    window = Window.of(at, found.following, found.endings)
+    all = backslashes_in(row)
+    proof marks_false_backslashes(found, ranges, text, at, all)
+    false_ones |= found.false_backslashes(all)
+    (cost, ends_in_single) = @weigh(window, row, is_after_single)
+    total += cost
+    is_after_single = ends_in_single
+    if found.endings != 0 {
+      return Walk { validity: :valid, may_warn: false_ones != 0, cost: total }
+    }
+
     at += last_start(found.following)
   }
 }
@@ -352,6 +390,17 @@ pub inline fn Shape.weigh(self, window: Window, row: Row, is_after_single: Bool)
 
 pub inline fn is_set(mask: u64, k: masks.Lane64) -> Bool { ((mask >> k) & 1) != 0 }
 
+// Takes the lowest bit out of a mask, and returns its position.
+pub inline fn take_first(edit mask: u64) -> masks.Lane64 {
+  require mask != 0
+  claim has_bit(old mask, result), every k in 0..result { not has_bit(old mask, k) }
+  claim every k in 0..64 { has_bit(mask, k) == (has_bit(old mask, k) and k != result) }
+
+  first = masks.first_set_bit(mask)
+  mask = masks.clear_first_set_bit(mask)
+  first
+}
+
 pub inline fn each_bit(mask: u64, visit: fn(masks.Lane64)) {
   var rest = mask
   while rest != 0 {
@@ -360,4 +409,13 @@ pub inline fn each_bit(mask: u64, visit: fn(masks.Lane64)) {
   }
 }
 
-pub inline fn backslashes_in(row: Row) -> u64 { masks.bitmask_x64(k => row[k] == '\\') }
+pub inline fn backslashes_in(row: Row) -> u64 {
+  claim are_backslashes(result, row, 0)
+
+  masks.bitmask_x64(k => row[k] == '\\')
+}
+
+pub spec fn are_backslashes(mask: u64, text: [u8], at: Int) -> Bool {
+  0 <= at <= text.size - window_size
+    and every k in 0..window_size { has_bit(mask, k) == (text[at + k] == '\\') }
+}

@@ -74,3 +74,42 @@ pub proof fn ends_at_break(ranges: Ranges, text: [u8], from: Int, to: Int) {
   same_line(text, from, to)
   prove line_end(text, to) == to + 1 or (line_end(text, to) == to + 2 and text[to + 1] == '\n')
 }
+
+// The ASCII that a line starts with is valid, and has no false backslash.
+pub proof fn skips_ascii(ranges: Ranges, text: [u8], first: Int) {
+  require is_first(text, first)
+
+  spec start = line_start(text, first)
+  claim char_start(ranges, text, first) == first
+  claim is_valid(ranges, text, first) == is_valid_from(ranges, text, first)
+  claim has_no_false_backslash(ranges, text, start, first)
+
+  prove every at in start..first + 1 { char_start(ranges, text, at) == at }
+  prove are_permitted(ranges, text, start, first)
+}
+
+// The same bytes have the same characters, wherever they are.
+pub proof fn same_chars(ranges: Ranges, a: [u8], from: Int, to: Int, b: [u8], shift: Int) {
+  require 0 <= from <= to <= a.size, 0 <= from + shift, to + shift <= b.size
+  require every at in from..to { a[at] == b[at + shift] }
+  require char_start(ranges, a, from) == from, char_start(ranges, b, from + shift) == from + shift
+  claim every at in from..to + 1 {
+    from <= char_start(ranges, a, at)
+      and char_start(ranges, b, at + shift) == char_start(ranges, a, at) + shift
+  }
+
+  claim are_permitted(ranges, a, from, to) == are_permitted(ranges, b, from + shift, to + shift)
+
+  prove every at in from..to + 1 {
+    from <= char_start(ranges, a, at)
+      and char_start(ranges, b, at + shift) == char_start(ranges, a, at) + shift
+  }
+
+  prove every at in from..to {
+    is_permitted(ranges, a, at) == is_permitted(ranges, b, at + shift)
+  }
+
+  prove every at in from + shift..to + shift {
+    is_permitted(ranges, a, at - shift) == is_permitted(ranges, b, at)
+  }
+}

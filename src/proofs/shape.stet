@@ -185,3 +185,21 @@ pub proof fn splits_right(shape: Shape, ranges: Ranges, text: [u8], at: Int, fou
     }
   }
 }
+
+pub proof fn marks_false_backslashes(found: Split, ranges: Ranges, text: [u8], at: Int, all: u64) {
+  require found.is_right(ranges, text, at), found.stops == 0, are_backslashes(all, text, at)
+  claim found.false_backslashes(all) != 0
+    or has_no_false_backslash(ranges, text, at, at + found.size())
+
+  prove every k in 0..64 {
+    if k < found.size() and has_bit(all, k) and has_bit(found.following, k) {
+      found.false_backslashes(all) != 0
+    }
+  } by bits
+
+  prove every p in at..at + found.size() {
+    if is_false_backslash(ranges, text, p) { found.false_backslashes(all) != 0 }
+  } by {
+    prove has_bit(all, p - at) and has_bit(found.following, p - at)
+  }
+}
