@@ -10,3 +10,13 @@ test "warnings come back as they were added" (drawn: List<(u32, u32, u16, List<u
   warnings.each((line_number, problem) => visited.push("{line_number} {problem}"))
   expect visited == added
 }
+
+test "appended warnings come after those that were there" {
+  var first = Warnings(), second = Warnings(), numbers = List<Size>()
+  first.add(1, :no_encoding)
+  first.append(second)
+  second.add(200, :no_encoding)
+  first.append(second)
+  first.each((line_number, _) => numbers.push(line_number))
+  expect numbers == [1, 200]
+}
