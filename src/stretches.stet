@@ -6,6 +6,12 @@ pub data Place { number: Size, start: Size }
 // Non-ASCII lines that were given the same encoding, or none, with only ASCII lines among them.
 pub data Run { encoding: Size?, first: Place, non_ascii_count: Size, doubtful_count: Size }
 
+// The encoding of the last run that begins at this offset or before it.
+pub spec fn encoding_at(runs: [Run], at: Int) -> Size? {
+  last = runs.last() else return none
+  if last.first.start <= at { last.encoding } else { encoding_at(runs[..runs.size - 1], at) }
+}
+
 pub data Layout { size: Size, line_count: Size, runs: List<Run> }
 
 // Whether the runs are inside the file and in order.
@@ -20,6 +26,10 @@ pub fn Layout.is_orderly(self) -> Bool {
 
 // A stretch is only `ascii` if the whole file is.
 pub type Label = ascii | unknown | encoding(Size)
+
+pub spec fn Label.encoding_of(self) -> Size? {
+  if self is :encoding(index) { index } else { none }
+}
 
 // It includes its last line, and ends just before the offset `end`.
 pub data Stretch {
@@ -46,6 +56,11 @@ pub fn divide(layout: Layout) -> List<Stretch> {
   // Each run begins in a stretch with its own label.
   claim every run in layout.runs {
     any stretch in result { holds(stretch, run.first) and stretch.label == label_of(run) }
+  }
+
+  // So does every later byte, up to the next run.
+  claim every stretch in result {
+    stretch.follows(layout.runs) and (stretch.label is :ascii) == layout.runs.is_empty()
   }
 
   // A new stretch only begins where a run does, and with a new label.
@@ -80,6 +95,17 @@ pub fn divide(layout: Layout) -> List<Stretch> {
         and layout.runs[j].first.number <= layout.runs[i - 1].first.number
     }
 
+    invariant every stretch in closed + [open] {
+      stretch.follows(layout.runs[..i]) and (stretch.label is :ascii) == layout.runs.is_empty()
+    }
+
+    invariant every stretch in closed { stretch.end <= open.start }
+
+    prove every at: Int {
+      encoding_at(layout.runs[..i + 1], at)
+        == if run.first.start <= at { run.encoding } else { encoding_at(layout.runs[..i], at) }
+    }
+
     label = label_of(run)
     if label != open.label {
       closed.push(Stretch { ..open, last_line: run.first.number - 1, end: run.first.start })
@@ -95,12 +121,19 @@ pub fn divide(layout: Layout) -> List<Stretch> {
 }
 
 // None is empty, the first is at the start of the file, and each begins where the one before ends.
-spec fn are_end_to_end(stretches: [Stretch]) -> Bool {
+pub spec fn are_end_to_end(stretches: [Stretch]) -> Bool {
   every s, stretch in stretches {
     stretch.start < stretch.end
       and stretch.first_line <= stretch.last_line
       and stretch.start == (if s == 0 { 0 } else { stretches[s - 1].end })
       and stretch.first_line == (if s == 0 { 1 } else { stretches[s - 1].last_line + 1 })
+  }
+}
+
+// Whether its bytes all have its own encoding, apart from any that are before the first run.
+pub spec fn Stretch.follows(self, runs: [Run]) -> Bool {
+  runs.is_empty() or every at in max(@start, runs[0].first.start)..@end {
+    encoding_at(runs, at) == @label.encoding_of()
   }
 }
 
