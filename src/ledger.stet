@@ -2,10 +2,14 @@
 //
 // Most lines can't be swayed by what comes after them, and are recorded at once. The others wait
 // for the next such line, and are then settled as they would be with the whole file in view.
+part proofs/ledger
+
 import ./encoding { Cost }
-import ./settle { Settler }
-import ./stretches { Place, Run }
-import ./warnings { Warnings }
+import ./model { has_non_ascii, line_start }
+import ./rules { Source, is_before, warns_of }
+import ./settle { Settler, Verdict }
+import ./stretches { Place, Run, encoding_at }
+import ./warnings { Cursor, Warning, Warnings }
 
 pub type Ledger {
   runs: List<Run> = [],
@@ -20,7 +24,30 @@ pub type Ledger {
   possible_warnings: Warnings = Warnings.new(),
 }
 
-pub fn Ledger.new(encoding_count: Size) -> Ledger { Ledger { settler: Settler(encoding_count) } }
+// Whether it has kept the rules for all the lines from the source's start up to `to`.
+pub spec fn Ledger.is_right(self, source: Source, to: Int) -> Bool {
+  spec settled = start_of(@waiting, 0, to)
+  source.start <= settled <= to
+    and @settler.encoding_count == source.encodings.size
+    and source.has_runs(@runs, source.start, settled)
+    and source.has_warnings(@warnings.added, @runs, source.start, settled)
+    and are_waiting(@waiting, @settler, source, to)
+    and source.has_possible(@possible_warnings.added, settled, to)
+}
+
+pub spec fn Ledger.is_new(self, encoding_count: Int) -> Bool {
+  @settler.encoding_count == encoding_count
+    and @runs.is_empty()
+    and @waiting.is_empty()
+    and @warnings.added.is_empty()
+    and @possible_warnings.added.is_empty()
+}
+
+pub fn Ledger.new(encoding_count: Size) -> Ledger {
+  claim result.is_new(encoding_count)
+
+  Ledger { settler: Settler(encoding_count) }
+}
 
 // If the next line is cheaper in this encoding than in any other, that settles it.
 pub fn Ledger.favorite(self) -> Size? {
@@ -28,74 +55,199 @@ pub fn Ledger.favorite(self) -> Size? {
 }
 
 // Adds lines that need no waiting: each is valid in the run's encoding alone, or is cheapest in it
-// and comes after such a line, or after the ledger's favorite. `warn` adds their warnings.
-pub inline fn Ledger.add_settled(edit self, run: Run, warn: fn(edit Warnings)) {
+// and comes after such a line, or after the ledger's favorite. The next line will be at `to`.
+pub inline fn Ledger.add_settled(
+  edit self,
+  run: Run,
+  edit found: Warnings,
+  source: ProofOnly<Source>,
+  to: ProofOnly<Int>,
+) {
   require run.encoding is not none
+  spec from = run.first.start
+  spec is_true = (old self).is_right(source, from)
+    and source.has_run(run, to)
+    and source.has_warnings_in(run.encoding, old found.added, from, to)
+  claim if is_true { @is_right(source, to) }
 
-  @settle_waiting(run.encoding)
+  @settle_waiting(run.encoding, source, proof_only(from))
   @last_encoding = run.encoding
-  @record(run)
-  warn(edit @warnings)
-}
-
-// Adds any line, by its cost in each encoding. `warn` adds the warnings that it has in one of them.
-pub inline fn Ledger.add(edit self, line: Place, costs: [Cost?], warn: fn(Size, edit Warnings)) {
-  if @waiting.is_empty() { @settler.restart(after: @last_encoding) }
-  @settler.add(costs)
-  @waiting.push(line)
-  for encoding, cost in costs {
-    if cost is not none { warn(encoding, edit @possible_warnings) }
+  spec before = @runs
+  record(edit @runs, run)
+  proof if is_true {
+    records_run(source, before, run, @runs, to)
+    rules.joins_warnings(
+      source, @warnings.added, before, found.added, @runs, source.start, from, to,
+    )
   }
 
-  is_unknown = costs.all(cost => cost is none)
-  if is_unknown { @possible_warnings.add(line.number, :no_encoding) }
+  @warnings.take_all(edit found)
+}
+
+// Adds any line, by its cost in each encoding and the warnings that it would get in each.
+pub inline fn Ledger.add(
+  edit self,
+  line: Place,
+  costs: [Cost?],
+  edit possible: Warnings,
+  source: ProofOnly<Source>,
+  to: ProofOnly<Int>,
+) {
+  spec is_true = (old self).is_right(source, line.start)
+    and source.has_only(line, to)
+    and (every index, cost in costs { (cost is not none) == source.is_valid_in(index, line.start) })
+    and source.has_possible(old possible.added, line.start, to)
+  claim if is_true { @is_right(source, to) }
+
+  if @waiting.is_empty() { @settler.restart(after: @last_encoding) }
+  @settler.add(costs)
+  proof if is_true {
+    waits(source, @waiting, old @settler, line, @settler, to)
+    rules.joins_possible(
+      source,
+      @possible_warnings.added,
+      possible.added,
+      start_of(@waiting, 0, line.start),
+      line.start,
+      to,
+    )
+  }
+
+  @waiting.push(line)
+  @possible_warnings.take_all(edit possible)
+  prove if is_true { @is_right(source, to) }
 
   // An unknown line needs no neighbors, but mustn't overtake lines that do.
-  if @settler.has_clear_leader() or (is_unknown and @waiting.size == 1) { @settle_waiting(none) }
+  is_unknown = costs.all(cost => cost is none)
+  if @settler.has_clear_leader() or (is_unknown and @waiting.size == 1) {
+    @settle_waiting(none, source, to)
+  }
 }
 
 // `next` is the encoding of the line after these, if that's settled.
-pub fn Ledger.finish(take self, next: Size?) -> (List<Run>, Warnings) {
-  @settle_waiting(next)
+pub fn Ledger.finish(
+  take self,
+  next: Size?,
+  source: ProofOnly<Source>,
+  to: ProofOnly<Int>,
+) -> (List<Run>, Warnings) {
+  claim if @is_right(source, to) {
+    source.has_runs(result.0, source.start, to)
+      and source.has_warnings(result.1.added, result.0, source.start, to)
+  }
+
+  @settle_waiting(next, source, to)
   (take @runs, take @warnings)
 }
 
-inline fn Ledger.settle_waiting(edit self, next: Size?) {
-  if not @waiting.is_empty() { @record_waiting(next) }
+inline fn Ledger.settle_waiting(
+  edit self,
+  next: Size?,
+  source: ProofOnly<Source>,
+  to: ProofOnly<Int>,
+) {
+  claim @waiting.is_empty(), if (old self).is_right(source, to) { @is_right(source, to) }
+
+  if not @waiting.is_empty() { @record_waiting(next, source, to) }
 }
 
-fn Ledger.record_waiting(edit self, next: Size?) {
+fn Ledger.record_waiting(edit self, next: Size?, source: ProofOnly<Source>, to: ProofOnly<Int>) {
+  spec was_right = (old self).is_right(source, to)
+  claim @waiting.is_empty(), if was_right { @is_right(source, to) }
+
+  spec from = start_of(@waiting, 0, to)
   verdicts = @settler.verdicts(next)
   for i, verdict in verdicts {
+    invariant if was_right {
+      source.has_runs(@runs, source.start, start_of(@waiting, i, to))
+        and (every at in source.start..from {
+          encoding_at(@runs, at) == encoding_at(old @runs, at)
+        })
+        and have_verdicts(@runs, @waiting, verdicts, i, to)
+    }
+
     @last_encoding = verdict.encoding else @last_encoding
-    @record(Run {
+    run = Run {
       encoding: verdict.encoding,
       first: @waiting[i],
       non_ascii_count: 1,
       doubtful_count: Int(verdict.is_doubtful),
-    })
-  }
-
-  var i = 0
-  @possible_warnings.each((line_number, problem) => {
-    while @waiting[i].number < line_number { i += 1 }
-    applies = match problem {
-      :no_encoding => true
-      :false_backslash(found) => verdicts[i].encoding == found.encoding
     }
 
-    if applies { @warnings.add(line_number, problem) }
-  })
+    spec before = @runs
+    record(edit @runs, run)
+    proof if was_right {
+      settles_line(source, @waiting, @settler, i, run, to)
+      records_run(source, before, run, @runs, start_of(@waiting, i + 1, to))
+    }
+  }
+
+  proof if was_right {
+    numbers_lines(source, @waiting, @settler, verdicts, @runs, @possible_warnings.added, to)
+  }
+
+  keep_warnings(@possible_warnings, @waiting, verdicts, edit @warnings, proof_only(@runs))
+  proof if was_right {
+    keeps_due(source, @possible_warnings.added, @runs, from, to)
+    rules.joins_warnings(
+      source,
+      old @warnings.added,
+      old @runs,
+      kept(@possible_warnings.added, @runs),
+      @runs,
+      source.start,
+      from,
+      to,
+    )
+  }
 
   @possible_warnings.clear()
   @waiting.clear()
 }
 
-inline fn Ledger.record(edit self, run: Run) {
-  if edit @runs.last() is some(last) and last.encoding == run.encoding {
+// Adds the possible warnings that are in the encodings that their lines were given.
+fn keep_warnings(
+  possible: Warnings,
+  lines: [Place],
+  verdicts: [Verdict],
+  edit out: Warnings,
+  runs: ProofOnly<List<Run>>,
+) {
+  spec is_true = are_numbered(possible.added, lines, verdicts, runs)
+  claim if is_true { out.added == old out.added + kept(possible.added, runs) }
+
+  var cursor = Cursor(), i: Size = 0
+  while possible.has_next(cursor) {
+    invariant cursor.is_in(possible) and i <= lines.size
+    invariant if is_true {
+      out.added == old out.added + kept(possible.added[..cursor.index], runs)
+        and every later in possible.added[cursor.index..] {
+          i == 0 or lines[i - 1].number < later.line_number
+        }
+    }
+
+    spec warning = possible.added[cursor.index]
+    prove possible.added[..cursor.index + 1] == possible.added[..cursor.index] + [warning]
+    (line_number, problem) = possible.next(edit cursor)
+    while lines[i].number < line_number {
+      invariant i <= lines.size and if is_true { i == 0 or lines[i - 1].number < line_number }
+
+      i += 1
+    }
+
+    encoding: Size? = if problem is :false_backslash(found) { found.encoding } else { none }
+    prove if is_true { verdicts[i].encoding == encoding_at(runs, warning.at) }
+    if encoding == verdicts[i].encoding { out.add(line_number, problem, proof_only(warning.at)) }
+  }
+}
+
+inline fn record(edit runs: List<Run>, run: Run) {
+  claim is_recorded(old runs, run, runs)
+
+  if edit runs.last() is some(last) and last.encoding == run.encoding {
     last.non_ascii_count += run.non_ascii_count
     last.doubtful_count += run.doubtful_count
   } else {
-    @runs.push(run)
+    runs.push(run)
   }
 }

@@ -13,15 +13,20 @@ const close_costs: List<Cost?> = [
   2 * change_cost,
 ]
 
+fn add(edit ledger: Ledger, line: Place, costs: [Cost?]) {
+  var possible = Warnings()
+  ledger.add(line, costs, edit possible, rules.any_source(), proof_only(0))
+}
+
 test "settling as the lines come is the same as settling them all at the end" (count: u8) {
   var ledger = Ledger(3), settler = Settler(3)
   for i in 0..Int(count) {
     costs = List.filled_by(3, _ => sim.one_of(close_costs))
     settler.add(costs)
-    ledger.add(Place { number: i + 1, start: i }, costs, (_, edit _) => {})
+    add(edit ledger, Place { number: i + 1, start: i }, costs)
   }
 
-  (runs, _) = ledger.finish(none)
+  (runs, _) = ledger.finish(none, rules.any_source(), proof_only(0))
   verdicts = settler.verdicts()
   expect runs.flat_map(run => List.filled(run.non_ascii_count, run.encoding))
     == verdicts.map(verdict => verdict.encoding)
@@ -30,8 +35,8 @@ test "settling as the lines come is the same as settling them all at the end" (c
 
 test "a line only waits while a later one could sway it" {
   var ledger = Ledger(2)
-  ledger.add(Place { number: 1, start: 0 }, [0, change_cost], (_, edit _) => {})
+  add(edit ledger, Place { number: 1, start: 0 }, [0, change_cost])
   expect ledger.favorite() is none
-  ledger.add(Place { number: 2, start: 1 }, [0, 1], (_, edit _) => {})
+  add(edit ledger, Place { number: 2, start: 1 }, [0, 1])
   expect ledger.favorite() == 0
 }

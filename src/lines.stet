@@ -188,7 +188,11 @@ inline fn list_next(_mask: u64, at: Size, edit rest: u64, edit offsets: [Size], 
 }
 
 // The offset of the first non-ASCII byte of each line that has one.
-pub inline fn Lines.firsts(self) -> [Size] { @first_offsets[..@non_ascii_count] }
+pub inline fn Lines.firsts(self) -> [Size] {
+  claim are_firsts(result, @text, @size)
+
+  @first_offsets[..@non_ascii_count]
+}
 
 // How many lines end before this offset, which may be the chunk's size.
 pub inline fn Lines.count_before(self, at: Size) -> Size {

@@ -56,6 +56,16 @@ pub spec fn is_ascii(text: [u8], from: Int, to: Int) -> Bool {
   0 <= from and to <= text.size and every at in from..to { text[at] < 128 }
 }
 
+// Whether its line is anything but plain ASCII.
+pub spec fn has_non_ascii(text: [u8], at: Int) -> Bool {
+  opaque
+  0 <= at < text.size and not is_ascii(text, line_start(text, at), line_end(text, at))
+}
+
+pub spec fn is_blank(text: [u8], from: Int, to: Int) -> Bool {
+  0 <= from and to <= text.size and every at in from..to { text[at].is_space() }
+}
+
 // Whether it's the first byte of its line that isn't ASCII.
 pub spec fn is_first(text: [u8], at: Int) -> Bool {
   0 <= at < text.size and text[at] >= 128 and is_ascii(text, line_start(text, at), at)

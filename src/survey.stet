@@ -10,6 +10,7 @@ import ./encoding { Cost }
 import ./ledger { Ledger }
 import ./lines { Lines, bits_below }
 import ./matcher { Batch, Matcher, batch_size, first_lines }
+import ./rules
 import ./shape { bits_through_first, each_bit, is_set }
 import ./stretches { Layout, Place, Run, Stretch }
 import ./warnings { Backslash, Problem, Warnings }
@@ -69,10 +70,14 @@ pub fn Survey.byte_count(self) -> Size {
 pub fn Part.byte_count(self) -> Size { 48 * @runs.size + @warnings.byte_count() }
 
 // Has the memory that one survey after another works in.
-pub type Surveyor { buffer: Buffer, lines: Lines = Lines(), batch: Batch }
+pub type Surveyor { buffer: Buffer, lines: Lines = Lines(), batch: Batch, scratch: Scratch }
+
+// What's being gathered for the ledger's next entry.
+data Scratch { costs: List<Cost?>, warnings: Warnings = Warnings() }
 
 pub fn Surveyor.new(matcher: Matcher, chunk_size: Size = 64 * 1024) -> Surveyor {
-  Surveyor { buffer: Buffer(chunk_size), batch: Batch(matcher) }
+  scratch = Scratch { costs: List.filled(matcher.encodings.size, none) }
+  Surveyor { buffer: Buffer(chunk_size), batch: Batch(matcher), scratch }
 }
 
 // `read` puts the file's next bytes in its argument and returns their number, or 0 at the end.
@@ -121,7 +126,6 @@ fn Surveyor.scan<E>(
 ) -> Part {
   var ledger = Ledger(matcher.encodings.size), next: Size? = none
   var first_cut: Size? = if start == 0 { 0 } else { none }, last_cut: Size? = none
-  var costs: List<Cost?> = List.filled(matcher.encodings.size, none)
 
   // The part's lines before the chunk. It's negative if the part begins inside the chunk.
   var line_count = 0
@@ -136,7 +140,8 @@ fn Surveyor.scan<E>(
     if chunk.size == 0 { break }
 
     @lines.find(chunk)
-    for firsts in @lines.firsts().chunks(batch_size) {
+    for from in 0..@lines.firsts().size by batch_size {
+      firsts = @lines.firsts()[from..].first_items(batch_size)
       @batch.test(matcher, chunk, @lines, firsts)
       var found = Tested {
         matcher,
@@ -157,14 +162,14 @@ fn Surveyor.scan<E>(
       }
 
       if found.first_sure_from(end) is some(i) {
-        found.add_to(edit ledger, wanted & bits_below(i), edit costs)
+        found.add_to(edit ledger, wanted & bits_below(i), edit @scratch)
         line_count += @lines.count_before(firsts[i])
         last_cut = found.start_of(i)
         next = @batch.first_valid(i)
         break
       }
 
-      found.add_to(edit ledger, wanted, edit costs)
+      found.add_to(edit ledger, wanted, edit @scratch)
     }
 
     if first_cut is none {
@@ -174,7 +179,7 @@ fn Surveyor.scan<E>(
     }
   }
 
-  (runs, found_warnings) = ledger.finish(next)
+  (runs, found_warnings) = ledger.finish(next, rules.any_source(), proof_only(0))
   part_end = last_cut else @buffer.reached()
   Part { start: first_cut else part_end, end: part_end, line_count, runs, warnings: found_warnings }
 }
@@ -203,7 +208,7 @@ inline fn Tested.first_sure_from(self, offset: Size) -> masks.Lane64? {
 }
 
 // Adds the lines in a mask. Those that are settled in the same encoding go in together.
-simd fn Tested.add_to(self, edit ledger: Ledger, wanted: u64, edit costs: [Cost?]) {
+simd fn Tested.add_to(self, edit ledger: Ledger, wanted: u64, edit scratch: Scratch) {
   var rest = wanted
   while rest != 0 {
     i = masks.first_set_bit(rest)
@@ -218,11 +223,18 @@ simd fn Tested.add_to(self, edit ledger: Ledger, wanted: u64, edit costs: [Cost?
         doubtful_count: (settled & @batch.doubtful).count_ones(),
       }
 
-      ledger.add_settled(run, (edit out) => @warn(settled, encoding, edit out))
+      @warn(settled, encoding, edit scratch.warnings)
+      ledger.add_settled(run, edit scratch.warnings, rules.any_source(), proof_only(0))
       rest &= ~settled
     } else {
-      @batch.costs(i, edit costs)
-      ledger.add(@place(i), costs, (encoding, edit out) => @warn(u64(1) << i, encoding, edit out))
+      line = @place(i)
+      @batch.costs(i, edit scratch.costs)
+      for encoding, cost in scratch.costs {
+        if cost is not none { @warn(u64(1) << i, encoding, edit scratch.warnings) }
+      }
+
+      if scratch.costs.all(cost => cost is none) { scratch.warnings.add(line.number, :no_encoding) }
+      ledger.add(line, scratch.costs, edit scratch.warnings, rules.any_source(), proof_only(0))
       rest = masks.clear_first_set_bit(rest)
     }
   }

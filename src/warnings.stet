@@ -10,9 +10,9 @@ pub type Problem = no_encoding | false_backslash(Backslash)
 pub data Backslash { encoding: Size, column: Size, character: [u8], is_last: Bool }
 
 // A warning as the claims see it. It's about the byte at offset `at` of the file. If it has no
-// encoding, that's its line's first non-ASCII byte, and its last three fields don't count.
+// encoding, that's its line's first non-ASCII byte, and its last three fields are empty.
 pub spec data Warning {
-  at: Int,
+  at: Size,
   line_number: Int,
   encoding: Size?,
   column: Int,
@@ -22,7 +22,7 @@ pub spec data Warning {
 
 pub spec fn Warning.says(self, line_number: Int, problem: Problem) -> Bool {
   @line_number == line_number and match problem {
-    :no_encoding => @encoding is none
+    :no_encoding => @encoding is none and @column == 0 and @character.is_empty() and not @is_last
     :false_backslash(found) => @encoding == found.encoding
       and @column == found.column
       and @character == found.character
@@ -62,7 +62,7 @@ pub fn Warnings.add(
   edit self,
   line_number: Size,
   problem: Problem,
-  _at: ProofOnly<Int> = nowhere(),
+  _at: ProofOnly<Size> = nowhere(),
 ) {
   require if problem is :false_backslash(found) { found.column > 0 }
   claim @added.size == old @added.size + 1, @added == old @added + [@added[@added.size - 1]]
@@ -90,14 +90,18 @@ pub fn Warnings.add(
   @added = proof_only(@added + [warning])
 }
 
-fn nowhere() -> ProofOnly<Int> { proof_only(0) }
+fn nowhere() -> ProofOnly<Size> { proof_only(0) }
 
-pub inline fn Warnings.append(edit self, others: Warnings) {
-  claim @added == old @added + others.added
+// Moves the others to the end of these. One line may have so many that a copy would matter.
+pub inline fn Warnings.take_all(edit self, edit others: Warnings) {
+  claim @added == old @added + old others.added, others.added.is_empty()
 
+  if others.is_empty() { return }
+  if @is_empty() { return swap(edit self, edit others) }
   proof packs_joined(@added, others.added)
-  if not others.is_empty() { @packed.extend(others.packed) }
+  @packed.extend(others.packed)
   @added = proof_only(@added + others.added)
+  others.clear()
 }
 
 // Where the next warning to be read is, and how many are before it.

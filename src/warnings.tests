@@ -11,12 +11,14 @@ test "warnings come back as they were added" (drawn: List<(u32, u32, u16, List<u
   expect visited == added
 }
 
-test "appended warnings come after those that were there" {
+test "warnings that are moved come after those that were there" {
   var first = Warnings(), second = Warnings(), numbers = List<Size>()
-  first.add(1, :no_encoding)
-  first.append(second)
-  second.add(200, :no_encoding)
-  first.append(second)
+  for line_number in [1, 200] {
+    first.take_all(edit second)
+    second.add(line_number, :no_encoding)
+    first.take_all(edit second)
+  }
+
   first.each((line_number, _) => numbers.push(line_number))
-  expect numbers == [1, 200]
+  expect numbers == [1, 200] and second.is_empty()
 }

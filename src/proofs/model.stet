@@ -113,3 +113,35 @@ pub proof fn same_chars(ranges: Ranges, a: [u8], from: Int, to: Int, b: [u8], sh
     is_permitted(ranges, a, at - shift) == is_permitted(ranges, b, at)
   }
 }
+
+pub proof fn in_line(text: [u8], at: Int) {
+  require 0 <= at < text.size
+
+  spec start = line_start(text, at)
+  claim line_start(text, start) == start, line_end(text, start) == line_end(text, at)
+  claim lines_before(text, start) == lines_before(text, at)
+
+  same_line(text, start, at)
+  prove every p in start..at + 1 { lines_before(text, p) == lines_before(text, start) }
+}
+
+pub proof fn lines_grow(text: [u8], a: Int, b: Int) {
+  require a <= b
+  decreases b - a
+  claim lines_before(text, a) <= lines_before(text, b)
+  claim if 0 <= a < b and starts_line(text, b) { lines_before(text, a) < lines_before(text, b) }
+
+  if a < b { lines_grow(text, a, b - 1) }
+}
+
+pub proof fn false_is_non_ascii(ranges: Ranges, text: [u8], at: Int) {
+  require is_false_backslash(ranges, text, at)
+  claim has_non_ascii(text, at)
+
+  spec start = line_start(text, at)
+  if is_ascii(text, start, at) {
+    prove every p in start..at + 1 { char_start(ranges, text, p) == p }
+  }
+
+  unfold has_non_ascii(text, at)
+}

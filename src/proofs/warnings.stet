@@ -1,7 +1,7 @@
 // The packed form of a warning, and why it reads back.
 part of warnings
 
-spec fn warning_of(at: Int, line_number: Size, problem: Problem) -> Warning {
+spec fn warning_of(at: Size, line_number: Size, problem: Problem) -> Warning {
   match problem {
     :no_encoding => Warning {
       at,
@@ -24,7 +24,11 @@ spec fn warning_of(at: Int, line_number: Size, problem: Problem) -> Warning {
 
 spec fn Warning.fits(self) -> Bool {
   0 <= @line_number <= 1 << 56
-    and (@encoding is none or (0 < @column <= 1 << 56 and @character.size <= 1 << 56))
+    and if @encoding is none {
+      @column == 0 and @character.is_empty() and not @is_last
+    } else {
+      0 < @column <= 1 << 56 and @character.size <= 1 << 56
+    }
 }
 
 spec fn Warning.tag(self) -> Int { 2 * (@encoding else 0) + Int(@is_last) }
