@@ -1,38 +1,49 @@
 // Finds the bytes that have a backslash's value, but are really part of a character.
+import ./model { are_permitted, char_start, is_false_backslash, is_permitted, size_of_char }
 import ./ranges { Ranges }
 
-// The offsets in the line of the byte, and of the start and the end of its character.
+// The offsets of the byte, and of the start and the end of its character.
 pub data FalseBackslash { at: Size, char_start: Size, char_end: Size }
 
-// The line has to be valid in these ranges.
-pub fn find(ranges: Ranges, line: [u8]) -> List<FalseBackslash> {
-  // No false backslash is missed.
-  claim every at in 0..line.size {
-    if line[at] == '\\' and start_of_char(ranges, line, at) < at {
-      result.any(each => each.at == at)
+// Whether `found` has each false backslash in `text[from..to]` once, in order, and nothing else.
+pub spec fn lists(found: [FalseBackslash], ranges: Ranges, text: [u8], from: Int, to: Int) -> Bool {
+  (every each in found { from <= each.at < to and is_right(each, ranges, text) })
+    and (every j in 0..found.size {
+      every i in 0..j { found[i].at < found[j].at }
+    })
+    and every at in from..to {
+      if is_false_backslash(ranges, text, at) { found.any(each => each.at == at) }
     }
-  }
+}
 
-  // No real backslash, and no other byte, is reported.
-  claim every each in result {
-    each.char_start < each.at < each.char_end <= line.size
-      and line[each.at] == '\\'
-      and each.char_start == start_of_char(ranges, line, each.at)
-  }
+pub spec fn is_right(found: FalseBackslash, ranges: Ranges, text: [u8]) -> Bool {
+  is_false_backslash(ranges, text, found.at)
+    and found.char_start == char_start(ranges, text, found.at)
+    and found.char_end == found.char_start + size_of_char(ranges, text[found.char_start])
+}
+
+// Decodes `text[from..to]`, which has to be whole, valid characters.
+pub fn find(ranges: Ranges, text: [u8], from: Size, to: Size) -> List<FalseBackslash> {
+  proved require from <= to, are_permitted(ranges, text, from, to)
+  proved require char_start(ranges, text, from) == from, char_start(ranges, text, to) == to
+  claim lists(result, ranges, text, from, to)
+  claim never panics
 
   var found = List<FalseBackslash>()
 
   // Most lines have no such byte at all, and none needs decoding past its last.
-  last = line.find_last('\\') else return found
-  var start: Size = 0
+  last = from + (text[from..to].find_last('\\') else return found)
+  var start = from
   while start < last {
-    invariant start <= line.size
-      and (start == line.size or start_of_char(ranges, line, start) == start)
+    invariant from <= start <= to and char_start(ranges, text, start) == start
+    invariant lists(found, ranges, text, from, start) and found.size <= start
 
-    end = start + (ranges.char_size(line, start) else panic("a line is valid in its encoding"))
-    prove every at in start..end { start_of_char(ranges, line, at) == start }
+    proof model.has_whole_char(ranges, text, start, to)
+    end = start + (ranges.char_size(text, start) else never)
     for at in start + 1..end {
-      if line[at] == '\\' {
+      invariant lists(found, ranges, text, from, at) and found.size <= at
+
+      if text[at] == '\\' {
         found.push(FalseBackslash { at, char_start: start, char_end: end })
       }
     }
@@ -43,13 +54,15 @@ pub fn find(ranges: Ranges, line: [u8]) -> List<FalseBackslash> {
   found
 }
 
-// Where the character that has the byte at `at` begins, if each is as long as its first byte says.
-spec fn start_of_char(ranges: Ranges, line: [u8], at: Int) -> Int {
-  require 0 <= at < line.size
-  claim 0 <= result <= at
-
-  if at == 0 { return 0 }
-  start = start_of_char(ranges, line, at - 1)
-  following = ranges.following[line[start]] else return at
-  if at <= start + following.size { start } else { at }
+pub proof fn lists_next(
+  found: [FalseBackslash],
+  next: FalseBackslash,
+  ranges: Ranges,
+  text: [u8],
+  from: Int,
+  to: Int,
+) {
+  require lists(found, ranges, text, from, to), from <= to <= next.at, is_right(next, ranges, text)
+  require model.has_no_false_backslash(ranges, text, to, next.at)
+  claim lists(found + [next], ranges, text, from, next.at + 1)
 }

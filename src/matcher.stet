@@ -152,7 +152,7 @@ pub spec fn Batch.is_right(self, encodings: [Encoding], text: [u8], firsts: [Siz
   @findings.size == encodings.size and every index, encoding in encodings {
     every i, first in firsts {
       @accepts(i, index) == is_valid(encoding.ranges, text, first)
-        and if @accepts(i, index) and not has_bit(@may_warn(index), i) {
+        and if @accepts(i, index) and not has_bit(@findings[index].may_warn, i) {
           has_no_false_backslash(encoding.ranges, text, first, line_end(text, first))
         }
     }
@@ -425,41 +425,23 @@ pub simd fn Batch.cheapest_in(self, encoding: Size) -> u64 {
   cheapest
 }
 
-// Visits the false backslashes of line i, which is `text[first..end]` and is valid in the encoding.
-// Their offsets are into the text.
-pub inline fn Batch.each_false_backslash(
+// Lists some of a valid line's false backslashes, from a character at `at`, and returns how far it
+// got. Their offsets are into the text.
+pub inline fn Matcher.find_false_backslashes(
   self,
-  i: masks.Lane64,
-  matcher: Matcher,
   encoding: Size,
   text: [u8],
-  first: Size,
+  at: Size,
   end: Size,
-  visit: fn(FalseBackslash),
-) {
-  finding = @findings[encoding]
-  if is_set(finding.unusual, i) {
-    for found in backslashes.find(matcher.encodings[encoding].ranges, text[first..end]) {
-      visit(FalseBackslash {
-        at: first + found.at,
-        char_start: first + found.char_start,
-        char_end: first + found.char_end,
-      })
-    }
-  } else if is_set(finding.long, i) {
-    var at = first
-    loop {
-      row = shape.load(text, at)
-      found = matcher.shapes[encoding].masks(row).split()
-      Window.of(at, found.following, found.endings)
-        .each_false_backslash(shape.backslashes_in(row), visit)
-      if found.endings != 0 { break }
-      at += shape.last_start(found.following)
-    }
-  } else {
-    window = Window.of(first, finding.following[i], @marks.endings[i])
-    window.each_false_backslash(@marks.backslashes[i], visit)
-  }
+  edit found: List<FalseBackslash>,
+) -> Size {
+  require encoding < @encodings.size
+  spec ranges = @encodings[encoding].ranges
+  proved require shape.is_rest_of_line(ranges, text, at, end)
+  claim at < result <= end, backslashes.lists(found, ranges, text, at, result)
+  claim result == end or shape.is_rest_of_line(ranges, text, result, end)
+
+  @shapes[encoding].find_false_backslashes(@encodings[encoding].ranges, text, at, end, edit found)
 }
 
 // The lines that may have a false backslash in this encoding.

@@ -70,7 +70,7 @@ fn stretch_line(file: Str, stretch: Stretch) -> Text {
 
 fn backslash_warnings(place: Str, line: [u8], encoding: Encoding) -> Text {
   var warnings = ""
-  for found in backslashes.find(encoding.ranges, line) {
+  for found in backslashes.find(encoding.ranges, line, 0, line.size) {
     character = codec.hex(line[found.char_start..found.char_end]).upper_ascii()
     is_last = line[found.at + 1..].all(byte => byte.is_space())
     danger = if is_last { ", and may join the next line to this one" } else { "" }

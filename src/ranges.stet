@@ -89,6 +89,8 @@ pub fn Ranges.char_size(self, text: [u8], at: Size) -> Size? {
     @following[text[at]] is some(sets) and size == 1 + sets.size and size <= text.size - at
   }
 
+  claim (result is not none) == model.is_char(self, text, at)
+
   // Where a character begins, it's read just if its bytes are all there and permitted.
   claim if char_start(self, text, at) == at {
     match result {

@@ -184,6 +184,7 @@ pub spec fn Split.is_right(self, ranges: Ranges, text: [u8], at: Int) -> Bool {
         })
         and if @endings != 0 {
           is_valid_from(ranges, text, at)
+            and is_break(text[end - 1])
             and has_no_false_backslash(ranges, text, end, line_end(text, at))
         } else {
           end < line_end(text, at) and line_end(text, end) == line_end(text, at)
@@ -306,13 +307,86 @@ pub inline fn Window.of(at: Size, following: u64, endings: u64) -> Window {
   }
 }
 
-// Takes the mask of all the window's backslashes.
-pub inline fn Window.each_false_backslash(self, all: u64, visit: fn(FalseBackslash)) {
-  each_bit(all & @following & @inside, k => visit(FalseBackslash {
-    at: @at + k,
-    char_start: @at + last_start(@following | (u64.max_value() <<% k)),
-    char_end: @at + k + masks.first_set_bit(~@following >> k),
-  }))
+// Lists the false backslashes of a valid line, from a character at `at`, and returns how far it
+// got. That's one window, or the line's `end` if the window has an unusual character.
+pub inline fn Shape.find_false_backslashes(
+  self,
+  ranges: Ranges,
+  text: [u8],
+  at: Size,
+  end: Size,
+  edit found: List<FalseBackslash>,
+) -> Size {
+  proved require @fits(ranges), is_rest_of_line(ranges, text, at, end)
+  claim at < result <= end, backslashes.lists(found, ranges, text, at, result)
+  claim result == end or is_rest_of_line(ranges, text, result, end)
+
+  row = load(text, at)
+  flags = @masks(row)
+  window = flags.split()
+  proof splits_right(self, ranges, text, at, flags)
+  if window.stops != 0 {
+    found = backslashes.find(ranges, text, at, end)
+    return end
+  }
+
+  found.clear()
+  all = backslashes_in(row)
+  wanted = all & window.following & Window.of(at, window.following, window.endings).inside
+  proof picks_false_backslashes(window, ranges, text, at, all)
+  var rest = wanted
+  spec var done = at
+  while rest != 0 {
+    invariant at <= done <= at + window.size() and backslashes.lists(found, ranges, text, at, done)
+    invariant every k in 0..window_size {
+      has_bit(rest, k) == (at + k >= done and has_bit(wanted, k))
+    }
+
+    k = take_first(edit rest)
+    next = false_backslash(at, window.following, k)
+    proof {
+      finds_its_char(window, ranges, text, at, k)
+      prove every p in done..at + k { not is_false_backslash(ranges, text, p) } by {
+        prove not has_bit(wanted, p - at)
+      }
+
+      backslashes.lists_next(found, next, ranges, text, at, done)
+    }
+
+    spec done = at + k + 1
+    found.push(next)
+  }
+
+  prove every p in done..at + window.size() { not is_false_backslash(ranges, text, p) } by {
+    prove not has_bit(wanted, p - at)
+  }
+
+  if window.endings != 0 { end } else { at + last_start(window.following) }
+}
+
+// Whether `text[at..end]` is valid, begins with a character and runs to the end of its line.
+pub spec fn is_rest_of_line(ranges: Ranges, text: [u8], at: Int, end: Int) -> Bool {
+  at < end
+    and end == line_end(text, at)
+    and are_permitted(ranges, text, at, end)
+    and char_start(ranges, text, at) == at
+    and is_break(text[end - 1])
+}
+
+inline fn false_backslash(at: Size, following: u64, k: masks.Lane64) -> FalseBackslash {
+  FalseBackslash {
+    at: at + k,
+    char_start: at + start_before(following, k),
+    char_end: at + end_after(following, k),
+  }
+}
+
+inline fn start_before(following: u64, k: masks.Lane64) -> Size {
+  last_start(following | (u64.max_value() <<% k))
+}
+
+inline fn end_after(following: u64, k: masks.Lane64) -> Size {
+  k + masks.first_set_bit(~following >> k)
 }
 
 pub type Validity = valid | invalid | has_unusual
@@ -403,10 +477,7 @@ pub inline fn take_first(edit mask: u64) -> masks.Lane64 {
 
 pub inline fn each_bit(mask: u64, visit: fn(masks.Lane64)) {
   var rest = mask
-  while rest != 0 {
-    visit(masks.first_set_bit(rest))
-    rest = masks.clear_first_set_bit(rest)
-  }
+  while rest != 0 { visit(take_first(edit rest)) }
 }
 
 pub inline fn backslashes_in(row: Row) -> u64 {

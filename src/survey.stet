@@ -5,13 +5,15 @@
 // the other.
 import masks
 import system
+import ./backslashes { FalseBackslash }
 import ./buffer { Buffer, Chunk }
 import ./encoding { Cost }
 import ./ledger { Ledger }
 import ./lines { Lines, bits_below }
 import ./matcher { Batch, Matcher, batch_size, first_lines }
+import ./model { is_first, line_end, line_start }
 import ./rules
-import ./shape { bits_through_first, each_bit, is_set }
+import ./shape { is_set, take_first }
 import ./stretches { Layout, Place, Run, Stretch }
 import ./warnings { Backslash, Problem, Warnings }
 
@@ -73,7 +75,11 @@ pub fn Part.byte_count(self) -> Size { 48 * @runs.size + @warnings.byte_count() 
 pub type Surveyor { buffer: Buffer, lines: Lines = Lines(), batch: Batch, scratch: Scratch }
 
 // What's being gathered for the ledger's next entry.
-data Scratch { costs: List<Cost?>, warnings: Warnings = Warnings() }
+data Scratch {
+  costs: List<Cost?>,
+  warnings: Warnings = Warnings(),
+  backslashes: List<FalseBackslash> = [],
+}
 
 pub fn Surveyor.new(matcher: Matcher, chunk_size: Size = 64 * 1024) -> Surveyor {
   scratch = Scratch { costs: List.filled(matcher.encodings.size, none) }
@@ -152,24 +158,24 @@ fn Surveyor.scan<E>(
         firsts,
       }
 
-      var wanted = first_lines(firsts.size)
+      var begin: Size = 0
       if first_cut is none {
         i = found.first_sure_from(start) else continue
         line_count = -@lines.count_before(firsts[i])
         found.lines_before = line_count
-        wanted &= ~bits_below(i)
+        begin = i
         first_cut = found.start_of(i)
       }
 
       if found.first_sure_from(end) is some(i) {
-        found.add_to(edit ledger, wanted & bits_below(i), edit @scratch)
+        found.add_to(edit ledger, begin, max(begin, i), edit @scratch)
         line_count += @lines.count_before(firsts[i])
         last_cut = found.start_of(i)
         next = @batch.first_valid(i)
         break
       }
 
-      found.add_to(edit ledger, wanted, edit @scratch)
+      found.add_to(edit ledger, begin, firsts.size, edit @scratch)
     }
 
     if first_cut is none {
@@ -185,7 +191,7 @@ fn Surveyor.scan<E>(
 }
 
 // A batch of lines that have been tested, and where they're from.
-data Tested {
+type Tested {
   matcher: read Matcher,
   chunk: Chunk,
   lines: read Lines,
@@ -193,6 +199,9 @@ data Tested {
   batch: read Batch,
   firsts: [Size],
 }
+  claim @lines.text == @chunk.bytes, @lines.size == @chunk.size, @firsts.size <= batch_size
+  claim every first in @firsts { is_first(@chunk.bytes, first) }
+  claim @batch.is_right(@matcher.encodings, @chunk.bytes, @firsts)
 
 // The first sure line that starts at this offset in the file, or later.
 inline fn Tested.first_sure_from(self, offset: Size) -> masks.Lane64? {
@@ -207,37 +216,46 @@ inline fn Tested.first_sure_from(self, offset: Size) -> masks.Lane64? {
   none
 }
 
-// Adds the lines in a mask. Those that are settled in the same encoding go in together.
-simd fn Tested.add_to(self, edit ledger: Ledger, wanted: u64, edit scratch: Scratch) {
-  var rest = wanted
-  while rest != 0 {
-    i = masks.first_set_bit(rest)
+// Adds the lines in `from..to`. Those that are settled in the same encoding go in together.
+simd fn Tested.add_to(self, edit ledger: Ledger, from: Size, to: Size, edit scratch: Scratch) {
+  require to <= @firsts.size
+
+  var i = from
+  while i < to {
     likely = if is_set(@batch.doubtful, i) { ledger.favorite() } else { @batch.first_valid(i) }
-    others = rest & ~(likely.map(encoding => @batch.cheapest_in(encoding)) else 0)
-    settled = rest & ~others & bits_through_first(others)
-    if likely is some(encoding) and settled != 0 {
+    cheapest = likely.map(encoding => @batch.cheapest_in(encoding)) else 0
+    next = min(masks.first_set_bit(~cheapest & ~bits_below(i)), to)
+    if likely is some(encoding) and next > i {
+      prove every k in i..next { has_bit(cheapest, k) } by { prove has_bit(~bits_below(i), k) }
       run = Run {
         encoding,
         first: @place(i),
-        non_ascii_count: settled.count_ones(),
-        doubtful_count: (settled & @batch.doubtful).count_ones(),
+        non_ascii_count: next - i,
+        doubtful_count: (bits_between(i, next) & @batch.doubtful).count_ones(),
       }
 
-      @warn(settled, encoding, edit scratch.warnings)
+      @warn(i, next, encoding, edit scratch)
       ledger.add_settled(run, edit scratch.warnings, rules.any_source(), proof_only(0))
-      rest &= ~settled
+      i = next
     } else {
       line = @place(i)
       @batch.costs(i, edit scratch.costs)
-      for encoding, cost in scratch.costs {
-        if cost is not none { @warn(u64(1) << i, encoding, edit scratch.warnings) }
+      for encoding in 0..scratch.costs.size {
+        if scratch.costs[encoding] is not none { @warn(i, i + 1, encoding, edit scratch) }
       }
 
       if scratch.costs.all(cost => cost is none) { scratch.warnings.add(line.number, :no_encoding) }
       ledger.add(line, scratch.costs, edit scratch.warnings, rules.any_source(), proof_only(0))
-      rest = masks.clear_first_set_bit(rest)
+      i += 1
     }
   }
+}
+
+inline fn bits_between(from: Size, to: Size) -> u64 {
+  require from < to <= batch_size
+  claim every k in 0..64 { has_bit(result, k) == (from <= k < to) } by bits
+
+  first_lines(to) & ~bits_below(from)
 }
 
 // The offset in the file at which line i starts.
@@ -249,19 +267,35 @@ inline fn Tested.place(self, i: masks.Lane64) -> Place {
   Place { number: @lines_before + @lines.count_before(@firsts[i]) + 1, start: @start_of(i) }
 }
 
-// Adds the warnings that the lines in a mask get in an encoding.
-simd fn Tested.warn(self, wanted: u64, encoding: Size, edit out: Warnings) {
+// Adds the warnings that the lines in `from..to` get in an encoding that they're all valid in.
+simd fn Tested.warn(self, from: Size, to: Size, encoding: Size, edit scratch: Scratch) {
+  proved require from < to <= @firsts.size, every i in from..to { @batch.accepts(i, encoding) }
+
   text = @chunk.bytes
-  each_bit(wanted & @batch.may_warn(encoding), i => {
+  var rest = bits_between(from, to) & @batch.may_warn(encoding)
+  while rest != 0 {
+    invariant every i in 0..64 {
+      if has_bit(rest, i) { from <= i < to }
+    }
+
+    i = take_first(edit rest)
     line = @place(i)
     end = @lines.end_of(@firsts[i])
-    @batch.each_false_backslash(i, @matcher, encoding, text, @firsts[i], end, found => {
-      out.add(line.number, :false_backslash(Backslash {
-        encoding,
-        column: @chunk.offset + found.at - line.start + 1,
-        character: text[found.char_start..found.char_end],
-        is_last: text[found.at + 1..end].all(byte => byte.is_space()),
-      }))
-    })
-  })
+    var at = @firsts[i]
+    proof model.skips_ascii(@matcher.encodings[encoding].ranges, text, at)
+    while at < end {
+      invariant at == end
+        or shape.is_rest_of_line(@matcher.encodings[encoding].ranges, text, at, end)
+
+      at = @matcher.find_false_backslashes(encoding, text, at, end, edit scratch.backslashes)
+      for found in scratch.backslashes {
+        scratch.warnings.add(line.number, :false_backslash(Backslash {
+          encoding,
+          column: @chunk.offset + found.at - line.start + 1,
+          character: text[found.char_start..found.char_end],
+          is_last: text[found.at + 1..end].all(byte => byte.is_space()),
+        }))
+      }
+    }
+  }
 }

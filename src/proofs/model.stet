@@ -48,7 +48,7 @@ pub proof fn reads_char(ranges: Ranges, text: [u8], start: Int) {
   }
 }
 
-spec fn is_char(ranges: Ranges, text: [u8], start: Int) -> Bool {
+pub spec fn is_char(ranges: Ranges, text: [u8], start: Int) -> Bool {
   require 0 <= start < text.size
 
   ranges.following[text[start]] is some(sets)
@@ -144,4 +144,48 @@ pub proof fn false_is_non_ascii(ranges: Ranges, text: [u8], at: Int) {
   }
 
   unfold has_non_ascii(text, at)
+}
+
+// Permitted bytes between the starts of two characters begin with a whole one.
+pub proof fn has_whole_char(ranges: Ranges, text: [u8], start: Int, to: Int) {
+  require start < to, are_permitted(ranges, text, start, to)
+  require char_start(ranges, text, start) == start, char_start(ranges, text, to) == to
+
+  spec end = start + size_of_char(ranges, text[start])
+  claim end <= to and is_char(ranges, text, start)
+
+  prove is_permitted(ranges, text, start)
+  prove every at in start..min(end, to + 1) { char_start(ranges, text, at) == start } by {
+    if at > start { prove is_permitted(ranges, text, at - 1) }
+  }
+
+  if ranges.following[text[start]] is some(sets) {
+    prove every i, set in sets { set[text[start + 1 + i]] } by {
+      prove is_permitted(ranges, text, start + 1 + i)
+    }
+  }
+}
+
+// So a byte among them is in a character that's wholly among them.
+pub proof fn is_in_whole_char(ranges: Ranges, text: [u8], from: Int, at: Int, to: Int) {
+  require from <= at < to, are_permitted(ranges, text, from, to)
+  require char_start(ranges, text, from) == from, char_start(ranges, text, to) == to
+
+  spec start = char_start(ranges, text, at)
+  spec end = start + size_of_char(ranges, text[start])
+  claim from <= start, at < end <= to, char_start(ranges, text, end) == end
+  claim every p in start..end { char_start(ranges, text, p) == start }
+  claim every p in start + 1..end { not is_break(text[p]) }
+
+  prove every p in from..at + 1 {
+    spec its_start = char_start(ranges, text, p)
+    from <= its_start and char_start(ranges, text, its_start) == its_start
+  }
+
+  prove is_permitted(ranges, text, at)
+  has_whole_char(ranges, text, start, to)
+  reads_char(ranges, text, start)
+  prove every p in start + 1..end { not is_break(text[p]) } by {
+    prove is_permitted(ranges, text, p)
+  }
 }

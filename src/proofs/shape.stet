@@ -203,3 +203,67 @@ pub proof fn marks_false_backslashes(found: Split, ranges: Ranges, text: [u8], a
     prove has_bit(all, p - at) and has_bit(found.following, p - at)
   }
 }
+
+proof fn is_inside(window: Split, k: Int) {
+  require 0 <= k < 64
+  claim has_bit(Window.of(0, window.following, window.endings).inside, k)
+    == (k < window.size()) by bits
+}
+
+proof fn picks_false_backslashes(window: Split, ranges: Ranges, text: [u8], at: Size, all: u64) {
+  require window.is_right(ranges, text, at), window.stops == 0, are_backslashes(all, text, at)
+
+  spec inside = Window.of(at, window.following, window.endings).inside
+  claim every k in 0..64 {
+    has_bit(all & window.following & inside, k)
+      == (k < window.size() and is_false_backslash(ranges, text, at + k))
+  }
+
+  prove every k in 0..64 { has_bit(inside, k) == (k < window.size()) } by { is_inside(window, k) }
+}
+
+// Bit k is in a run of following bytes, with the starts of two characters on either side.
+proof fn finds_run(following: u64, start: Int, k: Int, end: Int) {
+  require 0 <= start < k < end < 64, not has_bit(following, start), not has_bit(following, end)
+  require every b in 0..64 {
+    if start < b < end { has_bit(following, b) }
+  }
+
+  claim start_before(following, k) == start, end_after(following, k) == end
+
+  finds_nearest(following, k)
+}
+
+proof fn finds_nearest(following: u64, k: Int) {
+  require 0 < k < 64
+
+  spec start = start_before(following, k)
+  spec end = end_after(following, k)
+  claim start < k and (start == 0 or not has_bit(following, start)) by bits
+  claim end >= k and not has_bit(following, end) by bits
+  claim every b in 0..64 {
+    if start < b < k { has_bit(following, b) }
+  } by bits
+
+  claim every b in 0..64 {
+    if k <= b < end { has_bit(following, b) }
+  } by bits
+}
+
+proof fn finds_its_char(window: Split, ranges: Ranges, text: [u8], at: Size, k: Int) {
+  require window.is_right(ranges, text, at), window.stops == 0, char_start(ranges, text, at) == at
+  require 0 <= k < window.size(), is_false_backslash(ranges, text, at + k)
+
+  spec start = char_start(ranges, text, at + k)
+  spec end = start + model.size_of_char(ranges, text[start])
+  claim at + start_before(window.following, k) == start, at + end_after(window.following, k) == end
+
+  model.is_in_whole_char(ranges, text, at, at + k, at + window.size())
+  prove last_start(window.following) == 0
+    or not has_bit(window.following, last_start(window.following)) by bits
+  prove every b in 0..64 {
+    if start - at < b < end - at { has_bit(window.following, b) }
+  }
+
+  finds_run(window.following, start - at, k, end - at)
+}
