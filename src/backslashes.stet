@@ -66,3 +66,19 @@ pub proof fn lists_next(
   require model.has_no_false_backslash(ranges, text, to, next.at)
   claim lists(found + [next], ranges, text, from, next.at + 1)
 }
+
+// There's no false backslash between one that's listed and the one before it.
+pub proof fn lists_all(
+  found: [FalseBackslash],
+  ranges: Ranges,
+  text: [u8],
+  from: Int,
+  to: Int,
+  n: Int,
+) {
+  require lists(found, ranges, text, from, to), from <= to, 0 <= n <= found.size
+
+  spec start = if n == 0 { from } else { found[n - 1].at + 1 }
+  spec end = if n == found.size { to } else { found[n].at }
+  claim from <= start <= end <= to, model.has_no_false_backslash(ranges, text, start, end)
+}

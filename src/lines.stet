@@ -190,8 +190,20 @@ inline fn list_next(_mask: u64, at: Size, edit rest: u64, edit offsets: [Size], 
 // The offset of the first non-ASCII byte of each line that has one.
 pub inline fn Lines.firsts(self) -> [Size] {
   claim are_firsts(result, @text, @size)
+  claim result.size == @count(), every index, at in result { at == @first(index) }
 
   @first_offsets[..@non_ascii_count]
+}
+
+pub spec fn Lines.count(self) -> Int { @non_ascii_count }
+
+pub spec fn Lines.first(self, index: Int) -> Int { @first_offsets.get(index) else 0 }
+
+// Where this non-ASCII line starts, or the chunk's size if it's past the last.
+pub spec fn Lines.bound(self, index: Int) -> Int {
+  claim 0 <= result <= @size, model.starts_line(@text, result)
+
+  if 0 <= index < @count() { line_start(@text, @first(index)) } else { @size }
 }
 
 // How many lines end before this offset, which may be the chunk's size.

@@ -146,13 +146,18 @@ pub spec fn Batch.accepts(self, i: Int, encoding: Int) -> Bool {
   0 <= encoding < @findings.size and has_bit(@findings[encoding].valid, i)
 }
 
+// Whether `may_warn` has line i.
+pub spec fn Batch.flags(self, i: Int, encoding: Int) -> Bool {
+  0 <= encoding < @findings.size and has_bit(@findings[encoding].may_warn, i)
+}
+
 // Whether each line is accepted in just the encodings that it's valid in, and `may_warn` has it
 // wherever it has a false backslash in one of those.
 pub spec fn Batch.is_right(self, encodings: [Encoding], text: [u8], firsts: [Size]) -> Bool {
   @findings.size == encodings.size and every index, encoding in encodings {
     every i, first in firsts {
       @accepts(i, index) == is_valid(encoding.ranges, text, first)
-        and if @accepts(i, index) and not has_bit(@findings[index].may_warn, i) {
+        and if @accepts(i, index) and not @flags(i, index) {
           has_no_false_backslash(encoding.ranges, text, first, line_end(text, first))
         }
     }

@@ -3,6 +3,8 @@
 // A large file can be surveyed in parts, which need nothing from each other. They're cut just
 // before a *sure* line, which is valid in one encoding only. No choice on one side of it affects
 // the other.
+part tested, proofs/tested
+
 import masks
 import system
 import ./backslashes { FalseBackslash }
@@ -11,11 +13,12 @@ import ./encoding { Cost }
 import ./ledger { Ledger }
 import ./lines { Lines, bits_below }
 import ./matcher { Batch, Matcher, batch_size, first_lines }
-import ./model { is_first, line_end, line_start }
-import ./rules
+import ./model { has_non_ascii, is_ascii, is_false_backslash, is_first, line_end, line_start }
+import ./model { lines_before, starts_line }
+import ./rules { Source, warns_of }
 import ./shape { is_set, take_first }
 import ./stretches { Layout, Place, Run, Stretch }
-import ./warnings { Backslash, Problem, Warnings }
+import ./warnings { Backslash, Problem, Warning, Warnings }
 
 // The survey of the bytes in `start..end`. Its lines are numbered from 1.
 pub data Part { start: Size, end: Size, line_count: Size, runs: List<Run>, warnings: Warnings }
@@ -55,8 +58,8 @@ pub fn Survey.join(size: Size, take parts: List<Part>) -> Survey {
 
 // Visits each warning's line number and problem.
 pub fn Survey.each_warning<E>(self, visit: fn(Size, Problem) fails E) {
-  for (lines_before, of_part) in @warnings {
-    of_part.each((number, problem) => visit(lines_before + number, problem))
+  for (earlier, of_part) in @warnings {
+    of_part.each((number, problem) => visit(earlier + number, problem))
   }
 }
 
@@ -73,13 +76,6 @@ pub fn Part.byte_count(self) -> Size { 48 * @runs.size + @warnings.byte_count() 
 
 // Has the memory that one survey after another works in.
 pub type Surveyor { buffer: Buffer, lines: Lines = Lines(), batch: Batch, scratch: Scratch }
-
-// What's being gathered for the ledger's next entry.
-data Scratch {
-  costs: List<Cost?>,
-  warnings: Warnings = Warnings(),
-  backslashes: List<FalseBackslash> = [],
-}
 
 pub fn Surveyor.new(matcher: Matcher, chunk_size: Size = 64 * 1024) -> Surveyor {
   scratch = Scratch { costs: List.filled(matcher.encodings.size, none) }
@@ -153,29 +149,30 @@ fn Surveyor.scan<E>(
         matcher,
         chunk,
         lines: @lines,
-        lines_before: line_count,
+        lines_before_chunk: line_count,
         batch: @batch,
+        from,
         firsts,
       }
 
       var begin: Size = 0
       if first_cut is none {
-        i = found.first_sure_from(start) else continue
+        i = found.first_sure_from(0, start) else continue
         line_count = -@lines.count_before(firsts[i])
-        found.lines_before = line_count
+        found.lines_before_chunk = line_count
         begin = i
         first_cut = found.start_of(i)
       }
 
-      if found.first_sure_from(end) is some(i) {
-        found.add_to(edit ledger, begin, max(begin, i), edit @scratch)
+      if found.first_sure_from(begin, end) is some(i) {
+        found.add_to(edit ledger, begin, i, edit @scratch, rules.any_source())
         line_count += @lines.count_before(firsts[i])
         last_cut = found.start_of(i)
         next = @batch.first_valid(i)
         break
       }
 
-      found.add_to(edit ledger, begin, firsts.size, edit @scratch)
+      found.add_to(edit ledger, begin, firsts.size, edit @scratch, rules.any_source())
     }
 
     if first_cut is none {
@@ -188,114 +185,4 @@ fn Surveyor.scan<E>(
   (runs, found_warnings) = ledger.finish(next, rules.any_source(), proof_only(0))
   part_end = last_cut else @buffer.reached()
   Part { start: first_cut else part_end, end: part_end, line_count, runs, warnings: found_warnings }
-}
-
-// A batch of lines that have been tested, and where they're from.
-type Tested {
-  matcher: read Matcher,
-  chunk: Chunk,
-  lines: read Lines,
-  lines_before: Int,
-  batch: read Batch,
-  firsts: [Size],
-}
-  claim @lines.text == @chunk.bytes, @lines.size == @chunk.size, @firsts.size <= batch_size
-  claim every first in @firsts { is_first(@chunk.bytes, first) }
-  claim @batch.is_right(@matcher.encodings, @chunk.bytes, @firsts)
-
-// The first sure line that starts at this offset in the file, or later.
-inline fn Tested.first_sure_from(self, offset: Size) -> masks.Lane64? {
-  if @chunk.offset + @firsts[@firsts.size - 1] < offset { return none }
-  var sure = @batch.known & ~@batch.doubtful
-  while sure != 0 {
-    i = masks.first_set_bit(sure)
-    if @start_of(i) >= offset { return i }
-    sure = masks.clear_first_set_bit(sure)
-  }
-
-  none
-}
-
-// Adds the lines in `from..to`. Those that are settled in the same encoding go in together.
-simd fn Tested.add_to(self, edit ledger: Ledger, from: Size, to: Size, edit scratch: Scratch) {
-  require to <= @firsts.size
-
-  var i = from
-  while i < to {
-    likely = if is_set(@batch.doubtful, i) { ledger.favorite() } else { @batch.first_valid(i) }
-    cheapest = likely.map(encoding => @batch.cheapest_in(encoding)) else 0
-    next = min(masks.first_set_bit(~cheapest & ~bits_below(i)), to)
-    if likely is some(encoding) and next > i {
-      prove every k in i..next { has_bit(cheapest, k) } by { prove has_bit(~bits_below(i), k) }
-      run = Run {
-        encoding,
-        first: @place(i),
-        non_ascii_count: next - i,
-        doubtful_count: (bits_between(i, next) & @batch.doubtful).count_ones(),
-      }
-
-      @warn(i, next, encoding, edit scratch)
-      ledger.add_settled(run, edit scratch.warnings, rules.any_source(), proof_only(0))
-      i = next
-    } else {
-      line = @place(i)
-      @batch.costs(i, edit scratch.costs)
-      for encoding in 0..scratch.costs.size {
-        if scratch.costs[encoding] is not none { @warn(i, i + 1, encoding, edit scratch) }
-      }
-
-      if scratch.costs.all(cost => cost is none) { scratch.warnings.add(line.number, :no_encoding) }
-      ledger.add(line, scratch.costs, edit scratch.warnings, rules.any_source(), proof_only(0))
-      i += 1
-    }
-  }
-}
-
-inline fn bits_between(from: Size, to: Size) -> u64 {
-  require from < to <= batch_size
-  claim every k in 0..64 { has_bit(result, k) == (from <= k < to) } by bits
-
-  first_lines(to) & ~bits_below(from)
-}
-
-// The offset in the file at which line i starts.
-inline fn Tested.start_of(self, i: masks.Lane64) -> Size {
-  @chunk.offset + @lines.start_of(@firsts[i])
-}
-
-inline fn Tested.place(self, i: masks.Lane64) -> Place {
-  Place { number: @lines_before + @lines.count_before(@firsts[i]) + 1, start: @start_of(i) }
-}
-
-// Adds the warnings that the lines in `from..to` get in an encoding that they're all valid in.
-simd fn Tested.warn(self, from: Size, to: Size, encoding: Size, edit scratch: Scratch) {
-  proved require from < to <= @firsts.size, every i in from..to { @batch.accepts(i, encoding) }
-
-  text = @chunk.bytes
-  var rest = bits_between(from, to) & @batch.may_warn(encoding)
-  while rest != 0 {
-    invariant every i in 0..64 {
-      if has_bit(rest, i) { from <= i < to }
-    }
-
-    i = take_first(edit rest)
-    line = @place(i)
-    end = @lines.end_of(@firsts[i])
-    var at = @firsts[i]
-    proof model.skips_ascii(@matcher.encodings[encoding].ranges, text, at)
-    while at < end {
-      invariant at == end
-        or shape.is_rest_of_line(@matcher.encodings[encoding].ranges, text, at, end)
-
-      at = @matcher.find_false_backslashes(encoding, text, at, end, edit scratch.backslashes)
-      for found in scratch.backslashes {
-        scratch.warnings.add(line.number, :false_backslash(Backslash {
-          encoding,
-          column: @chunk.offset + found.at - line.start + 1,
-          character: text[found.char_start..found.char_end],
-          is_last: text[found.at + 1..end].all(byte => byte.is_space()),
-        }))
-      }
-    }
-  }
 }

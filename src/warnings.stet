@@ -9,10 +9,13 @@ pub type Problem = no_encoding | false_backslash(Backslash)
 // `is_last` says that the rest of the line is blank. C compilers join lines even then.
 pub data Backslash { encoding: Size, column: Size, character: [u8], is_last: Bool }
 
+// It has room for the offset of a chunk plus one inside it.
+pub type Offset = Int where 0 <= it <= 1 << 57
+
 // A warning as the claims see it. It's about the byte at offset `at` of the file. If it has no
 // encoding, that's its line's first non-ASCII byte, and its last three fields are empty.
 pub spec data Warning {
-  at: Size,
+  at: Offset,
   line_number: Int,
   encoding: Size?,
   column: Int,
@@ -62,7 +65,7 @@ pub fn Warnings.add(
   edit self,
   line_number: Size,
   problem: Problem,
-  _at: ProofOnly<Size> = nowhere(),
+  _at: ProofOnly<Offset> = nowhere(),
 ) {
   require if problem is :false_backslash(found) { found.column > 0 }
   claim @added.size == old @added.size + 1, @added == old @added + [@added[@added.size - 1]]
@@ -90,7 +93,7 @@ pub fn Warnings.add(
   @added = proof_only(@added + [warning])
 }
 
-fn nowhere() -> ProofOnly<Size> { proof_only(0) }
+fn nowhere() -> ProofOnly<Offset> { proof_only(0) }
 
 // Moves the others to the end of these. One line may have so many that a copy would matter.
 pub inline fn Warnings.take_all(edit self, edit others: Warnings) {

@@ -159,3 +159,37 @@ proof fn drops_last(offsets: [Size], text: [u8], to: Int) {
   require are_firsts(offsets, text, to), offsets.size > 0
   claim are_firsts(offsets[..offsets.size - 1], text, offsets[offsets.size - 1])
 }
+
+// Only ASCII lines come between one that was found and the next.
+pub proof fn Lines.has_line(self, index: Int) {
+  require 0 <= index < @count()
+
+  spec first = @first(index)
+  spec end = line_end(@text, first)
+  claim is_first(@text, first), end <= @bound(index + 1), is_ascii(@text, end, @bound(index + 1))
+
+  spec firsts = @first_offsets[..@non_ascii_count]
+  prove first == firsts[index]
+  if index + 1 < @count() {
+    prove @first(index + 1) == firsts[index + 1]
+    model.firsts_are_apart(@text, first, @first(index + 1))
+  }
+
+  prove end <= @bound(index + 1)
+  prove every at in end..@bound(index + 1) { not is_first(@text, at) } by {
+    prove not firsts.has(at)
+  }
+
+  model.has_no_first(@text, end, @bound(index + 1))
+}
+
+pub proof fn Lines.bounds_grow(self, index: Int, later: Int) {
+  require 0 <= index <= later <= @count()
+  decreases later - index
+  claim @bound(index) <= @bound(later)
+
+  if index < later {
+    @has_line(index)
+    @bounds_grow(index + 1, later)
+  }
+}

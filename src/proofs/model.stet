@@ -189,3 +189,105 @@ pub proof fn is_in_whole_char(ranges: Ranges, text: [u8], from: Int, at: Int, to
     prove is_permitted(ranges, text, p)
   }
 }
+
+// Whether `a[from..to]` is whole lines, which `b` has too, `shift` bytes further on.
+pub spec fn is_copy(a: [u8], from: Int, to: Int, b: [u8], shift: Int) -> Bool {
+  0 <= from <= to <= a.size
+    and 0 <= shift
+    and to + shift <= b.size
+    and starts_line(a, from)
+    and starts_line(b, from + shift)
+    and starts_line(a, to)
+    and starts_line(b, to + shift)
+    and every at in from..to { a[at] == b[at + shift] }
+}
+
+pub proof fn same_endings(a: [u8], from: Int, to: Int, b: [u8], shift: Int) {
+  require is_copy(a, from, to, b, shift)
+  claim every at in from..to + 1 {
+    starts_line(a, at) == starts_line(b, at + shift)
+      and lines_before(b, at + shift) - lines_before(a, at)
+        == lines_before(b, from + shift) - lines_before(a, from)
+  }
+
+  prove every at in from..to { is_ending(a, at) == is_ending(b, at + shift) }
+  prove every at in from..to + 1 {
+    lines_before(b, at + shift) - lines_before(a, at)
+      == lines_before(b, from + shift) - lines_before(a, from)
+  }
+}
+
+pub proof fn same_lines(a: [u8], from: Int, to: Int, b: [u8], shift: Int, at: Int) {
+  require is_copy(a, from, to, b, shift), from <= at < to
+  claim line_start(b, at + shift) == line_start(a, at) + shift,
+    line_end(b, at + shift) == line_end(a, at) + shift
+  claim is_copy(a, line_start(a, at), line_end(a, at), b, shift)
+  claim if is_first(a, at) { is_first(b, at + shift) }
+
+  prove every p in from..to { is_ending(a, p) == is_ending(b, p + shift) }
+  prove every p in from..at + 1 { line_start(b, p + shift) == line_start(a, p) + shift }
+  prove from <= line_start(a, at)
+    and line_end(a, at) <= to
+    and line_end(b, at + shift) <= to + shift
+  prove is_ending(a, line_end(a, at) - 1) and is_ending(b, line_end(b, at + shift) - 1)
+  prove is_ending(a, line_end(b, at + shift) - 1 - shift)
+    and is_ending(b, line_end(a, at) - 1 + shift)
+
+  if is_first(a, at) {
+    prove every p in line_start(a, at) + shift..at + shift { b[p] < 128 } by {
+      prove a[p - shift] < 128
+    }
+  }
+}
+
+pub proof fn same_bytes(a: [u8], from: Int, to: Int, b: [u8], shift: Int) {
+  require 0 <= from <= to <= a.size,
+    0 <= shift,
+    to + shift <= b.size,
+    every at in from..to { a[at] == b[at + shift] }
+  claim a[from..to] == b[from + shift..to + shift],
+    is_blank(a, from, to) == is_blank(b, from + shift, to + shift)
+
+  prove every at in from + shift..to + shift { a[at - shift] == b[at] }
+}
+
+pub proof fn in_non_ascii_line(text: [u8], first: Int, at: Int) {
+  require is_first(text, first), line_start(text, first) <= at < line_end(text, first)
+  claim has_non_ascii(text, at),
+    line_start(text, at) == line_start(text, first),
+    line_end(text, at) == line_end(text, first)
+
+  same_line(text, min(at, first), max(at, first))
+  unfold has_non_ascii(text, at)
+}
+
+pub proof fn in_ascii_lines(text: [u8], from: Int, at: Int, to: Int) {
+  require is_ascii(text, from, to), from <= at < to, starts_line(text, from), starts_line(text, to)
+  claim not has_non_ascii(text, at)
+
+  prove from <= line_start(text, at) and line_end(text, at) <= to
+
+  unfold has_non_ascii(text, at)
+}
+
+// Lines with no first non-ASCII byte have none at all.
+pub proof fn has_no_first(text: [u8], from: Int, to: Int) {
+  require 0 <= from <= to <= text.size,
+    starts_line(text, from),
+    every at in from..to { not is_first(text, at) }
+  decreases to - from
+  claim is_ascii(text, from, to)
+
+  if from < to {
+    has_no_first(text, from, to - 1)
+    prove from <= line_start(text, to - 1) and not is_first(text, to - 1)
+  }
+}
+
+// A line has only one first non-ASCII byte.
+pub proof fn firsts_are_apart(text: [u8], a: Int, b: Int) {
+  require is_first(text, a), is_first(text, b), a < b
+  claim line_end(text, a) <= line_start(text, b)
+
+  prove a < line_start(text, b)
+}

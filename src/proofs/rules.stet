@@ -81,3 +81,123 @@ pub proof fn joins_warnings(
 
   joins_all(source, a, b, from, middle, to)
 }
+
+pub proof fn adds_warning(source: Source, added: [Warning], from: Int, warning: Warning) {
+  require from <= warning.at,
+    source.has_warnings_in(warning.encoding, added, from, warning.at),
+    source.has_warning(warning)
+  claim source.has_warnings_in(warning.encoding, added + [warning], from, warning.at + 1)
+
+  joins_all(source, added, [warning], from, warning.at, warning.at + 1)
+}
+
+// Whether these are just the warnings that are due in each of the first `count` encodings.
+pub spec fn Source.has_possible_below(
+  self,
+  count: Int,
+  warnings: [Warning],
+  from: Int,
+  to: Int,
+) -> Bool {
+  @has_all(warnings, from, to)
+    and (every warning in warnings { warning.encoding is some(index) and index < count })
+    and every at in from..to {
+      every encoding: Size? {
+        if encoding is some(index) and index < count and @is_due(encoding, at) {
+          warns_of(warnings, encoding, at)
+        }
+      }
+    }
+}
+
+proof fn is_due_in_line(source: Source, line: Place, to: Int, encoding: Size?, at: Int) {
+  require source.has_only(line, to), line.start <= at < to, source.is_due(encoding, at)
+  claim line_start(source.text, at) == line.start, source.line_number(at) == line.number
+  claim match encoding {
+    some(index) => source.is_valid_in(index, line.start)
+    none => is_first(source.text, at)
+      and every index in 0..source.encodings.size { not source.is_valid_in(index, line.start) }
+  }
+
+  due_is_non_ascii(source, encoding, at)
+  gives_whole_line(source, encoding, at)
+  unfold source.may_give(encoding, line.start)
+  unfold source.is_due(encoding, at)
+}
+
+pub proof fn skips_encoding(source: Source, line: Place, to: Int, added: [Warning], index: Size) {
+  require source.has_only(line, to), source.has_possible_below(index, added, line.start, to)
+  require not source.is_valid_in(index, line.start)
+  claim source.has_possible_below(index + 1, added, line.start, to)
+
+  prove every at in line.start..to { not source.is_due(index, at) } by {
+    is_due_in_line(source, line, to, index, at)
+  }
+}
+
+pub proof fn adds_encoding(
+  source: Source,
+  line: Place,
+  to: Int,
+  added: [Warning],
+  index: Size,
+  more: [Warning],
+) {
+  require source.has_only(line, to), source.has_possible_below(index, added, line.start, to)
+  require source.has_warnings_in(index, more, line.start, to)
+  claim source.has_possible_below(index + 1, added + more, line.start, to)
+
+  prove every warning in added + more { warning.line_number == line.number } by {
+    is_due_in_line(source, line, to, warning.encoding, warning.at)
+  }
+
+  prove every a in added {
+    every b in more { is_before(a, b) }
+  }
+
+  prove source.has_all(added + more, line.start, to)
+}
+
+pub proof fn is_known(source: Source, line: Place, to: Int, added: [Warning]) {
+  require source.has_only(line, to),
+    source.has_possible_below(source.encodings.size, added, line.start, to)
+  require any index in 0..source.encodings.size { source.is_valid_in(index, line.start) }
+  claim source.has_possible(added, line.start, to)
+
+  prove every at in line.start..to {
+    every encoding: Size? {
+      if source.is_due(encoding, at) { encoding is some(index) and index < source.encodings.size }
+    }
+  } by {
+    is_due_in_line(source, line, to, encoding, at)
+  }
+}
+
+// A line that's valid in no encoding gets one warning.
+pub proof fn is_unknown(source: Source, line: Place, to: Int, warning: Warning) {
+  require source.has_only(line, to),
+    every index in 0..source.encodings.size { not source.is_valid_in(index, line.start) }
+  require is_first(source.text, warning.at),
+    line_start(source.text, warning.at) == line.start,
+    warning.at < to
+  require warning.encoding is none, warning.line_number == line.number
+  claim source.has_possible([warning], line.start, to)
+
+  model.in_non_ascii_line(source.text, warning.at, warning.at)
+  gives_whole_line(source, none, warning.at)
+  prove source.may_give(none, line.start) by { unfold source.may_give(none, line.start) }
+  prove source.has_warning(warning) by {
+    unfold source.is_due(none, warning.at)
+    unfold source.has_details(
+      warning.encoding, warning.at, warning.column, warning.character, warning.is_last,
+    )
+  }
+
+  prove every at in line.start..to {
+    every encoding: Size? {
+      if source.is_due(encoding, at) { encoding is none and at == warning.at }
+    }
+  } by {
+    is_due_in_line(source, line, to, encoding, at)
+  }
+}

@@ -1,7 +1,7 @@
 // The packed form of a warning, and why it reads back.
 part of warnings
 
-spec fn warning_of(at: Size, line_number: Size, problem: Problem) -> Warning {
+spec fn warning_of(at: Offset, line_number: Size, problem: Problem) -> Warning {
   match problem {
     :no_encoding => Warning {
       at,
