@@ -68,7 +68,7 @@ pub fn Buffer.new(read_size: Size) -> Buffer {
 // Forgets what it has read. The next bytes will be from this offset in a file.
 pub fn Buffer.restart(edit self, start: Size) {
   claim @input == Input { start, bytes: [], has_ended: false }
-  claim @chunk_end() == start, @reached() == start, not @is_done()
+  claim @chunk_end() == start, not @is_done()
 
   (@offset, @size, @filled, @has_ended) = (start, 0, 0, false)
   @input = proof_only(Input { start, bytes: [], has_ended: false })
@@ -88,7 +88,7 @@ pub fn Buffer.is_done(self) -> Bool { @has_ended }
 pub spec fn Buffer.is_at_chunk_of(self, file: [u8]) -> Bool {
   (@size == 0 or are_in(@bytes[..@size], @offset, with_ending(file)))
     and if @has_ended {
-      @reached() == file.size
+      @offset + @filled == file.size
         and (@chunk_end() == with_ending(file).size
           or (@input.start == file.size and file.size > 0))
     } else {
@@ -101,7 +101,7 @@ pub spec fn Buffer.is_at_chunk_of(self, file: [u8]) -> Bool {
 // empty.
 pub fn Buffer.advance<E>(
   edit self,
-  limit: Size,
+  limit: Size?,
   read: fn(edit [u8]) -> Size fails E,
   file: model.File = model.any_file(),
 ) {
@@ -109,15 +109,18 @@ pub fn Buffer.advance<E>(
   claim @input.start == old @input.start
 
   // No byte is skipped or repeated.
+  claim if succeeds { @size > 0 or @is_done() or limit is not none }
   claim if succeeds { @offset == old @chunk_end() }
   claim if succeeds and @input.is_from(file) {
     (old @input).is_from(file) and @is_at_chunk_of(file)
   }
 
   @drop_chunk()
-  while @size == 0 and not @has_ended and @reached() < limit {
+  while @size == 0 and not @has_ended {
     invariant @input.start == old @input.start and @offset == old @chunk_end()
     invariant if @input.is_from(file) { (old @input).is_from(file) }
+
+    if limit is some(offset) and @reached() >= offset { break }
 
     // The start of a line may be left over. If it's long, it gets more room.
     end = if 2 * @filled < @read_size { @read_size } else { @filled + @read_size }

@@ -1,6 +1,5 @@
 // Encodings and files for the tests: real ones, and generated ones.
 import sim
-import system
 import ./buffer { Buffer, Chunk }
 import ./encoding { Encoding }
 import ./ranges { Ranges }
@@ -143,7 +142,7 @@ pub fn read(text: [u8], edit at: Size, edit into: [u8], limit: Size = 1 << 20) -
 pub fn each_chunk(text: [u8], read_size: Size, limit: Size, visit: fn(Chunk)) -> Size {
   var buffer = Buffer(read_size), at: Size = 0
   while not buffer.is_done() {
-    buffer.advance(system.no_limit, (edit into) => read(text, edit at, edit into, limit))
+    buffer.advance(none, (edit into) => read(text, edit at, edit into, limit))
     if buffer.chunk().size > 0 { visit(buffer.chunk()) }
   }
 

@@ -3,16 +3,17 @@
 // A large file can be surveyed in parts, which need nothing from each other. They're cut just
 // before a *sure* line, which is valid in one encoding only. No choice on one side of it affects
 // the other.
-part tested, proofs/tested
+part tested, proofs/tested, proofs/survey
 
 import masks
 import system
 import ./backslashes { FalseBackslash }
-import ./buffer { Buffer, Chunk }
-import ./encoding { Cost }
+import ./buffer { Buffer, Chunk, Input }
+import ./encoding { Cost, Encoding }
 import ./ledger { Ledger }
 import ./lines { Lines, bits_below }
 import ./matcher { Batch, Matcher, batch_size, first_lines }
+import ./model { File, with_ending }
 import ./model { has_non_ascii, is_ascii, is_false_backslash, is_first, line_end, line_start }
 import ./model { lines_before, starts_line }
 import ./rules { Source, warns_of }
@@ -22,6 +23,28 @@ import ./warnings { Backslash, Problem, Warning, Warnings }
 
 // The survey of the bytes in `start..end`. Its lines are numbered from 1.
 pub data Part { start: Size, end: Size, line_count: Size, runs: List<Run>, warnings: Warnings }
+
+// Whether it keeps the rules for its share of the file, which is whole lines.
+pub spec fn Part.is_right(self, file: [u8], encodings: [Encoding]) -> Bool {
+  spec source = source_of(file, encodings, @start)
+  spec to = text_offset(file, @end)
+  @start == @end
+    or (@start < @end <= file.size
+      and starts_line(source.text, @start)
+      and starts_line(source.text, to)
+      and @line_count + 1 == source.line_number(to)
+      and source.has_runs(@runs, @start, to)
+      and source.has_warnings(@warnings.added, @runs, @start, to))
+}
+
+spec fn source_of(file: [u8], encodings: [Encoding], start: Int) -> Source {
+  Source { text: with_ending(file), encodings, start }
+}
+
+// The end of a file stands for the end of its text, which may have an ending that the file lacks.
+spec fn text_offset(file: [u8], at: Int) -> Int {
+  if at == file.size { with_ending(file).size } else { at }
+}
 
 // Whether the parts cover the file exactly once. They may not if it changed as they were read.
 pub fn cover(parts: [Part], size: Size) -> Bool {
@@ -82,13 +105,16 @@ pub fn Surveyor.new(matcher: Matcher, chunk_size: Size = 64 * 1024) -> Surveyor 
   Surveyor { buffer: Buffer(chunk_size), batch: Batch(matcher), scratch }
 }
 
+// What `read` gave in the last survey.
+pub spec fn Surveyor.input(self) -> Input { @buffer.input }
+
 // `read` puts the file's next bytes in its argument and returns their number, or 0 at the end.
 pub fn Surveyor.survey<E>(
   edit self,
   matcher: Matcher,
   read: fn(edit [u8]) -> Size fails E,
 ) -> Survey {
-  whole = @scan(matcher, 0, system.no_limit, read)
+  whole = @scan(matcher, 0, system.no_limit, model.any_file(), read)
   size = whole.end
   Survey.join(size, [whole])
 }
@@ -104,11 +130,16 @@ pub fn Surveyor.survey_part<E>(
   start: Size,
   end: Size,
   read: fn(Size, edit [u8]) -> Size fails E,
+  file: File = model.any_file(),
 ) -> Part {
   require start < end
+  claim @input().start == max(start - 1, 0)
+  claim if succeeds and start <= file.size and @input().is_from(file) {
+    result.is_right(file, matcher.encodings)
+  }
 
   var at = read_from(start)
-  @scan(matcher, start, end, (edit into) => {
+  @scan(matcher, start, end, file, (edit into) => {
     wanted = min(into.size, max(end + look_ahead - at, at - end))
     count = read(at, edit into[..wanted])
     at += count
@@ -124,65 +155,177 @@ fn Surveyor.scan<E>(
   matcher: Matcher,
   start: Size,
   end: Size,
+  file: File,
   read: fn(edit [u8]) -> Size fails E,
 ) -> Part {
-  var ledger = Ledger(matcher.encodings.size), next: Size? = none
-  var first_cut: Size? = if start == 0 { 0 } else { none }, last_cut: Size? = none
+  claim @input().start == read_from(start)
+  claim if succeeds and start <= file.size and @input().is_from(file) {
+    result.is_right(file, matcher.encodings)
+      and if start == 0 and file.size <= end { result.start == 0 and result.end == file.size }
+  }
 
-  // The part's lines before the chunk. It's negative if the part begins inside the chunk.
-  var line_count = 0
+  var scan = Scan(start, end, matcher.encodings.size)
   @buffer.restart(read_from(start))
+  proof starts_right(scan, file, matcher.encodings)
 
   // A part that's all inside one line is empty, however long that line is.
-  var limit = if start == 0 { system.no_limit } else { end }
-  while last_cut is none and not @buffer.is_done() {
-    @buffer.advance(limit, read)
-    limit = system.no_limit
+  var limit: Size? = if start == 0 { none } else { end }
+  while scan.last_cut is none and not @buffer.is_done() {
+    invariant @input().start == read_from(start) and scan.start == start and scan.end == end
+    invariant limit is none or scan.first_cut is none
+    invariant if start <= file.size and @input().is_from(file) {
+      scan.is_right(file, matcher.encodings, @buffer.chunk_end())
+        and (not @buffer.is_done() or @buffer.is_at_chunk_of(file))
+    }
+
+    @buffer.advance(limit, read, file)
+    limit = none
     chunk = @buffer.chunk()
     if chunk.size == 0 { break }
 
     @lines.find(chunk)
-    for from in 0..@lines.firsts().size by batch_size {
-      firsts = @lines.firsts()[from..].first_items(batch_size)
-      @batch.test(matcher, chunk, @lines, firsts)
-      var found = Tested {
-        matcher,
-        chunk,
-        lines: @lines,
-        lines_before_chunk: line_count,
-        batch: @batch,
-        from,
-        firsts,
-      }
-
-      var begin: Size = 0
-      if first_cut is none {
-        i = found.first_sure_from(0, start) else continue
-        line_count = -@lines.count_before(firsts[i])
-        found.lines_before_chunk = line_count
-        begin = i
-        first_cut = found.start_of(i)
-      }
-
-      if found.first_sure_from(begin, end) is some(i) {
-        found.add_to(edit ledger, begin, i, edit @scratch, rules.any_source())
-        line_count += @lines.count_before(firsts[i])
-        last_cut = found.start_of(i)
-        next = @batch.first_valid(i)
-        break
-      }
-
-      found.add_to(edit ledger, begin, firsts.size, edit @scratch, rules.any_source())
-    }
-
-    if first_cut is none {
-      if chunk.offset + chunk.size >= end { break }
-    } else if last_cut is none {
-      line_count += @lines.count_before(chunk.size)
-    }
+    scan.add_chunk(matcher, chunk, @lines, edit @batch, edit @scratch, file)
+    if scan.first_cut is none and chunk.offset + chunk.size >= end { break }
   }
 
-  (runs, found_warnings) = ledger.finish(next, rules.any_source(), proof_only(0))
-  part_end = last_cut else @buffer.reached()
-  Part { start: first_cut else part_end, end: part_end, line_count, runs, warnings: found_warnings }
+  scan.finish(@buffer.reached(), file, proof_only(matcher.encodings))
+}
+
+// A survey that's under way, of the part between two cuts.
+data Scan {
+  start: Size,
+  end: Size,
+  first_cut: Size?,
+  last_cut: Size? = none,
+  ledger: Ledger,
+
+  // The part's lines before the chunk. It's negative if the part begins inside the chunk.
+  line_count: Int = 0,
+
+  // The encoding of the line at the last cut.
+  next: Size? = none,
+}
+
+fn Scan.new(start: Size, end: Size, encoding_count: Size) -> Scan {
+  Scan { start, end, first_cut: if start == 0 { 0 } else { none }, ledger: Ledger(encoding_count) }
+}
+
+// Whether it has kept the rules from its first cut up to its last, or else up to `at`.
+spec fn Scan.is_right(self, file: [u8], encodings: [Encoding], at: Int) -> Bool {
+  spec source = source_of(file, encodings, @first_cut else 0)
+  spec to = @last_cut else at
+  @has_cuts_in(file, encodings)
+    and if @first_cut is none {
+      at < @start or starts_line(source.text, at)
+    } else {
+      starts_line(source.text, to)
+        and @line_count + 1 == source.line_number(to)
+        and @ledger.is_right(source, to)
+    }
+}
+
+spec fn Scan.has_cuts_in(self, file: [u8], encodings: [Encoding]) -> Bool {
+  cut = @first_cut else return @start > 0 and @last_cut is none and @ledger.is_new(encodings.size)
+  (if @start == 0 { cut == 0 } else { cut < file.size })
+    and starts_line(with_ending(file), cut)
+    and if @last_cut is some(last) { @end <= last < file.size }
+}
+
+fn Scan.add_chunk(
+  edit self,
+  matcher: Matcher,
+  chunk: Chunk,
+  lines: Lines,
+  edit batch: Batch,
+  edit scratch: Scratch,
+  file: File,
+) {
+  proved require lines.text == chunk.bytes, lines.size == chunk.size, @last_cut is none
+  spec was_right =
+    chunk.is_in(with_ending(file)) and (old self).is_right(file, matcher.encodings, chunk.offset)
+  claim @start == old @start, @end == old @end
+  claim if was_right {
+    @is_right(file, matcher.encodings, chunk.offset + chunk.size)
+  }
+
+  proof if was_right { enters_chunk(self, file, matcher.encodings, chunk, lines) }
+  var from: Size = 0
+  while from < lines.firsts().size {
+    invariant from <= lines.count()
+      and @last_cut is none
+      and @start == old @start
+      and @end == old @end
+    invariant if was_right {
+      @is_inside(file, matcher.encodings, chunk, lines.bound(from))
+    }
+
+    firsts = lines.firsts()[from..min(from + batch_size, lines.firsts().size)]
+    batch.test(matcher, chunk, lines, firsts)
+    @add_batch(
+      Tested { matcher, chunk, lines, lines_before_chunk: @line_count, batch, from, firsts },
+      edit scratch,
+      file,
+    )
+    if @last_cut is not none { return }
+    from += firsts.size
+  }
+
+  if @first_cut is not none { @line_count += lines.count_before(chunk.size) }
+}
+
+inline fn Scan.add_batch(edit self, given: Tested, edit scratch: Scratch, file: File) {
+  proved require @last_cut is none, given.lines_before_chunk == @line_count
+  spec encodings = given.matcher.encodings
+  spec was_right = (old self).is_inside(file, encodings, given.chunk, given.lines.bound(given.from))
+  claim @start == old @start, @end == old @end
+  claim if was_right and @last_cut is none {
+    @is_inside(file, encodings, given.chunk, given.lines.bound(given.from + given.firsts.size))
+  }
+
+  claim if was_right and @last_cut is not none {
+    @is_right(file, encodings, given.chunk.offset + given.chunk.size)
+  }
+
+  var found = copy given, begin: Size = 0
+  if @first_cut is none {
+    begin = found.first_sure_from(0, @start) else return
+    @first_cut = found.start_of(begin)
+    @line_count = -found.lines.count_before(found.firsts[begin])
+    found.lines_before_chunk = @line_count
+    proof if was_right { begins_part(found, begin, @ledger, file) }
+  }
+
+  spec source = source_of(file, encodings, @first_cut else 0)
+  prove if was_right {
+    found.is_in(source, begin) and @ledger.is_right(source, found.offset(begin))
+  }
+
+  last = found.first_sure_from(begin, @end)
+  found.add_to(edit @ledger, begin, last else found.firsts.size, edit scratch, proof_only(source))
+  if last is some(i) {
+    @line_count += found.lines.count_before(found.firsts[i])
+    @last_cut = found.start_of(i)
+    @next = found.batch.first_valid(i)
+    proof if was_right { ends_part(found, source, i, file) }
+  }
+}
+
+// `reached` is where the part ends if it has no last cut.
+fn Scan.finish(take self, reached: Size, file: File, encodings: ProofOnly<List<Encoding>>) -> Part {
+  claim if @first_cut is none
+      or ((@last_cut is not none or reached == file.size)
+        and @is_right(file, encodings, with_ending(file).size)) {
+    result.is_right(file, encodings)
+  }
+
+  claim result.end == (@last_cut else reached), result.start == (@first_cut else result.end)
+
+  end = @last_cut else reached
+  spec source = source_of(file, encodings, @first_cut else 0)
+  (runs, found) = (take @ledger).finish(
+    @next,
+    proof_only(source),
+    proof_only(min(@last_cut else source.text.size, 1 << 57)),
+  )
+  Part { start: @first_cut else end, end, line_count: @line_count, runs, warnings: found }
 }

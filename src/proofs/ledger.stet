@@ -188,3 +188,19 @@ proof fn keeps_due(source: Source, possible: [Warning], runs: [Run], from: Int, 
   require source.has_possible(possible, from, to)
   claim source.has_warnings(kept(possible, runs), runs, from, to)
 }
+
+// The ledger needn't be told of plain ASCII lines.
+pub proof fn Ledger.skips_ascii(self, source: Source, from: Int, to: Int) {
+  require @is_right(source, from),
+    from <= to,
+    every at in from..to { not has_non_ascii(source.text, at) }
+  claim @is_right(source, to)
+
+  prove every at in from..to {
+    every encoding: Size? { not source.is_due(encoding, at) }
+  } by {
+    rules.due_is_non_ascii(source, encoding, at)
+  }
+
+  prove are_waiting(@waiting, @settler, source, to)
+}

@@ -193,3 +193,12 @@ pub proof fn Lines.bounds_grow(self, index: Int, later: Int) {
     @bounds_grow(index + 1, later)
   }
 }
+
+pub proof fn Lines.starts_with_ascii(self) {
+  claim is_ascii(@text, 0, @bound(0))
+
+  spec firsts = @first_offsets[..@non_ascii_count]
+  prove @count() == 0 or @first(0) == firsts[0]
+  prove every at in 0..@bound(0) { not is_first(@text, at) } by { prove not firsts.has(at) }
+  model.has_no_first(@text, 0, @bound(0))
+}
