@@ -4,7 +4,7 @@ part proofs/rules
 import ./encoding { Encoding }
 import ./model { char_start, has_non_ascii, is_false_backslash, is_first, is_valid, line_end }
 import ./model { line_start, lines_before, size_of_char, starts_line }
-import ./stretches { Place, Run, encoding_at }
+import ./stretches { Place, Run, Stretch, are_end_to_end, encoding_at }
 import ./warnings { Warning }
 
 // A file's text and the encodings that it may be in. Lines are numbered from the one at `start`.
@@ -12,6 +12,47 @@ pub spec data Source { text: List<u8>, encodings: List<Encoding>, start: Int = 0
 
 // For callers that have no claims of their own. A claim is proved whatever source it's given.
 pub fn any_source() -> ProofOnly<Source> { proof_only(Source { text: [], encodings: [] }) }
+
+// All the rules at once, for a file of `size` bytes. This is what a survey is proved to satisfy.
+pub spec fn Source.has_survey(self, size: Int, stretches: [Stretch], warnings: [Warning]) -> Bool {
+  @is_covered_by(stretches, size)
+    and (every s in 1..stretches.size { has_non_ascii(@text, stretches[s].start) })
+    and (every stretch in stretches {
+      @has_encoding_of(stretch) and @has_warnings_of(stretch, warnings)
+    })
+    and @has_all(warnings, 0, size)
+}
+
+// Rule 5: the stretches are whole lines, with their true numbers, and cover the file exactly once.
+pub spec fn Source.is_covered_by(self, stretches: [Stretch], size: Int) -> Bool {
+  are_end_to_end(stretches)
+    and (every stretch in stretches {
+      starts_line(@text, stretch.start) and stretch.first_line == @line_number(stretch.start)
+    })
+    and match stretches.last() {
+      some(last) => last.end == size and last.last_line == lines_before(@text, @text.size)
+      none => size == 0
+    }
+}
+
+// Whether each of its non-ASCII lines may be given its label, which is only "ASCII" if the file is.
+pub spec fn Source.has_encoding_of(self, stretch: Stretch) -> Bool {
+  (stretch.label is :ascii) == model.is_ascii(@text, 0, @text.size)
+    and every at in stretch.start..stretch.end {
+      if has_non_ascii(@text, at) { @may_give(stretch.label.encoding_of(), at) }
+    }
+}
+
+// Whether the warnings in a stretch are in its own encoding, and none that's due is missing.
+pub spec fn Source.has_warnings_of(self, stretch: Stretch, warnings: [Warning]) -> Bool {
+  spec encoding = stretch.label.encoding_of()
+  (every warning in warnings {
+    if stretch.start <= warning.at < stretch.end { warning.encoding == encoding }
+  })
+    and every at in stretch.start..stretch.end {
+      if @is_due(encoding, at) { warns_of(warnings, encoding, at) }
+    }
+}
 
 pub spec fn Source.line_number(self, at: Int) -> Int {
   lines_before(@text, at) - lines_before(@text, @start) + 1

@@ -142,7 +142,7 @@ spec fn holds(stretch: Stretch, line: Place) -> Bool {
     and stretch.first_line <= line.number <= stretch.last_line
 }
 
-spec fn begins_at(stretch: Stretch, line: Place) -> Bool {
+pub spec fn begins_at(stretch: Stretch, line: Place) -> Bool {
   stretch.start == line.start and stretch.first_line == line.number
 }
 

@@ -18,7 +18,7 @@ import ./model { has_non_ascii, is_ascii, is_false_backslash, is_first, line_end
 import ./model { lines_before, starts_line }
 import ./rules { Source, warns_of }
 import ./shape { is_set, take_first }
-import ./stretches { Layout, Place, Run, Stretch }
+import ./stretches { Layout, Place, Run, Stretch, encoding_at }
 import ./warnings { Backslash, Problem, Warning, Warnings }
 
 // The survey of the bytes in `start..end`. Its lines are numbered from 1.
@@ -48,8 +48,12 @@ spec fn text_offset(file: [u8], at: Int) -> Int {
 
 // Whether the parts cover the file exactly once. They may not if it changed as they were read.
 pub fn cover(parts: [Part], size: Size) -> Bool {
+  claim if result { meet(parts) and end_of(parts) == size }
+
   var at = 0
-  for part in parts {
+  for i, part in parts {
+    invariant meet(parts[..i]) and at == end_of(parts[..i])
+
     if part.start == part.end { continue }
     if part.start != at { return false }
     at = part.end
@@ -61,23 +65,75 @@ pub fn cover(parts: [Part], size: Size) -> Bool {
 // Everything is in the order of the file. Each part's warnings come with the lines before that
 // part.
 pub type Survey { pub readonly stretches: List<Stretch>, warnings: List<(Size, Warnings)> }
+  claim every (_, of_part) in @warnings { not of_part.added.is_empty() }
 
-pub fn Survey.join(size: Size, take parts: List<Part>) -> Survey {
+// Whether it keeps every rule for this file.
+pub spec fn Survey.is_right(self, file: [u8], encodings: [Encoding]) -> Bool {
+  source_of(file, encodings, 0).has_survey(file.size, @stretches, in_file(@warnings))
+}
+
+// The warnings of all the parts, with their lines numbered as in the file.
+spec fn in_file(parts: [(Size, Warnings)]) -> [Warning] {
+  (earlier, of_part) = parts.last() else return []
+  in_file(parts[..parts.size - 1]) + renumbered(of_part.added, earlier)
+}
+
+spec fn renumbered(added: [Warning], earlier: Int) -> [Warning] {
+  added.map(warning => Warning { ..warning, line_number: earlier + warning.line_number })
+}
+
+// If each part is right for a file, so is the whole. The last two parameters are only for that
+// claim.
+pub fn Survey.join(
+  size: Size,
+  take parts: List<Part>,
+  file: File = model.any_file(),
+  encodings: ProofOnly<List<Encoding>> = any_encodings(),
+) -> Survey {
   require cover(parts, size)
+  spec are_right = size == file.size and every part in old parts { part.is_right(file, encodings) }
+  claim if are_right { result.is_right(file, encodings) }
 
+  spec all = parts
   var layout = Layout { size, line_count: 0, runs: [] }, all_warnings = List<(Size, Warnings)>()
-  for part in take parts {
-    for run in part.runs {
+  for i, part in take parts {
+    invariant layout.size == size
+    invariant if are_right {
+      is_joined(file, encodings, layout, in_file(all_warnings), end_of(all[..i]))
+    }
+
+    prove end_of(all[..i + 1]) == if part.start == part.end { end_of(all[..i]) } else { part.end }
+    if part.start == part.end { continue }
+    spec before = layout
+    spec warned = in_file(all_warnings)
+    spec whole = part
+    for n, run in part.runs {
+      invariant layout.size == size and layout.line_count == before.line_count
+      invariant layout.runs.size == before.runs.size + n
+        and layout.runs[..before.runs.size] == before.runs
+      invariant every k in 0..n {
+        is_renumbered(part.runs[k], before.line_count, layout.runs[before.runs.size + k])
+      }
+
       first = Place { ..run.first, number: layout.line_count + run.first.number }
       layout.runs.push(Run { ..run, first })
     }
 
-    if part.warnings.byte_count() > 0 { all_warnings.push((layout.line_count, take part.warnings)) }
+    if not part.warnings.is_empty() { all_warnings.push((layout.line_count, take part.warnings)) }
     layout.line_count += part.line_count
+    prove in_file(all_warnings) == warned + renumbered(whole.warnings.added, before.line_count)
+    proof if are_right { joins_part(file, encodings, before, warned, whole, layout) }
   }
 
-  Survey { stretches: stretches.divide(layout), warnings: all_warnings }
+  found = stretches.divide(layout)
+  proof if are_right {
+    divides_right(file, encodings, layout, in_file(all_warnings), found)
+  }
+
+  Survey { stretches: found, warnings: all_warnings }
 }
+
+fn any_encodings() -> ProofOnly<List<Encoding>> { proof_only([]) }
 
 // Visits each warning's line number and problem.
 pub fn Survey.each_warning<E>(self, visit: fn(Size, Problem) fails E) {
@@ -88,7 +144,11 @@ pub fn Survey.each_warning<E>(self, visit: fn(Size, Problem) fails E) {
 
 pub fn Survey.size(self) -> Size { @stretches.last()?.end else 0 }
 
-pub fn Survey.has_warnings(self) -> Bool { not @warnings.is_empty() }
+pub fn Survey.has_warnings(self) -> Bool {
+  claim result == not in_file(@warnings).is_empty()
+
+  not @warnings.is_empty()
+}
 
 // About how much memory it takes.
 pub fn Survey.byte_count(self) -> Size {
@@ -113,10 +173,17 @@ pub fn Surveyor.survey<E>(
   edit self,
   matcher: Matcher,
   read: fn(edit [u8]) -> Size fails E,
+  file: File = model.any_file(),
 ) -> Survey {
-  whole = @scan(matcher, 0, system.no_limit, model.any_file(), read)
+  // The survey keeps every rule for the bytes that `read` gave.
+  claim @input().start == 0
+  claim if succeeds and @input().is_from(file) and file.size <= system.no_limit {
+    result.is_right(file, matcher.encodings)
+  }
+
+  whole = @scan(matcher, 0, system.no_limit, file, read)
   size = whole.end
-  Survey.join(size, [whole])
+  Survey.join(size, [whole], file, proof_only(matcher.encodings))
 }
 
 // A sure line is usually near, so this much is read past a part's end at first.
