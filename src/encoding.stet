@@ -1,5 +1,5 @@
 // An encoding: its ranges, and how often each byte appears in its sample.
-import ./model { are_permitted, char_start }
+import ./model { are_permitted, char_start, line_end, line_start }
 import ./ranges { Ranges, first_non_ascii }
 
 // How unlikely some bytes are in an encoding. A byte that's half as frequent costs one bit more.
@@ -79,4 +79,14 @@ pub fn Encoding.weigh(self, line: [u8]) -> Cost? {
   var total: Cost = 0
   end = decode(@ranges, line, (role, byte) => { total += @cost(role, byte) })
   if end == line.size { total } else { none }
+}
+
+// Rule 2. What the claims call a valid line is just what the plain decoder reads to its end.
+pub proof fn valid_is_decodable(encoding: Encoding, text: [u8], at: Int) {
+  require 0 <= at < text.size, model.is_break(text[text.size - 1])
+
+  spec line = text[line_start(text, at)..line_end(text, at)]
+  claim model.is_valid(encoding.ranges, text, at) == (encoding.weigh(line) is not none)
+
+  model.same_chars(encoding.ranges, line, 0, line.size, text, line_start(text, at))
 }
