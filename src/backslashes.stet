@@ -1,5 +1,5 @@
 // Finds the bytes that have a backslash's value, but are really part of a character.
-import ./model { are_permitted, char_start, is_false_backslash, is_permitted, size_of_char }
+import ./model { are_permitted, char_start, is_false_backslash, size_of_char }
 import ./ranges { Ranges }
 
 // The offsets of the byte, and of the start and the end of its character.

@@ -5,8 +5,8 @@
 part proofs/ledger
 
 import ./encoding { Cost }
-import ./model { has_non_ascii, line_start }
-import ./rules { Source, is_before, warns_of }
+import ./model { has_non_ascii }
+import ./rules { Source }
 import ./settle { Settler, Verdict }
 import ./stretches { Place, Run, encoding_at }
 import ./warnings { Cursor, Warning, Warnings }

@@ -11,11 +11,12 @@ import ./backslashes { FalseBackslash }
 import ./buffer { Chunk }
 import ./encoding { Cost, Encoding }
 import ./lines { Lines }
-import ./model { are_permitted, char_start, has_no_false_backslash, is_break, is_first, is_valid }
-import ./model { is_valid_from, line_end, line_start }
+import ./model {
+  are_permitted, char_start, has_no_false_backslash, is_break, is_first, is_valid, is_valid_from,
+  line_end,
+}
 import ./ranges { Ranges, first_non_ascii }
-import ./shape { take_first }
-import ./shape { Half, Masks, Row, Shape, Window, bits_through_first, each_bit, is_set, mask_of }
+import ./shape { Half, Masks, Shape, Window, each_bit, is_set, mask_of, take_first }
 
 pub const batch_size = 64
 const bank_size = 3
@@ -384,7 +385,7 @@ simd fn Finding.weigh(
   endings: Column,
 ) {
   each_bit(wanted, i => {
-    window = Window.of(firsts[i], @following[i], endings[i])
+    window = Window.of(@following[i], endings[i])
     (cost, _) = encoding.weigh(window, shape.load(text, firsts[i]), false)
     @costs[i] = cost + @costs[i] * Int(endings[i] == 0)
   })

@@ -1,5 +1,5 @@
-// The words that the claims are written in: what a line is, and where its characters are. Nothing
-// here is compiled, and it calls none of the program's code.
+// The words that the claims are written in: what a line is, and where its characters are. None of
+// them is compiled, or calls any of the program's code.
 //
 // Each function is about the byte at offset `at` of a text.
 part proofs/model

@@ -1,9 +1,11 @@
-// What the rules in NOTES.md ask of runs, warnings and stretches. Nothing here is compiled.
+// What the rules in NOTES.md ask of runs, warnings and stretches. It's only for claims.
 part proofs/rules
 
 import ./encoding { Encoding }
-import ./model { char_start, has_non_ascii, is_false_backslash, is_first, is_valid, line_end }
-import ./model { line_start, lines_before, size_of_char, starts_line }
+import ./model {
+  char_start, has_non_ascii, is_false_backslash, is_first, is_valid, line_end, line_start,
+  lines_before, size_of_char, starts_line,
+}
 import ./stretches { Place, Run, Stretch, are_end_to_end, encoding_at }
 import ./warnings { Warning }
 

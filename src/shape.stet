@@ -8,8 +8,10 @@ part proofs/shape
 import masks
 import ./backslashes { FalseBackslash }
 import ./encoding { Cost, Encoding, Role }
-import ./model { are_permitted, char_start, is_break, is_permitted, line_end }
-import ./model { has_no_false_backslash, is_false_backslash, is_valid_from }
+import ./model {
+  are_permitted, char_start, has_no_false_backslash, is_break, is_false_backslash, is_permitted,
+  is_valid_from, line_end,
+}
 import ./ranges { ByteSet, Ranges, first_non_ascii }
 
 pub const window_size = 64
@@ -294,17 +296,13 @@ pub inline fn mask_of(flags: Row, flag: u8) -> u64 {
   masks.bitmask_x64(k => (flags[k] & flag) != 0)
 }
 
-// Whole characters of a line, in the bits of `inside`. Bit 0 is the byte at offset `at`.
-pub data Window { at: Size, inside: u64, following: u64 }
+// Whole characters of a line, in the bits of `inside`.
+pub data Window { inside: u64, following: u64 }
 
 // It reaches the line's ending, or else stops short of its last character, which may be cut off.
-pub inline fn Window.of(at: Size, following: u64, endings: u64) -> Window {
+pub inline fn Window.of(following: u64, endings: u64) -> Window {
   before_last = (u64(1) << last_start(following)) - 1
-  Window {
-    at,
-    inside: if endings != 0 { bits_through_first(endings) } else { before_last },
-    following,
-  }
+  Window { inside: if endings != 0 { bits_through_first(endings) } else { before_last }, following }
 }
 
 // Lists the false backslashes of a valid line, from a character at `at`, and returns how far it
@@ -332,7 +330,7 @@ pub inline fn Shape.find_false_backslashes(
 
   found.clear()
   all = backslashes_in(row)
-  wanted = all & window.following & Window.of(at, window.following, window.endings).inside
+  wanted = all & window.following & Window.of(window.following, window.endings).inside
   proof picks_false_backslashes(window, ranges, text, at, all)
   var rest = wanted
   spec var done = at
@@ -427,7 +425,7 @@ pub inline fn Shape.walk(
       return Walk { validity, may_warn: false, cost: 0 }
     }
 
-    window = Window.of(at, found.following, found.endings)
+    window = Window.of(found.following, found.endings)
     all = backslashes_in(row)
     proof marks_false_backslashes(found, ranges, text, at, all)
     false_ones |= found.false_backslashes(all)

@@ -13,9 +13,10 @@ import ./encoding { Cost, Encoding }
 import ./ledger { Ledger }
 import ./lines { Lines, bits_below }
 import ./matcher { Batch, Matcher, batch_size, first_lines }
-import ./model { File, with_ending }
-import ./model { has_non_ascii, is_ascii, is_false_backslash, is_first, line_end, line_start }
-import ./model { lines_before, starts_line }
+import ./model {
+  File, has_non_ascii, is_ascii, is_false_backslash, is_first, line_end, line_start, lines_before,
+  starts_line, with_ending,
+}
 import ./rules { Source, warns_of }
 import ./shape { is_set, take_first }
 import ./stretches { Layout, Place, Run, Stretch, encoding_at }

@@ -4,7 +4,7 @@ import io
 import printf
 import system { Setting }
 import tasks
-import ./board { Board, Job, LargeFile, Outcome }
+import ./board { Board, LargeFile, Outcome }
 import ./matcher { Matcher }
 import ./report
 import ./survey { Part, Survey, Surveyor }

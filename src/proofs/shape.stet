@@ -206,14 +206,14 @@ pub proof fn marks_false_backslashes(found: Split, ranges: Ranges, text: [u8], a
 
 proof fn is_inside(window: Split, k: Int) {
   require 0 <= k < 64
-  claim has_bit(Window.of(0, window.following, window.endings).inside, k)
+  claim has_bit(Window.of(window.following, window.endings).inside, k)
     == (k < window.size()) by bits
 }
 
 proof fn picks_false_backslashes(window: Split, ranges: Ranges, text: [u8], at: Size, all: u64) {
   require window.is_right(ranges, text, at), window.stops == 0, are_backslashes(all, text, at)
 
-  spec inside = Window.of(at, window.following, window.endings).inside
+  spec inside = Window.of(window.following, window.endings).inside
   claim every k in 0..64 {
     has_bit(all & window.following & inside, k)
       == (k < window.size() and is_false_backslash(ranges, text, at + k))
