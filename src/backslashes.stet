@@ -36,7 +36,6 @@ pub fn find(ranges: Ranges, text: [u8], from: Size, to: Size) -> List<FalseBacks
   var start = from
   while start < last {
     invariant from <= start <= to and char_start(ranges, text, start) == start
-    invariant lists(found, ranges, text, from, start) and found.size <= start
 
     proof model.has_whole_char(ranges, text, start, to)
     end = start + (ranges.char_size(text, start) else never)
@@ -52,19 +51,6 @@ pub fn find(ranges: Ranges, text: [u8], from: Size, to: Size) -> List<FalseBacks
   }
 
   found
-}
-
-pub proof fn lists_next(
-  found: [FalseBackslash],
-  next: FalseBackslash,
-  ranges: Ranges,
-  text: [u8],
-  from: Int,
-  to: Int,
-) {
-  require lists(found, ranges, text, from, to), from <= to <= next.at, is_right(next, ranges, text)
-  require model.has_no_false_backslash(ranges, text, to, next.at)
-  claim lists(found + [next], ranges, text, from, next.at + 1)
 }
 
 // There's no false backslash between one that's listed and the one before it.

@@ -117,9 +117,6 @@ pub fn Buffer.advance<E>(
 
   @drop_chunk()
   while @size == 0 and not @has_ended {
-    invariant @input.start == old @input.start and @offset == old @chunk_end()
-    invariant if @input.is_from(file) { (old @input).is_from(file) }
-
     if limit is some(offset) and @reached() >= offset { break }
 
     // The start of a line may be left over. If it's long, it gets more room.
@@ -128,8 +125,6 @@ pub fn Buffer.advance<E>(
     count = read(edit @bytes[@filled..end])
     @take_in(count, end)
   }
-
-  proof has_next_lines(self, file)
 }
 
 fn Buffer.drop_chunk(edit self) {
@@ -167,10 +162,6 @@ fn Buffer.take_in(edit self, count: Size, end: Size) {
     @bytes[@filled] = '\n'
     @size = @filled + 1
   }
-}
-
-proof fn has_next_lines(buffer: Buffer, file: [u8]) {
-  claim if buffer.input.is_from(file) { buffer.is_at_chunk_of(file) }
 }
 
 // A CR at the very end doesn't count yet, since it may be half of a CR LF.

@@ -43,7 +43,6 @@ fn decode(ranges: Ranges, text: [u8], visit: fn(Role, u8)) -> Size {
   var at: Size = 0, role = Role.first
   while at < text.size {
     invariant at <= text.size and char_start(ranges, text, at) == at
-    invariant are_permitted(ranges, text, 0, at)
 
     size = ranges.char_size(text, at) else break
     visit(role, text[at])

@@ -74,12 +74,7 @@ pub inline fn Ledger.add_settled(
   @last_encoding = run.encoding
   spec before = @runs
   record(edit @runs, run)
-  proof if is_true {
-    records_run(source, before, run, @runs, to)
-    rules.joins_warnings(
-      source, @warnings.added, before, found.added, @runs, source.start, from, to,
-    )
-  }
+  proof if is_true { records_run(source, before, run, @runs, to) }
 
   @warnings.take_all(edit found)
 }
@@ -102,7 +97,6 @@ pub inline fn Ledger.add(
   if @waiting.is_empty() { @settler.restart(after: @last_encoding) }
   @settler.add(costs)
   proof if is_true {
-    waits(source, @waiting, old @settler, line, @settler, to)
     rules.joins_possible(
       source,
       @possible_warnings.added,
@@ -115,7 +109,6 @@ pub inline fn Ledger.add(
 
   @waiting.push(line)
   @possible_warnings.take_all(edit possible)
-  prove if is_true { @is_right(source, to) }
 
   // An unknown line needs no neighbors, but mustn't overtake lines that do.
   is_unknown = costs.all(cost => cost is none)
@@ -218,7 +211,6 @@ fn keep_warnings(
 
   var cursor = Cursor(), i: Size = 0
   while possible.has_next(cursor) {
-    invariant cursor.is_in(possible) and i <= lines.size
     invariant if is_true {
       out.added == old out.added + kept(possible.added[..cursor.index], runs)
         and every later in possible.added[cursor.index..] {
@@ -236,7 +228,6 @@ fn keep_warnings(
     }
 
     encoding: Size? = if problem is :false_backslash(found) { found.encoding } else { none }
-    prove if is_true { verdicts[i].encoding == encoding_at(runs, warning.at) }
     if encoding == verdicts[i].encoding { out.add(line_number, problem, proof_only(warning.at)) }
   }
 }

@@ -60,7 +60,6 @@ pub fn Lines.find(edit self, chunk: Chunk) {
   @blocks.grow_to(block_count, Block { endings: 0, endings_before: 0 })
   var search = Search {}
   while search.block < block_count {
-    invariant search.block <= block_count <= @blocks.size
     invariant search.has_found(chunk.bytes, @blocks, @first_offsets)
 
     @first_offsets.grow_to(search.found + 8 * max_firsts_in_block, 0)
@@ -104,8 +103,10 @@ simd fn Search.resume(self, text: [u8], edit blocks: [Block], edit firsts: [Size
   var block = @block, found = @found, ending_count = @ending_count, carry = @is_past_first
   while block < blocks.size and found + max_firsts_in_block <= firsts.size {
     invariant are_blocks(blocks, text, block)
-    invariant found <= firsts.size and are_firsts(firsts[..found], text, block * block_size)
     invariant ending_count == lines_before(text, block * block_size)
+
+    // Every line so far has been found, and the carry says whether this one is among them.
+    invariant found <= firsts.size and are_firsts(firsts[..found], text, block * block_size)
     invariant carry == if is_past_first(text, block * block_size) { 1 } else { 0 }
 
     at = block * block_size
@@ -120,7 +121,6 @@ simd fn Search.resume(self, text: [u8], edit blocks: [Block], edit firsts: [Size
     spec before = firsts[..found]
     count = list_bits(in_block, at, edit firsts[found..found + max_firsts_in_block])
     proof adds_firsts(before, firsts[found..found + count], text, at, in_block)
-    prove firsts[..found + count] == before + firsts[found..found + count]
     found += count
     block += 1
   }
@@ -147,13 +147,6 @@ inline fn mark(text: [u8], at: Size) -> (u64, u64) {
   feeds = masks.bitmask_x64(k => row[k] == '\n')
   crs = masks.bitmask_x64(k => row[k] == '\r')
   before_feeds = (feeds >> 1) | (u64(Int(bytes[block_size] == '\n')) << 63)
-  prove every k in 0..block_size {
-    has_bit(feeds | (crs & ~before_feeds), k)
-      == (has_bit(feeds, k)
-        or (has_bit(crs, k)
-          and not (if k == 63 { bytes[block_size] == '\n' } else { has_bit(feeds, k + 1) })))
-  } by bits
-
   (shape.top_bits(row), feeds | (crs & ~before_feeds))
 }
 
@@ -226,10 +219,8 @@ pub inline fn Lines.start_of(self, at: Size) -> Size {
   require at < @size
   claim result == line_start(@text, at)
 
-  proof keeps_bits(@blocks[at / block_size].endings, at % block_size)
   var block = at / block_size, endings = @blocks[block].endings & bits_below(at % block_size)
   while endings == 0 and block > 0 {
-    invariant 0 <= block <= at / block_size
     invariant every k in 0..block_size {
       has_bit(endings, k)
         == (block * block_size + k < at and is_ending(@text, block * block_size + k))
@@ -237,23 +228,11 @@ pub inline fn Lines.start_of(self, at: Size) -> Size {
 
     invariant every p in (block + 1) * block_size..at { not is_ending(@text, p) }
 
-    prove every p in block * block_size..min(at, (block + 1) * block_size) {
-      not is_ending(@text, p)
-    } by {
-      prove not has_bit(endings, p - block * block_size)
-    }
-
     block -= 1
     endings = @blocks[block].endings
   }
 
   proof last_bit(endings)
-  prove every p in block * block_size + endings.bit_width()..min(at, (block + 1) * block_size) {
-    not is_ending(@text, p)
-  } by {
-    prove not has_bit(endings, p - block * block_size)
-  }
-
   block * block_size + endings.bit_width()
 }
 
@@ -265,7 +244,6 @@ pub inline fn Lines.end_of(self, at: Size) -> Size {
   proof keeps_bits(@blocks[at / block_size].endings, at % block_size)
   var block = at / block_size, endings = @blocks[block].endings & ~bits_below(at % block_size)
   while endings == 0 {
-    invariant at / block_size <= block and block * block_size < @size
     invariant every k in 0..block_size {
       has_bit(endings, k)
         == (block * block_size + k >= at and is_ending(@text, block * block_size + k))
@@ -273,20 +251,8 @@ pub inline fn Lines.end_of(self, at: Size) -> Size {
 
     invariant every p in at..block * block_size { not is_ending(@text, p) }
 
-    prove every p in max(at, block * block_size)..(block + 1) * block_size {
-      not is_ending(@text, p)
-    } by {
-      prove not has_bit(endings, p - block * block_size)
-    }
-
     block += 1
     endings = @blocks[block].endings
-  }
-
-  prove every p in max(at, block * block_size)..block * block_size + masks.first_set_bit(endings) {
-    not is_ending(@text, p)
-  } by {
-    prove not has_bit(endings, p - block * block_size)
   }
 
   block * block_size + masks.first_set_bit(endings) + 1

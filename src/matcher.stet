@@ -62,19 +62,11 @@ fn Bank.of(shapes: [Shape]) -> Bank {
   proved require every each in shapes { marks_breaks(each) }
   claim every j, each in shapes { result.holds(each, j) }
 
-  bank = Bank {
+  Bank {
     firsts: shape.half(first_non_ascii, byte => flags_of(shapes, byte).0),
     ascii_laters: shape.half(0, byte => flags_of(shapes, byte).1),
     other_laters: shape.half(first_non_ascii, byte => flags_of(shapes, byte).1),
   }
-
-  prove every byte: u8 { bank.as_later(byte) == flags_of(shapes, byte).1 }
-  prove every byte: u8 {
-    byte < 128 or bank.as_first(byte) == flags_of(shapes, byte).0
-  }
-
-  prove every j, each in shapes { bank.holds(each, j) } by { unfold bank.holds(each, j) }
-  bank
 }
 
 // Returns a byte's flags as a first byte, and as a later one.
@@ -207,10 +199,6 @@ pub fn Batch.test(edit self, matcher: Matcher, chunk: Chunk, lines: Lines, first
   }
 
   for index, edit finding in @findings {
-    invariant every each in 0..@findings.size {
-      @findings[each].is_right(matcher.encodings[each].ranges, text, firsts)
-    }
-
     wanted = @doubtful & finding.valid & ~finding.unusual
     if wanted != 0 {
       finding.weigh(wanted, matcher.shapes[index], text, firsts, @marks.endings)
@@ -246,7 +234,6 @@ inline fn Bank.mark_line(self, text: [u8], first: Size, i: masks.Lane64, edit ma
   as_first = shape.look_up_others(row, @firsts)
   var as_later = shape.look_up(row, @ascii_laters, @other_laters)
   for j in 0..bank_size {
-    invariant marks.keep_all_but(i, old marks)
     invariant every k in 0..64 { as_later[k] == @as_later(row[k]) <<% j }
     invariant every done in 0..j {
       every k in 0..64 {

@@ -347,8 +347,6 @@ pub inline fn Shape.find_false_backslashes(
       prove every p in done..at + k { not is_false_backslash(ranges, text, p) } by {
         prove not has_bit(wanted, p - at)
       }
-
-      backslashes.lists_next(found, next, ranges, text, at, done)
     }
 
     spec done = at + k + 1

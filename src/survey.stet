@@ -98,23 +98,17 @@ pub fn Survey.join(
   spec all = parts
   var layout = Layout { size, line_count: 0, runs: [] }, all_warnings = List<(Size, Warnings)>()
   for i, part in take parts {
-    invariant layout.size == size
     invariant if are_right {
       is_joined(file, encodings, layout, in_file(all_warnings), end_of(all[..i]))
     }
 
-    prove end_of(all[..i + 1]) == if part.start == part.end { end_of(all[..i]) } else { part.end }
     if part.start == part.end { continue }
     spec before = layout
     spec warned = in_file(all_warnings)
     spec whole = part
     for n, run in part.runs {
-      invariant layout.size == size and layout.line_count == before.line_count
       invariant layout.runs.size == before.runs.size + n
         and layout.runs[..before.runs.size] == before.runs
-      invariant every k in 0..n {
-        is_renumbered(part.runs[k], before.line_count, layout.runs[before.runs.size + k])
-      }
 
       first = Place { ..run.first, number: layout.line_count + run.first.number }
       layout.runs.push(Run { ..run, first })
@@ -122,7 +116,6 @@ pub fn Survey.join(
 
     if not part.warnings.is_empty() { all_warnings.push((layout.line_count, take part.warnings)) }
     layout.line_count += part.line_count
-    prove in_file(all_warnings) == warned + renumbered(whole.warnings.added, before.line_count)
     proof if are_right { joins_part(file, encodings, before, warned, whole, layout) }
   }
 
@@ -234,12 +227,10 @@ fn Surveyor.scan<E>(
 
   var scan = Scan(start, end, matcher.encodings.size)
   @buffer.restart(read_from(start))
-  proof starts_right(scan, file, matcher.encodings)
 
   // A part that's all inside one line is empty, however long that line is.
   var limit: Size? = if start == 0 { none } else { end }
   while scan.last_cut is none and not @buffer.is_done() {
-    invariant @input().start == read_from(start) and scan.start == start and scan.end == end
     invariant limit is none or scan.first_cut is none
     invariant if start <= file.size and @input().is_from(file) {
       scan.is_right(file, matcher.encodings, @buffer.chunk_end())
@@ -319,10 +310,6 @@ fn Scan.add_chunk(
   proof if was_right { enters_chunk(self, file, matcher.encodings, chunk, lines) }
   var from: Size = 0
   while from < lines.firsts().size {
-    invariant from <= lines.count()
-      and @last_cut is none
-      and @start == old @start
-      and @end == old @end
     invariant if was_right {
       @is_inside(file, matcher.encodings, chunk, lines.bound(from))
     }
@@ -364,10 +351,6 @@ inline fn Scan.add_batch(edit self, given: Tested, edit scratch: Scratch, file: 
   }
 
   spec source = source_of(file, encodings, @first_cut else 0)
-  prove if was_right {
-    found.is_in(source, begin) and @ledger.is_right(source, found.offset(begin))
-  }
-
   last = found.first_sure_from(begin, @end)
   found.add_to(edit @ledger, begin, last else found.firsts.size, edit scratch, proof_only(source))
   if last is some(i) {

@@ -74,7 +74,8 @@ simd fn Tested.add_to(
 
   var i = from
   while i < to {
-    invariant i <= to and if was_right { @is_in(source, i) and ledger.is_right(source, @offset(i)) }
+    // The ledger has kept the rules for every line before this one.
+    invariant if was_right { @is_in(source, i) and ledger.is_right(source, @offset(i)) }
 
     likely = if is_set(@batch.doubtful, i) { ledger.favorite() } else { @batch.first_valid(i) }
     cheapest = likely.map(encoding => @batch.cheapest_in(encoding)) else 0
@@ -145,10 +146,6 @@ inline fn Tested.add_one(
   scratch.possible.clear()
   for encoding in 0..scratch.costs.size {
     invariant scratch.costs.size == @matcher.encodings.size
-    invariant every index, cost in scratch.costs { (cost is not none) == @batch.accepts(i, index) }
-    invariant if was_right {
-      source.has_possible_below(encoding, scratch.possible.added, line.start, to)
-    }
 
     if scratch.costs[encoding] is none {
       proof if was_right {
@@ -174,7 +171,6 @@ inline fn Tested.add_one(
     proof if was_right {
       copies_line(self, source, i)
       rules.is_unknown(source, line, to, scratch.possible.added[0])
-      prove scratch.possible.added == [scratch.possible.added[0]]
     }
   } else {
     proof if was_right { rules.is_known(source, line, to, scratch.possible.added) }
@@ -230,6 +226,7 @@ simd fn Tested.warn(
       has_bit(rest, k) == (done <= k < to and @batch.flags(k, encoding))
     }
 
+    // The warnings are complete up to line `done`.
     invariant if is_true {
       @is_in(source, done)
         and @offset(from) <= @offset(done)
@@ -289,9 +286,6 @@ inline fn Tested.warn_of_line(
   while at < end {
     invariant @firsts[i] <= at <= end
       and (at == end or shape.is_rest_of_line(ranges, text, at, end))
-    invariant if is_true {
-      source.has_warnings_in(encoding, out.added, since, @chunk.offset + at)
-    }
 
     next = @matcher.find_false_backslashes(encoding, text, at, end, edit found)
     for n, each in found {
@@ -314,14 +308,12 @@ inline fn Tested.warn_of_line(
         spec warning = out.added[out.added.size - 1]
         backslashes.lists_all(found, ranges, text, at, next, n)
         skips_bytes(self, source, i, encoding, before, since, done, each.at)
-        prove backslash.is_last == model.is_blank(text, each.at + 1, end)
         describes(self, source, i, line, encoding, each, warning)
         rules.adds_warning(source, before, since, warning)
       }
     }
 
     proof if is_true {
-      backslashes.lists_all(found, ranges, text, at, next, found.size)
       skips_bytes(
         self,
         source,

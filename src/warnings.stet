@@ -72,7 +72,6 @@ pub fn Warnings.add(
   claim @added[@added.size - 1].says(line_number, problem), @added[@added.size - 1].at == _at
 
   spec warning = warning_of(_at, line_number, problem)
-  proof packs_joined(@added, [warning])
   leb128.put(edit @packed, u64(line_number))
   match problem {
     :no_encoding => leb128.put(edit @packed, 0)
@@ -101,7 +100,6 @@ pub inline fn Warnings.take_all(edit self, edit others: Warnings) {
 
   if others.is_empty() { return }
   if @is_empty() { return swap(edit self, edit others) }
-  proof packs_joined(@added, others.added)
   @packed.extend(others.packed)
   @added = proof_only(@added + others.added)
   others.clear()
@@ -120,7 +118,6 @@ pub inline fn Warnings.has_next(self, cursor: Cursor) -> Bool {
   proved require cursor.is_in(self)
   claim result == (cursor.index < @added.size)
 
-  proof packs_joined(@added[..cursor.index], @added[cursor.index..])
   cursor.at < @packed.size
 }
 
@@ -155,7 +152,6 @@ inline fn read(packed: [u8], edit at: Int, _number: ProofOnly<Int>) -> Size {
   proved require has_number(packed, at, _number)
   claim result == _number, at == old at + leb128.encoding(_number).size
 
-  proof leb128.reads_back(packed[at..], u64(_number))
   Int(leb128.read(packed, edit at) else never)
 }
 
@@ -163,8 +159,6 @@ inline fn read(packed: [u8], edit at: Int, _number: ProofOnly<Int>) -> Size {
 pub fn Warnings.each<E>(self, visit: fn(Size, Problem) fails E) {
   var cursor = Cursor()
   while @has_next(cursor) {
-    invariant cursor.is_in(self)
-
     (line_number, problem) = @next(edit cursor)
     visit(line_number, problem)
   }

@@ -20,25 +20,6 @@ spec fn are_waiting(waiting: [Place], settler: Settler, source: Source, to: Int)
     }
 }
 
-proof fn waits(
-  source: Source,
-  waiting: [Place],
-  before: Settler,
-  line: Place,
-  after: Settler,
-  to: Int,
-) {
-  require are_waiting(waiting, before, source, line.start),
-    source.has_only(line, to),
-    after.line_count() == waiting.size + 1
-  require every index in 0..source.encodings.size {
-    after.is_valid(waiting.size, index) == source.is_valid_in(index, line.start)
-      and every i in 0..waiting.size { after.is_valid(i, index) == before.is_valid(i, index) }
-  }
-
-  claim are_waiting(waiting + [line], after, source, to)
-}
-
 // Whether the run was added, or else joined to the last one, which has its encoding.
 spec fn is_recorded(before: [Run], run: Run, after: [Run]) -> Bool {
   if before.last() is some(last) and last.encoding == run.encoding {
@@ -64,10 +45,6 @@ proof fn records_run(source: Source, before: [Run], run: Run, after: [Run], to: 
   }
 
   claim source.has_runs(after, source.start, to)
-
-  prove every at in source.start..to {
-    encoding_at(after, at) == if at < from { encoding_at(before, at) } else { run.encoding }
-  }
 }
 
 // A verdict that's sound for the settler is sound for the whole of its line.
@@ -86,16 +63,6 @@ proof fn settles_line(
   }
 
   claim source.has_run(run, start_of(waiting, i + 1, to))
-
-  prove source.may_give(run.encoding, run.first.start) by {
-    unfold source.may_give(run.encoding, run.first.start)
-  }
-
-  prove every at in run.first.start..start_of(waiting, i + 1, to) {
-    if has_non_ascii(source.text, at) { source.may_give(run.encoding, at) }
-  } by {
-    rules.gives_whole_line(source, run.encoding, at)
-  }
 }
 
 // Whether the runs give the first `count` waiting lines their verdicts.
@@ -201,6 +168,4 @@ pub proof fn Ledger.skips_ascii(self, source: Source, from: Int, to: Int) {
   } by {
     rules.due_is_non_ascii(source, encoding, at)
   }
-
-  prove are_waiting(@waiting, @settler, source, to)
 }

@@ -68,12 +68,6 @@ proof fn carries_on(non_ascii: u64, endings: u64, carry: u64, k: Int) {
     == (has_bit(non_ascii, k) and not is_in) by bits
 }
 
-proof fn passes_first(text: [u8], at: Int) {
-  require 0 <= at < text.size
-  claim is_past_first(text, at + 1)
-    == (text[at] >= 128 or (is_past_first(text, at) and not is_ending(text, at)))
-}
-
 proof fn finds_firsts(text: [u8], at: Int, non_ascii: u64, endings: u64, carry: u64) {
   require 0 <= at, at + 64 < text.size, carry == if is_past_first(text, at) { 1 } else { 0 }
   require every k in 0..64 { has_bit(non_ascii, k) == (text[at + k] >= 128) }
@@ -83,23 +77,15 @@ proof fn finds_firsts(text: [u8], at: Int, non_ascii: u64, endings: u64, carry: 
   claim every k in 0..64 { has_bit(found.0, k) == is_first(text, at + k) }
   claim found.1 == if is_past_first(text, at + 64) { 1 } else { 0 }
 
-  shape.has_no_bits(non_ascii & endings)
-  carries_on(non_ascii, endings, carry, 0)
   prove every k in 0..65 {
     carries(non_ascii, endings, carry, k) == is_past_first(text, at + k)
   } by {
-    if k > 0 {
-      prove carries(non_ascii, endings, carry, k - 1) == is_past_first(text, at + k - 1)
-      carries_on(non_ascii, endings, carry, k - 1)
-      passes_first(text, at + k - 1)
-    }
+    if k > 0 { carries_on(non_ascii, endings, carry, k - 1) }
   }
 
   prove every k in 0..64 { has_bit(found.0, k) == is_first(text, at + k) } by {
     carries_on(non_ascii, endings, carry, k)
   }
-
-  prove carries(non_ascii, endings, carry, 64) == is_past_first(text, at + 64)
 }
 
 // Whether these are the offsets of the mask's bits below `to`, in order.
@@ -147,12 +133,6 @@ proof fn adds_firsts(before: [Size], added: [Size], text: [u8], at: Int, mask: u
   require 0 <= at, are_firsts(before, text, at), are_bits(added, mask, at, 64)
   require every k in 0..64 { has_bit(mask, k) == is_first(text, at + k) }
   claim are_firsts(before + added, text, at + 64)
-
-  prove every p in at..at + 64 {
-    if is_first(text, p) { added.has(p) }
-  } by {
-    prove has_bit(mask, p - at)
-  }
 }
 
 proof fn drops_last(offsets: [Size], text: [u8], to: Int) {
@@ -168,18 +148,6 @@ pub proof fn Lines.has_line(self, index: Int) {
   spec end = line_end(@text, first)
   claim is_first(@text, first), end <= @bound(index + 1), is_ascii(@text, end, @bound(index + 1))
 
-  spec firsts = @first_offsets[..@non_ascii_count]
-  prove first == firsts[index]
-  if index + 1 < @count() {
-    prove @first(index + 1) == firsts[index + 1]
-    model.firsts_are_apart(@text, first, @first(index + 1))
-  }
-
-  prove end <= @bound(index + 1)
-  prove every at in end..@bound(index + 1) { not is_first(@text, at) } by {
-    prove not firsts.has(at)
-  }
-
   model.has_no_first(@text, end, @bound(index + 1))
 }
 
@@ -188,17 +156,11 @@ pub proof fn Lines.bounds_grow(self, index: Int, later: Int) {
   decreases later - index
   claim @bound(index) <= @bound(later)
 
-  if index < later {
-    @has_line(index)
-    @bounds_grow(index + 1, later)
-  }
+  if index < later { @bounds_grow(index + 1, later) }
 }
 
 pub proof fn Lines.starts_with_ascii(self) {
   claim is_ascii(@text, 0, @bound(0))
 
-  spec firsts = @first_offsets[..@non_ascii_count]
-  prove @count() == 0 or @first(0) == firsts[0]
-  prove every at in 0..@bound(0) { not is_first(@text, at) } by { prove not firsts.has(at) }
   model.has_no_first(@text, 0, @bound(0))
 }

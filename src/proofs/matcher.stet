@@ -68,8 +68,6 @@ proof fn tests_flags(j: Int) {
       and ((flags & (shape.triple << (2 * j))) != 0) == has_bit(flags, 2 * j + 1)
       and ((flags <<% j) >= 128) == has_bit(flags, 7 - j)
       and (flags <<% j) +% (flags <<% j) == flags <<% (j + 1)
-  } by {
-    cases j
   }
 }
 
@@ -139,9 +137,6 @@ proof fn judges_first_window(
   claim if found.split().stops == 0 and found.split().false_backslashes(all) == 0 {
     has_no_false_backslash(ranges, text, first, first + found.split().size())
   }
-
-  prove marks_breaks(each) by { unfold each.fits(ranges) }
-  prove found.are_of(each, text, first) by { unfold bank.holds(each, j) }
 
   model.skips_ascii(ranges, text, first)
   shape.splits_right(each, ranges, text, first, found)

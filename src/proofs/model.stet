@@ -25,25 +25,10 @@ pub proof fn reads_char(ranges: Ranges, text: [u8], start: Int) {
   }
 
   if is_char(ranges, text, start) {
-    prove every at in start + 1..end { not is_break(text[at]) } by {
-      if ranges.following[text[start]] is some(sets) { prove sets[at - start - 1][text[at]] }
-    }
-
     spans_char(ranges, text, start, end)
   } else {
     if are_permitted(ranges, text, start, min(end, text.size)) {
-      prove is_permitted(ranges, text, start)
-      prove every at in start..min(end, text.size + 1) {
-        char_start(ranges, text, at) == start
-      } by {
-        if at > start { prove is_permitted(ranges, text, at - 1) }
-      }
-
-      if ranges.following[text[start]] is some(sets) and end <= text.size {
-        prove every i, set in sets { set[text[start + 1 + i]] } by {
-          prove is_permitted(ranges, text, start + 1 + i)
-        }
-      }
+      prove every at in start..min(end, text.size + 1) { char_start(ranges, text, at) == start }
     }
   }
 }
@@ -56,12 +41,6 @@ pub spec fn is_char(ranges: Ranges, text: [u8], start: Int) -> Bool {
     and every i, set in sets { set[text[start + 1 + i]] }
 }
 
-// Two offsets with no ending between them are in the same line.
-pub proof fn same_line(text: [u8], a: Int, b: Int) {
-  require 0 <= a <= b < text.size, every at in a..b { not is_ending(text, at) }
-  claim line_start(text, a) == line_start(text, b), line_end(text, a) == line_end(text, b)
-}
-
 // After a line's first CR or LF there's at most an LF, which is a valid character.
 pub proof fn ends_at_break(ranges: Ranges, text: [u8], from: Int, to: Int) {
   require 0 <= from <= to < text.size,
@@ -70,9 +49,6 @@ pub proof fn ends_at_break(ranges: Ranges, text: [u8], from: Int, to: Int) {
   claim to < line_end(text, from), char_start(ranges, text, to + 1) == to + 1
   claim are_permitted(ranges, text, to + 1, line_end(text, from))
   claim has_no_false_backslash(ranges, text, to + 1, line_end(text, from))
-
-  same_line(text, from, to)
-  prove line_end(text, to) == to + 1 or (line_end(text, to) == to + 2 and text[to + 1] == '\n')
 }
 
 // The ASCII that a line starts with is valid, and has no false backslash.
@@ -85,7 +61,6 @@ pub proof fn skips_ascii(ranges: Ranges, text: [u8], first: Int) {
   claim has_no_false_backslash(ranges, text, start, first)
 
   prove every at in start..first + 1 { char_start(ranges, text, at) == at }
-  prove are_permitted(ranges, text, start, first)
 }
 
 // The same bytes have the same characters, wherever they are.
@@ -99,19 +74,6 @@ pub proof fn same_chars(ranges: Ranges, a: [u8], from: Int, to: Int, b: [u8], sh
   }
 
   claim are_permitted(ranges, a, from, to) == are_permitted(ranges, b, from + shift, to + shift)
-
-  prove every at in from..to + 1 {
-    from <= char_start(ranges, a, at)
-      and char_start(ranges, b, at + shift) == char_start(ranges, a, at) + shift
-  }
-
-  prove every at in from..to {
-    is_permitted(ranges, a, at) == is_permitted(ranges, b, at + shift)
-  }
-
-  prove every at in from + shift..to + shift {
-    is_permitted(ranges, a, at - shift) == is_permitted(ranges, b, at)
-  }
 }
 
 pub proof fn in_line(text: [u8], at: Int) {
@@ -120,9 +82,6 @@ pub proof fn in_line(text: [u8], at: Int) {
   spec start = line_start(text, at)
   claim line_start(text, start) == start, line_end(text, start) == line_end(text, at)
   claim lines_before(text, start) == lines_before(text, at)
-
-  same_line(text, start, at)
-  prove every p in start..at + 1 { lines_before(text, p) == lines_before(text, start) }
 }
 
 pub proof fn lines_grow(text: [u8], a: Int, b: Int) {
@@ -142,8 +101,6 @@ pub proof fn false_is_non_ascii(ranges: Ranges, text: [u8], at: Int) {
   if is_ascii(text, start, at) {
     prove every p in start..at + 1 { char_start(ranges, text, p) == p }
   }
-
-  unfold has_non_ascii(text, at)
 }
 
 // Permitted bytes between the starts of two characters begin with a whole one.
@@ -154,16 +111,7 @@ pub proof fn has_whole_char(ranges: Ranges, text: [u8], start: Int, to: Int) {
   spec end = start + size_of_char(ranges, text[start])
   claim end <= to and is_char(ranges, text, start)
 
-  prove is_permitted(ranges, text, start)
-  prove every at in start..min(end, to + 1) { char_start(ranges, text, at) == start } by {
-    if at > start { prove is_permitted(ranges, text, at - 1) }
-  }
-
-  if ranges.following[text[start]] is some(sets) {
-    prove every i, set in sets { set[text[start + 1 + i]] } by {
-      prove is_permitted(ranges, text, start + 1 + i)
-    }
-  }
+  prove every at in start..min(end, to + 1) { char_start(ranges, text, at) == start }
 }
 
 // So a byte among them is in a character that's wholly among them.
@@ -182,12 +130,8 @@ pub proof fn is_in_whole_char(ranges: Ranges, text: [u8], from: Int, at: Int, to
     from <= its_start and char_start(ranges, text, its_start) == its_start
   }
 
-  prove is_permitted(ranges, text, at)
   has_whole_char(ranges, text, start, to)
   reads_char(ranges, text, start)
-  prove every p in start + 1..end { not is_break(text[p]) } by {
-    prove is_permitted(ranges, text, p)
-  }
 }
 
 // Whether `a[from..to]` is whole lines, which `b` has too, `shift` bytes further on.
@@ -209,35 +153,6 @@ pub proof fn same_endings(a: [u8], from: Int, to: Int, b: [u8], shift: Int) {
       and lines_before(b, at + shift) - lines_before(a, at)
         == lines_before(b, from + shift) - lines_before(a, from)
   }
-
-  prove every at in from..to { is_ending(a, at) == is_ending(b, at + shift) }
-  prove every at in from..to + 1 {
-    lines_before(b, at + shift) - lines_before(a, at)
-      == lines_before(b, from + shift) - lines_before(a, from)
-  }
-}
-
-pub proof fn same_lines(a: [u8], from: Int, to: Int, b: [u8], shift: Int, at: Int) {
-  require is_copy(a, from, to, b, shift), from <= at < to
-  claim line_start(b, at + shift) == line_start(a, at) + shift,
-    line_end(b, at + shift) == line_end(a, at) + shift
-  claim is_copy(a, line_start(a, at), line_end(a, at), b, shift)
-  claim if is_first(a, at) { is_first(b, at + shift) }
-
-  prove every p in from..to { is_ending(a, p) == is_ending(b, p + shift) }
-  prove every p in from..at + 1 { line_start(b, p + shift) == line_start(a, p) + shift }
-  prove from <= line_start(a, at)
-    and line_end(a, at) <= to
-    and line_end(b, at + shift) <= to + shift
-  prove is_ending(a, line_end(a, at) - 1) and is_ending(b, line_end(b, at + shift) - 1)
-  prove is_ending(a, line_end(b, at + shift) - 1 - shift)
-    and is_ending(b, line_end(a, at) - 1 + shift)
-
-  if is_first(a, at) {
-    prove every p in line_start(a, at) + shift..at + shift { b[p] < 128 } by {
-      prove a[p - shift] < 128
-    }
-  }
 }
 
 pub proof fn same_bytes(a: [u8], from: Int, to: Int, b: [u8], shift: Int) {
@@ -247,27 +162,6 @@ pub proof fn same_bytes(a: [u8], from: Int, to: Int, b: [u8], shift: Int) {
     every at in from..to { a[at] == b[at + shift] }
   claim a[from..to] == b[from + shift..to + shift],
     is_blank(a, from, to) == is_blank(b, from + shift, to + shift)
-
-  prove every at in from + shift..to + shift { a[at - shift] == b[at] }
-}
-
-pub proof fn in_non_ascii_line(text: [u8], first: Int, at: Int) {
-  require is_first(text, first), line_start(text, first) <= at < line_end(text, first)
-  claim has_non_ascii(text, at),
-    line_start(text, at) == line_start(text, first),
-    line_end(text, at) == line_end(text, first)
-
-  same_line(text, min(at, first), max(at, first))
-  unfold has_non_ascii(text, at)
-}
-
-pub proof fn in_ascii_lines(text: [u8], from: Int, at: Int, to: Int) {
-  require is_ascii(text, from, to), from <= at < to, starts_line(text, from), starts_line(text, to)
-  claim not has_non_ascii(text, at)
-
-  prove from <= line_start(text, at) and line_end(text, at) <= to
-
-  unfold has_non_ascii(text, at)
 }
 
 // Lines with no first non-ASCII byte have none at all.
@@ -278,16 +172,5 @@ pub proof fn has_no_first(text: [u8], from: Int, to: Int) {
   decreases to - from
   claim is_ascii(text, from, to)
 
-  if from < to {
-    has_no_first(text, from, to - 1)
-    prove from <= line_start(text, to - 1) and not is_first(text, to - 1)
-  }
-}
-
-// A line has only one first non-ASCII byte.
-pub proof fn firsts_are_apart(text: [u8], a: Int, b: Int) {
-  require is_first(text, a), is_first(text, b), a < b
-  claim line_end(text, a) <= line_start(text, b)
-
-  prove a < line_start(text, b)
+  if from < to { has_no_first(text, from, to - 1) }
 }

@@ -7,12 +7,9 @@ pub proof fn due_is_non_ascii(source: Source, encoding: Size?, at: Int) {
   claim has_non_ascii(source.text, at), source.may_give(encoding, at)
   claim if encoding is some(index) { index < source.encodings.size }
 
-  unfold source.is_due(encoding, at)
   if encoding is some(index) {
     model.false_is_non_ascii(source.encodings[index].ranges, source.text, at)
   }
-
-  unfold has_non_ascii(source.text, at)
 }
 
 // All of a line's bytes may be given the same encodings.
@@ -22,29 +19,6 @@ pub proof fn gives_whole_line(source: Source, encoding: Size?, at: Int) {
   spec start = line_start(source.text, at)
   claim source.may_give(encoding, at) == source.may_give(encoding, start)
   claim source.line_number(at) == source.line_number(start)
-
-  unfold has_non_ascii(source.text, at)
-  model.in_line(source.text, at)
-  unfold source.may_give(encoding, at)
-  unfold source.may_give(encoding, start)
-}
-
-pub proof fn joins_all(
-  source: Source,
-  a: [Warning],
-  b: [Warning],
-  from: Int,
-  middle: Int,
-  to: Int,
-) {
-  require from <= middle <= to, source.has_all(a, from, middle), source.has_all(b, middle, to)
-  claim source.has_all(a + b, from, to)
-
-  prove every x in a {
-    every y in b { is_before(x, y) }
-  } by {
-    model.lines_grow(source.text, x.at, y.at)
-  }
 }
 
 pub proof fn joins_possible(
@@ -59,8 +33,6 @@ pub proof fn joins_possible(
     source.has_possible(a, from, middle),
     source.has_possible(b, middle, to)
   claim source.has_possible(a + b, from, to)
-
-  joins_all(source, a, b, from, middle, to)
 }
 
 // `later` has more runs than `earlier`, but they only differ from `middle` on.
@@ -78,8 +50,6 @@ pub proof fn joins_warnings(
     every at in from..middle { encoding_at(later, at) == encoding_at(earlier, at) }
   require source.has_warnings(a, earlier, from, middle), source.has_warnings(b, later, middle, to)
   claim source.has_warnings(a + b, later, from, to)
-
-  joins_all(source, a, b, from, middle, to)
 }
 
 pub proof fn adds_warning(source: Source, added: [Warning], from: Int, warning: Warning) {
@@ -87,8 +57,6 @@ pub proof fn adds_warning(source: Source, added: [Warning], from: Int, warning: 
     source.has_warnings_in(warning.encoding, added, from, warning.at),
     source.has_warning(warning)
   claim source.has_warnings_in(warning.encoding, added + [warning], from, warning.at + 1)
-
-  joins_all(source, added, [warning], from, warning.at, warning.at + 1)
 }
 
 // Whether these are just the warnings that are due in each of the first `count` encodings.
@@ -120,9 +88,6 @@ proof fn is_due_in_line(source: Source, line: Place, to: Int, encoding: Size?, a
   }
 
   due_is_non_ascii(source, encoding, at)
-  gives_whole_line(source, encoding, at)
-  unfold source.may_give(encoding, line.start)
-  unfold source.is_due(encoding, at)
 }
 
 pub proof fn skips_encoding(source: Source, line: Place, to: Int, added: [Warning], index: Size) {
@@ -150,12 +115,6 @@ pub proof fn adds_encoding(
   prove every warning in added + more { warning.line_number == line.number } by {
     is_due_in_line(source, line, to, warning.encoding, warning.at)
   }
-
-  prove every a in added {
-    every b in more { is_before(a, b) }
-  }
-
-  prove source.has_all(added + more, line.start, to)
 }
 
 pub proof fn is_known(source: Source, line: Place, to: Int, added: [Warning]) {
@@ -163,14 +122,6 @@ pub proof fn is_known(source: Source, line: Place, to: Int, added: [Warning]) {
     source.has_possible_below(source.encodings.size, added, line.start, to)
   require any index in 0..source.encodings.size { source.is_valid_in(index, line.start) }
   claim source.has_possible(added, line.start, to)
-
-  prove every at in line.start..to {
-    every encoding: Size? {
-      if source.is_due(encoding, at) { encoding is some(index) and index < source.encodings.size }
-    }
-  } by {
-    is_due_in_line(source, line, to, encoding, at)
-  }
 }
 
 // A line that's valid in no encoding gets one warning.
@@ -182,16 +133,6 @@ pub proof fn is_unknown(source: Source, line: Place, to: Int, warning: Warning) 
     warning.at < to
   require warning.encoding is none, warning.line_number == line.number
   claim source.has_possible([warning], line.start, to)
-
-  model.in_non_ascii_line(source.text, warning.at, warning.at)
-  gives_whole_line(source, none, warning.at)
-  prove source.may_give(none, line.start) by { unfold source.may_give(none, line.start) }
-  prove source.has_warning(warning) by {
-    unfold source.is_due(none, warning.at)
-    unfold source.has_details(
-      warning.encoding, warning.at, warning.column, warning.character, warning.is_last,
-    )
-  }
 
   prove every at in line.start..to {
     every encoding: Size? {

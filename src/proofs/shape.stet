@@ -25,18 +25,6 @@ spec fn is_called_for(pairs: u64, triples: u64, following: u64, k: Int) -> Bool 
     or (not has_bit(following, k - 2) and has_bit(triples, k - 2))
 }
 
-pub proof fn has_no_bits(mask: u64) {
-  require every k in 0..64 { not has_bit(mask, k) }
-  claim mask == 0
-
-  prove mask == 0 or has_bit(mask, masks.first_set_bit(mask))
-}
-
-proof fn bits_below_first(mask: u64, k: Int) {
-  require 0 <= k < 64, k <= masks.first_set_bit(mask)
-  claim (mask & ((u64(1) << k) - 1)) == 0 by bits
-}
-
 // What the masks of the following bytes and the stops mean, one bit at a time.
 spec fn are_split(found: Masks, following: u64, stops: u64) -> Bool {
   every k in 0..min(masks.first_set_bit(stops) + 1, 64) {
@@ -61,11 +49,9 @@ proof fn splits_bits(found: Masks) {
   spec stops = split(found.pairs, found.triples, found.may_follows).1
   claim are_split(found, following, stops)
 
-  has_no_bits(found.triples & ~found.pairs & found.may_follows)
   prove every k in 0..min(masks.first_set_bit(stops) + 1, 64) {
     has_bit(following, k) == is_called_for(found.pairs, found.triples, following, k)
   } by {
-    bits_below_first(stops, k)
     follows_firsts(found.pairs, found.triples, found.may_follows, k)
   }
 }
@@ -92,7 +78,6 @@ proof fn finds_char(
   claim char_start(ranges, text, at + k) == at + k - depth(following, k)
   claim depth(following, k) < model.size_of_char(ranges, text[at + k - depth(following, k)])
 
-  unfold shape.fits(ranges)
   if k >= 1 {
     finds_char(shape, ranges, text, at, found, following, stops, k - 1)
     prove not has_bit(stops, k - 1)
@@ -121,7 +106,6 @@ proof fn judges_byte(
   }
 
   finds_char(shape, ranges, text, at, found, following, stops, k)
-  unfold shape.fits(ranges)
 }
 
 // A line has a stop if the window's first one is no later than its first ending.
@@ -147,18 +131,11 @@ pub proof fn splits_right(shape: Shape, ranges: Ranges, text: [u8], at: Int, fou
   spec stops = split(found.pairs, found.triples, found.may_follows).1
   spec stop = masks.first_set_bit(stops)
   spec ending = masks.first_set_bit(found.endings)
-  prove every k in 0..64 { has_bit(found.endings, k) == is_break(text[at + k]) } by {
-    unfold shape.fits(ranges)
-  }
+  prove every k in 0..64 { has_bit(found.endings, k) == is_break(text[at + k]) }
 
-  prove are_split(found, following, stops) by {
-    unfold shape.fits(ranges)
-    splits_bits(found)
-  }
+  prove are_split(found, following, stops) by { splits_bits(found) }
 
-  prove every p in at..at + ending { not is_break(text[p]) } by {
-    prove not has_bit(found.endings, p - at)
-  }
+  prove every p in at..at + ending { not is_break(text[p]) }
 
   finds_first_stop(stops, found.endings, found.unusual, following)
   if found.split().stops != 0 {
@@ -172,16 +149,11 @@ pub proof fn splits_right(shape: Shape, ranges: Ranges, text: [u8], at: Int, fou
       judges_byte(shape, ranges, text, at, found, following, stops, k)
     }
 
-    prove every p in at..at + min(ending + 1, 64) { is_permitted(ranges, text, p) } by {
-      judges_byte(shape, ranges, text, at, found, following, stops, p - at)
-    }
-
     if found.endings != 0 {
       model.ends_at_break(ranges, text, at, at + ending)
     } else {
       finds_char(shape, ranges, text, at, found, following, stops, 63)
       last_start_is_first(following)
-      model.same_line(text, at, at + last_start(following))
     }
   }
 }
@@ -199,8 +171,6 @@ pub proof fn marks_false_backslashes(found: Split, ranges: Ranges, text: [u8], a
 
   prove every p in at..at + found.size() {
     if is_false_backslash(ranges, text, p) { found.false_backslashes(all) != 0 }
-  } by {
-    prove has_bit(all, p - at) and has_bit(found.following, p - at)
   }
 }
 
@@ -261,9 +231,6 @@ proof fn finds_its_char(window: Split, ranges: Ranges, text: [u8], at: Size, k: 
   model.is_in_whole_char(ranges, text, at, at + k, at + window.size())
   prove last_start(window.following) == 0
     or not has_bit(window.following, last_start(window.following)) by bits
-  prove every b in 0..64 {
-    if start - at < b < end - at { has_bit(window.following, b) }
-  }
 
   finds_run(window.following, start - at, k, end - at)
 }

@@ -13,12 +13,6 @@ spec fn Scan.is_inside(self, file: [u8], encodings: [Encoding], chunk: Chunk, at
     }
 }
 
-proof fn starts_right(scan: Scan, file: [u8], encodings: [Encoding]) {
-  require scan.ledger.is_new(encodings.size), scan.last_cut is none, scan.line_count == 0
-  require scan.first_cut == if scan.start == 0 { some(0) } else { none }
-  claim scan.is_right(file, encodings, read_from(scan.start))
-}
-
 // The ASCII lines that a chunk begins with change nothing.
 proof fn enters_chunk(scan: Scan, file: [u8], encodings: [Encoding], chunk: Chunk, lines: Lines) {
   require lines.text == chunk.bytes, lines.size == chunk.size, scan.last_cut is none
@@ -30,13 +24,6 @@ proof fn enters_chunk(scan: Scan, file: [u8], encodings: [Encoding], chunk: Chun
     spec to = chunk.offset + lines.bound(0)
     lines.starts_with_ascii()
     numbers_on(chunk, scan.line_count, source, 0, lines.bound(0))
-    prove every at in chunk.offset..to { source.text[at] < 128 } by {
-      prove chunk.bytes[at - chunk.offset] < 128
-    }
-
-    prove every at in chunk.offset..to { not has_non_ascii(source.text, at) } by {
-      model.in_ascii_lines(source.text, chunk.offset, at, to)
-    }
 
     scan.ledger.skips_ascii(source, chunk.offset, to)
   }
@@ -55,10 +42,7 @@ proof fn begins_part(found: Tested, i: Int, ledger: Ledger, file: [u8]) {
     ledger.is_right(source, found.offset(i)),
     found.offset(i) < file.size
 
-  found.lines.has_line(found.from + i)
   model.in_line(found.chunk.bytes, found.firsts[i])
-  prove found.is_in(source, i)
-  ends_part(found, source, i, file)
 }
 
 proof fn ends_part(found: Tested, source: Source, i: Int, file: [u8]) {
@@ -66,9 +50,6 @@ proof fn ends_part(found: Tested, source: Source, i: Int, file: [u8]) {
   claim found.offset(i) < file.size
   claim found.lines_before_chunk + lines_before(found.chunk.bytes, found.firsts[i]) + 1
     == source.line_number(found.offset(i))
-
-  copies_line(found, source, i)
-  model.in_line(found.chunk.bytes, found.firsts[i])
 }
 
 // Where the last part that isn't empty ends.
@@ -116,40 +97,8 @@ proof fn finds_encoding(before: [Run], added: [Run], all: [Run], earlier: Int, a
   }
 
   if added.size > 0 {
-    prove is_renumbered(added[added.size - 1], earlier, all[all.size - 1])
     finds_encoding(before, added[..added.size - 1], all[..all.size - 1], earlier, at)
   }
-}
-
-// Only the numbers of lines depend on where a source starts.
-proof fn starts_anywhere(a: Source, b: Source, encoding: Size?, at: Int) {
-  require a.text == b.text, a.encodings == b.encodings
-  claim a.may_give(encoding, at) == b.may_give(encoding, at),
-    a.is_due(encoding, at) == b.is_due(encoding, at)
-
-  unfold a.may_give(encoding, at)
-  unfold b.may_give(encoding, at)
-  unfold a.is_due(encoding, at)
-  unfold b.is_due(encoding, at)
-}
-
-proof fn renumbers_warning(own: Source, source: Source, warning: Warning) {
-  require own.text == source.text,
-    own.encodings == source.encodings,
-    source.start == 0,
-    own.has_warning(warning)
-  claim source.has_warning(Warning {
-    ..warning,
-    line_number: lines_before(own.text, own.start) + warning.line_number,
-  })
-
-  starts_anywhere(own, source, warning.encoding, warning.at)
-  unfold own.has_details(
-    warning.encoding, warning.at, warning.column, warning.character, warning.is_last,
-  )
-  unfold source.has_details(
-    warning.encoding, warning.at, warning.column, warning.character, warning.is_last,
-  )
 }
 
 proof fn joins_runs(own: Source, source: Source, before: [Run], added: [Run], all: [Run], to: Int) {
@@ -181,15 +130,6 @@ proof fn joins_runs(own: Source, source: Source, before: [Run], added: [Run], al
     }
   } by {
     finds_encoding(before, added, all, earlier, at)
-    starts_anywhere(own, source, encoding_at(added, at), at)
-  }
-
-  prove every k, run in all {
-    if k < before.size {
-      run == before[k]
-    } else {
-      is_renumbered(added[k - before.size], earlier, run)
-    }
   }
 }
 
@@ -213,20 +153,7 @@ proof fn renumbers_warnings(
   prove every k, warning in moved {
     source.has_warning(warning) and warning.encoding == encoding_at(all, warning.at)
   } by {
-    renumbers_warning(own, source, added[k])
     rules.due_is_non_ascii(own, added[k].encoding, added[k].at)
-  }
-
-  prove every at in own.start..to {
-    if source.is_due(encoding_at(all, at), at) { warns_of(moved, encoding_at(all, at), at) }
-  } by {
-    rules.due_is_non_ascii(source, encoding_at(all, at), at)
-    starts_anywhere(own, source, encoding_at(all, at), at)
-    prove warns_of(added, encoding_at(all, at), at)
-    if added.find_where(warning => warning.at == at and warning.encoding == encoding_at(all, at))
-        is some(k) {
-      prove moved[k].at == at and moved[k].encoding == encoding_at(all, at)
-    }
   }
 }
 
@@ -284,37 +211,9 @@ proof fn divides_right(
   claim source.has_survey(file.size, found, added)
 
   spec text = source.text
-  prove every s in 0..found.size { found[s].end <= file.size } by { ends_in_order(found, s) }
-  prove source.is_covered_by(found, file.size)
-  prove layout.runs.is_empty() == is_ascii(text, 0, text.size) by {
-    if layout.runs.is_empty() {
-      prove every at in 0..text.size { text[at] < 128 } by { unfold has_non_ascii(text, at) }
-    } else {
-      unfold has_non_ascii(text, layout.runs[0].first.start)
-    }
-  }
+  prove layout.runs.is_empty() == is_ascii(text, 0, text.size)
 
   prove every warning in added { has_non_ascii(text, warning.at) and warning.at < file.size } by {
     rules.due_is_non_ascii(source, warning.encoding, warning.at)
-    unfold source.is_due(warning.encoding, warning.at)
   }
-
-  prove every stretch in found { source.has_encoding_of(stretch) }
-  prove every stretch in found {
-    every at in stretch.start..stretch.end {
-      if source.is_due(stretch.label.encoding_of(), at) {
-        warns_of(added, stretch.label.encoding_of(), at)
-      }
-    }
-  } by {
-    rules.due_is_non_ascii(source, stretch.label.encoding_of(), at)
-  }
-}
-
-proof fn ends_in_order(found: [Stretch], s: Int) {
-  require stretches.are_end_to_end(found), 0 <= s < found.size
-  decreases found.size - s
-  claim found[s].end <= found[found.size - 1].end
-
-  if s + 1 < found.size { ends_in_order(found, s + 1) }
 }

@@ -21,7 +21,6 @@ proof fn moves_on(found: Tested, source: Source, i: Int, later: Int) {
   require found.is_in(source, i), 0 <= i <= later <= found.firsts.size
   claim found.is_in(source, later), found.offset(i) <= found.offset(later)
 
-  found.lines.bounds_grow(found.from + i, found.from + later)
   numbers_on(
     found.chunk,
     found.lines_before_chunk,
@@ -50,11 +49,6 @@ proof fn copies_line(found: Tested, source: Source, i: Int) {
     starts_line(source.text, found.offset(i + 1))
 
   found.lines.has_line(found.from + i)
-  moves_on(found, source, i, i + 1)
-  model.same_lines(bytes, start, found.chunk.size, source.text, shift, first)
-  prove every at in shift + end..found.offset(i + 1) { source.text[at] < 128 } by {
-    prove bytes[at - shift] < 128
-  }
 }
 
 // Which of the bytes up to the next line are in this one.
@@ -68,11 +62,6 @@ proof fn locates(found: Tested, source: Source, i: Int, at: Int) {
   claim if has_non_ascii(source.text, at) { line_start(source.text, at) == found.offset(i) }
 
   copies_line(found, source, i)
-  if at < line_end(source.text, first) {
-    model.in_non_ascii_line(source.text, first, at)
-  } else {
-    model.in_ascii_lines(source.text, line_end(source.text, first), at, found.offset(i + 1))
-  }
 }
 
 proof fn is_line(found: Tested, source: Source, i: Int, line: Place) {
@@ -80,13 +69,6 @@ proof fn is_line(found: Tested, source: Source, i: Int, line: Place) {
   claim source.has_only(line, found.offset(i + 1))
 
   copies_line(found, source, i)
-  model.in_line(found.chunk.bytes, found.firsts[i])
-  locates(found, source, i, line.start)
-  prove every at in line.start..found.offset(i + 1) {
-    if has_non_ascii(source.text, at) { line_start(source.text, at) == line.start }
-  } by {
-    locates(found, source, i, at)
-  }
 }
 
 proof fn tests_line(found: Tested, source: Source, i: Int) {
@@ -98,7 +80,6 @@ proof fn tests_line(found: Tested, source: Source, i: Int) {
   spec bytes = found.chunk.bytes
   spec first = found.firsts[i]
   copies_line(found, source, i)
-  model.in_line(source.text, found.chunk.offset + first)
   prove every index in 0..source.encodings.size {
     found.batch.accepts(i, index) == source.is_valid_in(index, found.offset(i))
   } by {
@@ -120,8 +101,6 @@ proof fn gives_line(found: Tested, source: Source, i: Int, encoding: Size, at: I
 
   tests_line(found, source, i)
   locates(found, source, i, at)
-  rules.gives_whole_line(source, encoding, at)
-  unfold source.may_give(encoding, found.offset(i))
 }
 
 proof fn gives_lines(found: Tested, source: Source, from: Int, to: Int, encoding: Size) {
@@ -134,7 +113,6 @@ proof fn gives_lines(found: Tested, source: Source, from: Int, to: Int, encoding
   }
 
   moves_on(found, source, from, from + 1)
-  found.lines.has_line(found.from + from)
   if from + 1 < to { gives_lines(found, source, from + 1, to, encoding) }
   prove every at in found.offset(from)..found.offset(from + 1) {
     if has_non_ascii(source.text, at) { source.may_give(encoding, at) }
@@ -156,10 +134,7 @@ proof fn finds_due(found: Tested, source: Source, i: Int, encoding: Size, at: In
     == (first <= inside < line_end(bytes, first) and is_false_backslash(ranges, bytes, inside))
 
   copies_line(found, source, i)
-  locates(found, source, i, at)
   if inside < line_end(bytes, first) {
-    gives_line(found, source, i, encoding, at)
-    model.skips_ascii(ranges, bytes, first)
     model.same_chars(
       ranges,
       bytes,
@@ -169,7 +144,6 @@ proof fn finds_due(found: Tested, source: Source, i: Int, encoding: Size, at: In
       found.chunk.offset,
     )
     prove is_false_backslash(ranges, bytes, inside) == is_false_backslash(ranges, source.text, at)
-    unfold source.is_due(encoding, at)
   } else {
     if source.is_due(encoding, at) { rules.due_is_non_ascii(source, encoding, at) }
   }
@@ -197,7 +171,6 @@ proof fn skips_bytes(
 
   claim source.has_warnings_in(encoding, added, since, shift + to)
 
-  found.lines.has_line(found.from + i)
   prove every at in shift + from..shift + to { not source.is_due(encoding, at) } by {
     finds_due(found, source, i, encoding, at)
   }
@@ -220,7 +193,6 @@ proof fn skips_rest(
 
   claim source.has_warnings_in(encoding, added, since, found.offset(i + 1))
 
-  found.lines.has_line(found.from + i)
   prove every at in end..found.offset(i + 1) { not source.is_due(encoding, at) } by {
     finds_due(found, source, i, encoding, at)
   }
@@ -248,7 +220,6 @@ proof fn skips_lines(
 
   if from < to {
     moves_on(found, source, from, from + 1)
-    prove found.batch.accepts(from, encoding) and not found.batch.flags(from, encoding)
     prove every at in found.offset(from)..found.offset(from + 1) {
       not source.is_due(encoding, at)
     } by {
@@ -290,17 +261,8 @@ proof fn describes(
 
   copies_line(found, source, i)
   is_line(found, source, i, line)
-  locates(found, source, i, warning.at)
-  finds_due(found, source, i, encoding, warning.at)
   rules.gives_whole_line(source, encoding, warning.at)
-  model.in_non_ascii_line(source.text, shift + found.firsts[i], warning.at)
   model.is_in_whole_char(ranges, bytes, start, each.at, end)
   model.same_chars(ranges, bytes, start, end, source.text, shift)
-  model.same_bytes(bytes, each.char_start, each.char_end, source.text, shift)
   model.same_bytes(bytes, each.at + 1, end, source.text, shift)
-  prove model.char_start(ranges, source.text, warning.at) == shift + each.char_start
-  prove source.text[shift + each.char_start] == bytes[each.char_start]
-  unfold source.has_details(
-    warning.encoding, warning.at, warning.column, warning.character, warning.is_last,
-  )
 }

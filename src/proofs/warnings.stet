@@ -52,10 +52,7 @@ spec fn pack_all(warnings: [Warning]) -> [u8] {
 proof fn packs_joined(a: [Warning], b: [Warning]) {
   claim pack_all(a + b) == pack_all(a) + pack_all(b)
 
-  if b.size > 0 {
-    packs_joined(a, b[..b.size - 1])
-    prove (a + b)[..a.size + b.size - 1] == a + b[..b.size - 1]
-  }
+  if b.size > 0 { packs_joined(a, b[..b.size - 1]) }
 }
 
 spec fn has_bytes(packed: [u8], at: Int, bytes: [u8]) -> Bool {
@@ -64,11 +61,6 @@ spec fn has_bytes(packed: [u8], at: Int, bytes: [u8]) -> Bool {
 
 spec fn has_number(packed: [u8], at: Int, n: Int) -> Bool {
   0 <= n < 1 << 60 and has_bytes(packed, at, number(n))
-}
-
-proof fn has_both(packed: [u8], at: Int, a: [u8], b: [u8]) {
-  require has_bytes(packed, at, a + b)
-  claim has_bytes(packed, at, a), has_bytes(packed, at + a.size, b)
 }
 
 proof fn finds_packed(warnings: [Warning], index: Int) {
@@ -92,18 +84,4 @@ proof fn finds_packed(warnings: [Warning], index: Int) {
   }
 
   packs_joined(warnings[..index + 1], warnings[index + 1..])
-  prove warnings[..index + 1] + warnings[index + 1..] == warnings
-  prove pack_all(warnings[..index + 1]) == pack_all(warnings[..index]) + warning.pack()
-  prove has_bytes(packed, at, warning.pack())
-  spec line = number(warning.line_number)
-  if warning.encoding is none {
-    has_both(packed, at, line, number(0))
-  } else {
-    spec two = line + number(warning.column)
-    spec three = two + number(warning.tag())
-    has_both(packed, at, three + number(warning.character.size), warning.character)
-    has_both(packed, at, three, number(warning.character.size))
-    has_both(packed, at, two, number(warning.tag()))
-    has_both(packed, at, line, number(warning.column))
-  }
 }
