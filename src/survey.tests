@@ -97,7 +97,7 @@ test "only false backslashes and unknown lines get warnings" (pieces: List<Piece
 }
 
 fn survey_in_parts(text: [u8], matcher: Matcher, part_size: Size) -> Survey {
-  var surveyor = Surveyor(matcher, sim.one_of([1 << 16, 100]))
+  var surveyor = Surveyor(matcher, sim.one_of([1 << 16, 100, 1]))
   Survey.join(text.size, List.filled_by(text.size.ceil_div(part_size), i => {
     surveyor.survey_part(matcher, i * part_size, (i + 1) * part_size, (offset, edit into) => {
       var at = offset
@@ -130,6 +130,21 @@ test "a file may be cut into parts at every byte" (pieces: FewPieces) {
 
   expect report_of(survey_in_parts(text, japanese, sim.one_of([1, 2, 7])), japanese)
     == plain.report("f", text, japanese.encodings)
+}
+
+test "a part finds a line that starts at its last byte, just after a CR" {
+  text = concat(["abc\r", bytes_of(:sjis_table), "\n"])
+  var surveyor = Surveyor(japanese, 1), at: Size = 0
+  part =
+    surveyor.survey_part(japanese, 1, 5, (_, edit into) => inputs.read(text, edit at, edit into))
+  expect (part.start, part.end, part.line_count) == (4, 9, 1)
+}
+
+test "whole batches of lines are counted and warned of" {
+  text = text_of(List.filled(each(63, 64, 65, 129), each(Piece.sjis_table, :euc_table, :damaged)))
+  var surveyor = Surveyor(japanese), at: Size = 0
+  found = surveyor.survey(japanese, (edit into) => inputs.read(text, edit at, edit into))
+  expect report_of(found, japanese) == plain.report("f", text, japanese.encodings)
 }
 
 test "agrees with the plain version on real Japanese" (line_count: u8) {

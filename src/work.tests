@@ -81,3 +81,38 @@ test "a file is read afresh if its parts are missing or don't meet" with scenari
     },
   )
 }
+
+type Change = unchanged | replaced | shortened
+
+// The proofs take it that each part reads the bytes of one and the same file.
+test "a part is given up if its file has been replaced or cut short" with scenarios {
+  change = each(Change.all)
+  scenarios.run(
+    () => {
+      var worker = Worker {
+        files: Env.args(),
+        matcher: japanese,
+        sizes: Sizes {},
+        surveyor: Surveyor(japanese),
+      }
+
+      {
+        large = LargeFile { file: 0, stat: io.open("a").stat(), part_count: 1 }
+        match change {
+          :unchanged => {}
+          :replaced => io.save("a", "c\nd\n")
+          :shortened => io.open_to_write("a").resize(2)
+        }
+
+        u8(Int(worker.survey_part(large, 0) is none))
+      } catch _ {
+        99
+      }
+    },
+    autostart: false,
+    () => {
+      write_file("a", "a\nb\n")
+      expect run_command("a").exit_code == Int(change is not :unchanged)
+    },
+  )
+}
