@@ -33,6 +33,23 @@ diff expected out
 expect_exit 1 "$PROGRAM" -e "$encodings" "$name"
 expect_text out '.c:2-2: UTF-8'
 
+# Names that can't be printed as they are still look different: 表, 能, a line break and a tab.
+mkdir named
+for suffix in ranges sample; do
+  cp "$encodings/Shift_JIS.$suffix" "named/$(printf '\213\214').$suffix"
+done
+set -- "$name" "$(printf '\224\134.c')" "$(printf 'a\nb')" "$(printf 'a\tb')" 表.c
+for file; do printf '\202\240\n' > "$file"; done
+cat > expected <<'END'
+\x{95}\.c:1-1: \x{8b}\x{8c}, bytes 0-2, 1 non-ASCII line
+\x{94}\.c:1-1: \x{8b}\x{8c}, bytes 0-2, 1 non-ASCII line
+a\u{a}b:1-1: \x{8b}\x{8c}, bytes 0-2, 1 non-ASCII line
+a\u{9}b:1-1: \x{8b}\x{8c}, bytes 0-2, 1 non-ASCII line
+表.c:1-1: \x{8b}\x{8c}, bytes 0-2, 1 non-ASCII line
+END
+expect_exit 0 "$PROGRAM" -e named "$@"
+diff expected out
+
 expect_exit 2 "$PROGRAM" -e "$encodings" missing
 expect_text err 'no such file or folder'
 
