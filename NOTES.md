@@ -10,6 +10,9 @@
   that's "unknown". Those at the top of a file belong to the first stretch.
 - **Does a lone CR end a line?** For now it does, as in files from an old Mac. Tools that count only
   LF give other line numbers for such a file, and the same byte offsets.
+- **Should a file's name be printed as its own bytes?** For now a name that isn't UTF-8, such as one
+  in Shift_JIS, is escaped. That's safe for a terminal and tells files apart, but an editor can't jump
+  to it.
 - **Is the limit `may read args` in package.stet worth its cost?** With 50,000 files it takes about a
   fifth of the time and a third of the memory. It's kept, since without it the program could read any
   file.

@@ -1,6 +1,7 @@
 // Loads a folder of encodings. Each has two files, NAME.ranges and NAME.sample.
+import error
 import io
-import printf
+import system
 import ./encoding { Encoding }
 import ./ranges { Ranges }
 
@@ -30,7 +31,7 @@ fn load_one(folder: Path, name: Str) -> Encoding {
   }
 
   sample = io.read("{folder}/{name}.sample")
-  Encoding.learn(printf.replace_control_chars(name), ranges, sample) catch bad {
+  Encoding.learn(error.printable(name, system.no_limit), ranges, sample) catch bad {
     reason = match bad {
       :invalid_at(offset) => "the character at byte {offset} isn't in {name}.ranges"
       :only_ascii => "it has nothing but ASCII to learn from"

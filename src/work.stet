@@ -1,7 +1,7 @@
 // Surveys the files on all the cores, and prints their reports in order.
 import cores
+import error
 import io
-import printf
 import system { Setting }
 import tasks
 import ./board { Board, LargeFile, Outcome }
@@ -218,7 +218,7 @@ fn Worker.path(self, file: Size) -> Path? {
   path
 }
 
-fn Worker.name(self, file: Size) -> Text { printf.replace_control_chars(@files[file]) }
+fn Worker.name(self, file: Size) -> Text { error.printable(@files[file], system.no_limit) }
 
 fn exit_code_of(found: Survey) -> u8 {
   if found.has_warnings() { has_warnings } else { no_warnings }
