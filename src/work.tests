@@ -82,10 +82,10 @@ test "a file is read afresh if its parts are missing or don't meet" with scenari
   )
 }
 
-type Change = unchanged | replaced | shortened
+type Change = unchanged | replaced | shortened | rewritten
 
 // The proofs take it that each part reads the bytes of one and the same file.
-test "a part is given up if its file has been replaced or cut short" with scenarios {
+test "a part is given up if its file has been replaced, cut short or rewritten" with scenarios {
   change = each(Change.all)
   scenarios.run(
     () => {
@@ -102,6 +102,7 @@ test "a part is given up if its file has been replaced or cut short" with scenar
           :unchanged => {}
           :replaced => io.save("a", "c\nd\n")
           :shortened => io.open_to_write("a").resize(2)
+          :rewritten => io.open_to_write("a").write_at(0, "c\nd\ne\n")
         }
 
         u8(Int(worker.survey_part(large, 0) is none))
