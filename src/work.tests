@@ -117,3 +117,46 @@ test "a part is given up if its file has been replaced, cut short or rewritten" 
     },
   )
 }
+
+// Surveys the file in parts, and lets it become `after` once some of them have been read.
+fn survey_as_it_changes(after: [u8]) -> u8 {
+  sizes = Sizes { bytes_per_job: 8 }
+  var worker = Worker { files: Env.args(), matcher: japanese, sizes, surveyor: Surveyor(japanese) }
+  :large(large) = worker.try_survey(0) else panic("it has several parts")
+  moment = Sim.below(large.part_count)
+  var parts = List<Part?>()
+  for index in 0..large.part_count {
+    if index == moment {
+      _ = tasks.sleep(1s)
+      if Sim.below(4) == 0 { io.save("a", after) } else { overwrite("a", after) }
+    }
+
+    parts.push(worker.survey_part(large, index))
+  }
+
+  worker.print_parts(large, parts)
+}
+
+fn overwrite(path: Path, text: [u8]) {
+  opened = io.open_to_write(path)
+  opened.resize(0)
+  opened.write_at(0, text)
+}
+
+// The lines are all as long, so that the parts of two such files can meet.
+fn any_even_lines(count: Int) -> List<u8> {
+  List
+    .filled_by(count, _ => sim.one_of([[u8(0x95), '\\', '\n'], [0xa4, 0xfe, '\n']]))
+    .flat_map(line => copy line[..])
+}
+
+test "a file that changes between parts is reported as it was or as it is" (n: u8) with scenarios {
+  count = 6 + Int(n % 8)
+  before = any_even_lines(count)
+  after = any_even_lines(sim.one_of([count, Sim.below(2 * count)]))
+  scenarios.run(() => survey_as_it_changes(after) catch _ { 99 }, autostart: false, () => {
+    write_file("a", before)
+    versions = [before, after].map(text => plain.report("a", text, inputs.japanese))
+    expect versions.has(run_command("a").stdout)
+  })
+}
