@@ -33,6 +33,8 @@
 - Neither ASCII lines nor unknown lines separate neighbors, however many there are.
 - Each file is surveyed by itself, and afresh each time that it's named. If it can't be read to its
   end, it gets an error and no report.
+- A large file that changes between its parts is read again from its start. A write goes unnoticed if
+  it keeps the file's size and time, or comes while the file is being read in one piece.
 - Reports and errors come in the order of the command line, though a file may be read before the
   reports ahead of it are printed. Standard input and pipes are only read in their turn.
 - A byte-order mark in a surveyed file is a character like any other.

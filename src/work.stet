@@ -131,15 +131,18 @@ fn Worker.survey_file(edit self, opened: io.File, size: Size) -> Survey {
   })
 }
 
-// Each part opens the file again. It's none if that fails, or if the name has gone to another file.
+// Each part opens the file again, which may be long after the one before. It's none if that fails,
+// or if the file has changed by the time that the part has been read.
 fn Worker.survey_part(edit self, large: LargeFile, index: Size) -> Part? {
   start = index * @sizes.bytes_per_job
   {
     opened = io.open(try @path(large.file))
-    if not opened.stat().is_same_file(large.stat) { return none }
-    @surveyor.survey_part(@matcher, start, start + @sizes.bytes_per_job, (at, edit into) => {
+    part = @surveyor.survey_part(@matcher, start, start + @sizes.bytes_per_job, (at, edit into) => {
       read_at(opened, large.stat.size, at, edit into)
     })
+
+    if opened.stat() != large.stat { return none }
+    part
   } catch _ {
     none
   }
@@ -174,7 +177,8 @@ fn Worker.print(edit self, take outcome: Outcome) -> u8 {
   }
 }
 
-// If a part couldn't be read, or the file changed so that they don't meet, it's read afresh.
+// The file is read afresh if a part was given up, or if the parts don't meet. That can happen after
+// a change that kept its size and time.
 fn Worker.print_parts(edit self, large: LargeFile, take parts: List<Part?>) -> u8 {
   var all = List<Part>()
   for part in take parts {
