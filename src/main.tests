@@ -51,6 +51,17 @@ test "standard input may be doubtful, ASCII or empty" with scenarios {
   })
 }
 
+// These are the bytes that GCC skips between a backslash and the end of its line.
+test "a false backslash may join lines if just blanks follow it" with scenarios {
+  with_tool(() => {
+    for byte in u8(0)..128 {
+      report = run_command("-e e -", input: [0x95, '\\', byte, '\n', 'a']).stdout
+      is_skipped = byte is ' ' | '\t' | 0x0b | 0x0c | 0x00 | '\r' | '\n'
+      expect (byte, report.contains("may join the next line")) == (byte, is_skipped)
+    }
+  })
+}
+
 test "a file that can't be read doesn't stop the others, and the highest code wins" with scenarios {
   with_tool(() => {
     write_file("old.c", mixed_file())
