@@ -122,7 +122,7 @@ pub fn any_file(line_count: Int, encoding_count: Int, words: fn(Int, Int) -> Lis
       text.extend(line)
     }
 
-    text.extend(sim.one_of(["", "", "", " \t", "\\n"]))
+    text.extend(sim.one_of(["", "", "", " \t", "\\n", "\u{0}\u{b}\u{c}"]))
     text.extend(sim.one_of(["\n", "\r\n", "\r"]))
   }
 

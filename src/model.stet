@@ -62,8 +62,12 @@ pub spec fn has_non_ascii(text: [u8], at: Int) -> Bool {
   0 <= at < text.size and not is_ascii(text, line_start(text, at), line_end(text, at))
 }
 
+// Whether it has only line endings, and what GCC skips between a backslash and one of those: NUL,
+// tab, vertical tab, form feed and space.
 pub spec fn is_blank(text: [u8], from: Int, to: Int) -> Bool {
-  0 <= from and to <= text.size and every at in from..to { text[at].is_space() }
+  0 <= from and to <= text.size and every at in from..to {
+    is_break(text[at]) or text[at] is 0x00 | 0x09 | 0x0b | 0x0c | 0x20
+  }
 }
 
 // Whether it's the first byte of its line that isn't ASCII.

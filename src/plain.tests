@@ -72,7 +72,7 @@ fn backslash_warnings(place: Str, line: [u8], encoding: Encoding) -> Text {
   var warnings = ""
   for found in backslashes.find(encoding.ranges, line, 0, line.size) {
     character = codec.hex(line[found.char_start..found.char_end]).upper_ascii()
-    is_last = line[found.at + 1..].all(byte => byte.is_space())
+    is_last = line[found.at + 1..].all(byte => " \t\u{b}\u{c}\u{0}\r\n".has(byte))
     danger = if is_last { ", and may join the next line to this one" } else { "" }
     warnings.add("{place}:{found.at + 1}: warning: part of {encoding.name} character {character}")
     warnings.add(" looks like a backslash{danger}\n")
