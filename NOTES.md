@@ -37,4 +37,6 @@
   it keeps the file's size and time, or comes while the file is being read in one piece.
 - Reports and errors come in the order of the command line, though a file may be read before the
   reports ahead of it are printed. Standard input and pipes are only read in their turn.
+- A false backslash "may join the next line" if the rest of its line is only what GCC skips there:
+  spaces, tabs, vertical tabs, form feeds and NULs.
 - A byte-order mark in a surveyed file is a character like any other.

@@ -5,6 +5,10 @@ import ./ranges { Ranges }
 // The offsets of the byte, and of the start and the end of its character.
 pub data FalseBackslash { at: Size, char_start: Size, char_end: Size }
 
+// Whether a backslash still joins two lines if this byte comes after it. GCC skips more than
+// `is_space` does.
+pub inline fn is_skipped(byte: u8) -> Bool { byte is '\t'..='\r' | ' ' | 0 }
+
 // Whether `found` has each false backslash in `text[from..to]` once, in order, and nothing else.
 pub spec fn lists(found: [FalseBackslash], ranges: Ranges, text: [u8], from: Int, to: Int) -> Bool {
   (every each in found { from <= each.at < to and is_right(each, ranges, text) })

@@ -300,7 +300,7 @@ inline fn Tested.warn_of_line(
         encoding,
         column: @chunk.offset + each.at - line.start + 1,
         character: text[each.char_start..each.char_end],
-        is_last: text[each.at + 1..end].all(byte => byte.is_space()),
+        is_last: text[each.at + 1..end].all(byte => backslashes.is_skipped(byte)),
       }
 
       out.add(line.number, :false_backslash(backslash), proof_only(@chunk.offset + each.at))
