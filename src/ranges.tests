@@ -40,3 +40,8 @@ test "each mistake is reported with its line" {
     mistake: :line_end_follows,
   }
 }
+
+test "a lone CR ends a line of ranges, and its comment" {
+  expect size_of_first("A1-FE A1-FE # kanji\r8E A1-DF # katakana\r", [0x8e, 0xb1]) == 2
+  expect size_of_first("A1-DF\r81-9F 40-7E\r", [0xb1]) == 1
+}
