@@ -1,3 +1,6 @@
+import sim
+import ./inputs { Form }
+
 fn size_of_first(source: Str, text: [u8]) -> Size? { Ranges.parse(source).char_size(text, 0) }
 
 const shift_jis = "A1-DF\n81-9F,E0-FC 40-7E,80-FC"
@@ -44,4 +47,34 @@ test "each mistake is reported with its line" {
 test "a lone CR ends a line of ranges, and its comment" {
   expect size_of_first("A1-FE A1-FE # kanji\r8E A1-DF # katakana\r", [0x8e, 0xb1]) == 2
   expect size_of_first("A1-DF\r81-9F 40-7E\r", [0xb1]) == 1
+}
+
+// Writes a line for each form, and returns the number of the line after them too.
+fn any_layout_of(forms: [Form]) -> (Text, Int) {
+  var lines = List<Text>()
+  for form in forms {
+    if Sim.below(4) == 0 { lines.push(sim.one_of([" ", "# 80"])) }
+    words = form.map(((low, high)) => "{low.hex(2)}-{high.hex(2)}")
+    lines.push(words.join(sim.one_of([" ", "\t", "  "])) + sim.one_of(["", " ", "#", " # 41 42"]))
+  }
+
+  (lines.map(line => line + sim.one_of(["\n", "\r\n", "\r"])).join(""), lines.size + 1)
+}
+
+test "any forms are read as they were written, however they're laid out" (_seed: u8) {
+  forms = inputs.any_forms()
+  (source, next_line) = any_layout_of(forms)
+  ranges = Ranges.parse(source)
+  for first in 128..256 {
+    form = forms.first_where(each => each[0].0 <= first <= each[0].1)
+    expect ranges.following[first] == form.map(each => each[1..].map(range => set_of(range)))
+  }
+
+  expect Ranges.parse(source + "8") fails BadLine { number: next_line, mistake: :bad_range }
+}
+
+fn set_of(range: (Int, Int)) -> ByteSet {
+  var set = [false; 256]
+  for byte in range.0..=range.1 { set[byte] = true }
+  set
 }
