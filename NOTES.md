@@ -8,8 +8,8 @@
   warnings, since nobody can say where its characters begin.
 - **Which stretch owns the ASCII lines between two stretches?** For now the earlier one, even if
   that's "unknown". Those at the top of a file belong to the first stretch.
-- **Does a lone CR end a line?** For now it does, as in files from an old Mac. Tools that count only
-  LF give other line numbers for such a file, and the same byte offsets.
+- **Does a lone CR end a line?** For now it does, as in files from an old Mac, and in a ranges file
+  too. Tools that count only LF give other line numbers for such a file, and the same byte offsets.
 - **Should a file's name be printed as its own bytes?** For now a name that isn't UTF-8, such as one
   in Shift_JIS, is escaped. That's safe for a terminal and tells files apart, but an editor can't jump
   to it.

@@ -42,7 +42,8 @@ pub fn Ranges.parse(source: [u8]) -> Ranges fails BadLine {
 
   // Comments stay as bytes, so they may be in any encoding.
   without_mark = source.strip_prefix("\u{feff}") else source
-  for index, line in without_mark.split('\n').list() {
+  with_feeds = without_mark.replace("\r\n", "\n").replace("\r", "\n")
+  for index, line in with_feeds.split('\n').list() {
     ranges.add_form(line.cut('#').0) catch mistake { fail BadLine { number: index + 1, mistake } }
   }
 
