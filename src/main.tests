@@ -99,6 +99,15 @@ test "each fault in a folder of encodings is named" with scenarios {
   })
 }
 
+test "an encoding can't have the label of a stretch that has none" with scenarios {
+  with_tool(() => {
+    name = each("ASCII", "unknown")
+    write_file("mine/{name}.ranges", "80")
+    write_file("mine/{name}.sample", [0x80])
+    expect_refusal("an encoding can't be named {name}, which has its own meaning in a report")
+  })
+}
+
 test "a tie goes to the name that sorts first" with scenarios {
   with_tool(() => {
     for name in ["a-b", "a"] {
