@@ -16,10 +16,16 @@ pub type Role = first | first_after_single | following
 
 const role_count = Role.all.size
 
+// A report labels a stretch with its encoding's name, or else with one of these.
+pub const ascii_label = "ASCII"
+pub const unknown_label = "unknown"
+
+pub type Name = Text where it != ascii_label and it != unknown_label
+
 // ASCII bytes cost nothing, even inside a character. So every encoding is charged for the same
 // bytes of a line, and the code in a sample doesn't matter.
 pub type Encoding {
-  pub readonly name: Text,
+  pub readonly name: Name,
   pub readonly ranges: Ranges,
   costs: [[u8; 256]; role_count],
 }

@@ -1,6 +1,6 @@
 // Words a survey. Each line begins with FILE:LINE, as a compiler's messages do, so that an editor
 // can jump to it.
-import ./encoding { Encoding }
+import ./encoding { Encoding, ascii_label, unknown_label }
 import ./stretches { Stretch }
 import ./survey { Survey }
 import ./warnings { Problem }
@@ -34,8 +34,8 @@ fn add_stretch(edit out: List<u8>, file: Str, stretch: Stretch, encodings: [Enco
   add_number(edit out, "-", stretch.last_line)
   out.extend(": ")
   out.extend(match stretch.label {
-    :ascii => "ASCII"
-    :unknown => "unknown"
+    :ascii => ascii_label
+    :unknown => unknown_label
     :encoding(index) => encodings[index].name[..]
   })
 
