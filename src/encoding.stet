@@ -32,7 +32,8 @@ pub type Encoding {
 
 pub type BadSample = invalid_at(Size) | only_ascii
 
-pub fn Encoding.learn(name: Str, take ranges: Ranges, sample: [u8]) -> Encoding fails BadSample {
+pub fn Encoding.learn(take name: Name, take ranges: Ranges, sample: [u8]) -> Encoding
+    fails BadSample {
   if sample.is_ascii() { fail :only_ascii }
 
   var counts = [[0; 256]; role_count]

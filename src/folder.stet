@@ -2,7 +2,7 @@
 import error
 import io
 import system
-import ./encoding { Encoding }
+import ./encoding { Encoding, Name }
 import ./ranges { Ranges }
 
 pub data BadFolder { message: Text }
@@ -25,13 +25,17 @@ fn encoding_name(file: Str) -> Text? {
 }
 
 fn load_one(folder: Path, name: Str) -> Encoding {
+  label = Name.of(error.printable(name, system.no_limit)) else fail BadFolder {
+    message: "an encoding can't be named {name}, which has its own meaning in a report",
+  }
+
   source = io.read("{folder}/{name}.ranges")
   ranges = Ranges.parse(source) catch bad {
     fail BadFolder { message: "{name}.ranges:{bad.number}: {bad.mistake.message}" }
   }
 
   sample = io.read("{folder}/{name}.sample")
-  Encoding.learn(error.printable(name, system.no_limit), ranges, sample) catch bad {
+  Encoding.learn(label, ranges, sample) catch bad {
     reason = match bad {
       :invalid_at(offset) => "the character at byte {offset} isn't in {name}.ranges"
       :only_ascii => "it has nothing but ASCII to learn from"
