@@ -18,7 +18,7 @@ pub fn any_source() -> ProofOnly<Source> { proof_only(Source { text: [], encodin
 // All the rules at once, for a file of `size` bytes. This is what a survey is proved to satisfy.
 pub spec fn Source.has_survey(self, size: Int, stretches: [Stretch], warnings: [Warning]) -> Bool {
   @is_covered_by(stretches, size)
-    and (every s in 1..stretches.size { has_non_ascii(@text, stretches[s].start) })
+    and @has_changes_of(stretches)
     and (every stretch in stretches {
       @has_encoding_of(stretch) and @has_warnings_of(stretch, warnings)
     })
@@ -34,6 +34,17 @@ pub spec fn Source.is_covered_by(self, stretches: [Stretch], size: Int) -> Bool 
     and match stretches.last() {
       some(last) => last.end == size and last.last_line == lines_before(@text, @text.size)
       none => size == 0
+    }
+}
+
+// Rule 4: a stretch only ends where the label changes, from one line that isn't plain ASCII to
+// another. So the ASCII lines at the top of a file can't be a stretch of their own either.
+pub spec fn Source.has_changes_of(self, stretches: [Stretch]) -> Bool {
+  (every s in 1..stretches.size {
+    stretches[s].label != stretches[s - 1].label and has_non_ascii(@text, stretches[s].start)
+  })
+    and if stretches.size > 1 {
+      any at in 0..stretches[0].end { has_non_ascii(@text, at) }
     }
 }
 

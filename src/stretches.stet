@@ -69,6 +69,11 @@ pub fn divide(layout: Layout) -> List<Stretch> {
       and any run in layout.runs { begins_at(result[s], run.first) }
   }
 
+  // The first stretch has the first run.
+  claim if result.size > 1 {
+    layout.runs.size > 0 and layout.runs[0].first.start < result[0].end
+  }
+
   if layout.size == 0 { return [] }
 
   // The open stretch runs to the end of the file, until a change of label cuts it short.

@@ -204,7 +204,12 @@ proof fn divides_right(
   }
 
   require every s in 1..found.size {
-    any run in layout.runs { stretches.begins_at(found[s], run.first) }
+    found[s].label != found[s - 1].label
+      and any run in layout.runs { stretches.begins_at(found[s], run.first) }
+  }
+
+  require if found.size > 1 {
+    layout.runs.size > 0 and layout.runs[0].first.start < found[0].end
   }
 
   spec source = source_of(file, encodings, 0)
