@@ -34,6 +34,8 @@ pub type BadSample = invalid_at(Size) | only_ascii
 
 pub fn Encoding.learn(take name: Name, take ranges: Ranges, sample: [u8]) -> Encoding
     fails BadSample {
+  claim if succeeds { result.ranges == old ranges }
+
   if sample.is_ascii() { fail :only_ascii }
 
   var counts = [[0; 256]; role_count]
