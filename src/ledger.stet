@@ -219,7 +219,6 @@ fn keep_warnings(
     }
 
     spec warning = possible.added[cursor.index]
-    prove possible.added[..cursor.index + 1] == possible.added[..cursor.index] + [warning]
     (line_number, problem) = possible.next(edit cursor)
     while lines[i].number < line_number {
       invariant i <= lines.size and if is_true { i == 0 or lines[i - 1].number < line_number }

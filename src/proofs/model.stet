@@ -76,14 +76,6 @@ pub proof fn same_chars(ranges: Ranges, a: [u8], from: Int, to: Int, b: [u8], sh
   claim are_permitted(ranges, a, from, to) == are_permitted(ranges, b, from + shift, to + shift)
 }
 
-pub proof fn in_line(text: [u8], at: Int) {
-  require 0 <= at < text.size
-
-  spec start = line_start(text, at)
-  claim line_start(text, start) == start, line_end(text, start) == line_end(text, at)
-  claim lines_before(text, start) == lines_before(text, at)
-}
-
 pub proof fn lines_grow(text: [u8], a: Int, b: Int) {
   require a <= b
   decreases b - a

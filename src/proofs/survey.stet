@@ -41,8 +41,6 @@ proof fn begins_part(found: Tested, i: Int, ledger: Ledger, file: [u8]) {
   claim found.is_in(source, i),
     ledger.is_right(source, found.offset(i)),
     found.offset(i) < file.size
-
-  model.in_line(found.chunk.bytes, found.firsts[i])
 }
 
 proof fn ends_part(found: Tested, source: Source, i: Int, file: [u8]) {
