@@ -1,8 +1,13 @@
 # Notes
 
 ## Open questions about the spec
+- **Should a doubtful line be warned of in every encoding that it's valid in?** For now only in the one
+  that it's given. So a wrong guess can hide a warning: `// ｱ濬` in Shift_JIS, between lines of
+  EUC-JP, passes for EUC-JP and exits with 0. But UTF-8 before a real `\n` is often valid Shift_JIS
+  too, so warning of them all would raise many false alarms.
 - **Should ISO-2022-JP be recognized?** It switches by escape sequences and has only 7-bit bytes, so
-  byte ranges can't describe it. For now its lines count as plain ASCII, and get no warnings.
+  byte ranges can't describe it. For now its lines count as plain ASCII, and get no warnings, though
+  some of its characters have a 5C, as ボ does.
 - **What should become of a line that's valid in none of the encodings?** For now it gets no
   encoding: it's in a stretch called "unknown", and has a warning of its own. It gets no backslash
   warnings, since nobody can say where its characters begin.
@@ -14,8 +19,8 @@
   in Shift_JIS, is escaped. That's safe for a terminal and tells files apart, but an editor can't jump
   to it.
 - **Is the limit `may read args` in package.stet worth its cost?** With 50,000 files it takes about a
-  fifth of the time and a third of the memory. It's kept, since without it the program could read any
-  file.
+  fifth of the time and a third of the memory. It also denies a file in the folder of encodings that's
+  a link to somewhere else. It's kept, since without it the program could read any file.
 
 ## Rules that must always hold
 1. A line is never assigned an encoding in which it's invalid.
