@@ -1,26 +1,7 @@
 # Notes
 
 ## Open questions about the spec
-- **Should a doubtful line be warned of in every encoding that it's valid in?** For now only in the one
-  that it's given. So a wrong guess can hide a warning: `// ｱ濬` in Shift_JIS, between lines of
-  EUC-JP, passes for EUC-JP and exits with 0. But UTF-8 before a real `\n` is often valid Shift_JIS
-  too, so warning of them all would raise many false alarms.
-- **Should ISO-2022-JP be recognized?** It switches by escape sequences and has only 7-bit bytes, so
-  byte ranges can't describe it. For now its lines count as plain ASCII, and get no warnings, though
-  some of its characters have a 5C, as ボ does.
-- **What should become of a line that's valid in none of the encodings?** For now it gets no
-  encoding: it's in a stretch called "unknown", and has a warning of its own. It gets no backslash
-  warnings, since nobody can say where its characters begin.
-- **Which stretch owns the ASCII lines between two stretches?** For now the earlier one, even if
-  that's "unknown". Those at the top of a file belong to the first stretch.
-- **Does a lone CR end a line?** For now it does, as in files from an old Mac, and in a ranges file
-  too. Tools that count only LF give other line numbers for such a file, and the same byte offsets.
-- **Should a file's name be printed as its own bytes?** For now a name that isn't UTF-8, such as one
-  in Shift_JIS, is escaped. That's safe for a terminal and tells files apart, but an editor can't jump
-  to it.
-- **Is the limit `may read args` in package.stet worth its cost?** With 50,000 files it takes about a
-  fifth of the time and a third of the memory. It also denies a file in the folder of encodings that's
-  a link to somewhere else. It's kept, since without it the program could read any file.
+None.
 
 ## Rules that must always hold
 1. A line is never assigned an encoding in which it's invalid.
@@ -29,10 +10,21 @@
 4. Lines of plain ASCII never cause a change of encoding.
 5. The reported stretches cover the file exactly once.
 6. Every backslash that's really part of a character, in its line's encoding, gets a warning, and no
-   real backslash does.
+   real backslash does. That's in a survey: a conversion has warnings of its own.
+7. A conversion is valid UTF-8, with one character for each of the input's, in order. No real
+   backslash or line end is made or lost, except what `--unescape` drops.
+8. A file is converted whole or not at all, and no existing file is ever changed.
 
 ## Other rules
 - Bytes 00 to 7F stand for themselves in every encoding, unless they follow a first byte.
+- A line ends at LF, CR LF or a lone CR, in a ranges file or a map too.
+- A doubtful line is only warned of in the encoding that it's given.
+- A line that's valid in no encoding gets no backslash warnings, since nobody can say where its
+  characters begin.
+- The ASCII lines between two stretches belong to the earlier one, even if that's "unknown". Those at
+  the top of a file belong to the first stretch.
+- Only what the command line names is read, so a link that leads out of the folder of encodings is
+  denied.
 - If two encodings fit equally well, the one whose name sorts first is chosen. If changing encoding
   and staying fit equally well, a line takes the encoding of the line after it.
 - Neither ASCII lines nor unknown lines separate neighbors, however many there are.
@@ -45,3 +37,16 @@
 - A false backslash "may join the next line" if the rest of its line is only what GCC skips there:
   spaces, tabs, vertical tabs, form feeds and NULs.
 - A byte-order mark in a surveyed file is a character like any other.
+
+### Converting
+- Every encoding's map is read and checked, even if no line needs it. A map with no encoding of its
+  name is ignored.
+- A code point may have any number of digits, and several characters may have the same one.
+- If UTF-8 has a map, even an empty one, only what's in that map is converted. If it has none, a
+  character of its ranges is unmapped unless it's exactly one well-formed UTF-8 character.
+- Files are converted one at a time, in the order of the command line.
+- With `-o`, a FILE that's refused for its name, or because its copy exists, gets that one error and
+  isn't read. Anything with the copy's name counts, even a broken link or a copy from the same run.
+- Folders are only made for a file that has been converted, and no link is followed out of FOLDER.
+  A copy has the permissions and the time of any new file.
+- A file's warnings come after it has been written. If it can't be written, it gets an error instead.
