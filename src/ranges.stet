@@ -40,14 +40,19 @@ pub fn Ranges.parse(source: [u8]) -> Ranges fails BadLine {
   var ranges = Ranges { following: [none; 256] }
   for byte in 0..first_non_ascii { ranges.following[byte] = some([]) }
 
-  // Comments stay as bytes, so they may be in any encoding.
-  without_mark = source.strip_prefix("\u{feff}") else source
-  with_feeds = without_mark.replace("\r\n", "\n").replace("\r", "\n")
-  for index, line in with_feeds.split('\n').list() {
-    ranges.add_form(line.cut('#').0) catch mistake { fail BadLine { number: index + 1, mistake } }
+  for index, line in uncommented_lines(source) {
+    ranges.add_form(line) catch mistake { fail BadLine { number: index + 1, mistake } }
   }
 
   ranges
+}
+
+// The lines of a ranges file or a map. Comments are cut off as bytes, so they may be in any
+// encoding.
+pub fn uncommented_lines(source: [u8]) -> List<List<u8>> {
+  without_mark = source.strip_prefix("\u{feff}") else source
+  with_feeds = without_mark.replace("\r\n", "\n").replace("\r", "\n")
+  with_feeds.split('\n').map(line => copy line.cut('#').0)
 }
 
 fn Ranges.add_form(edit self, line: [u8]) fails Mistake {
