@@ -2,6 +2,7 @@
 import sim
 import ./buffer { Buffer, Chunk }
 import ./encoding { Encoding }
+import ./mapping { Mapping }
 import ./ranges { Ranges }
 
 const supplied = embed "../encodings/"
@@ -13,6 +14,12 @@ fn supplied_file(name: Str) -> List<u8> {
 pub const japanese: List<Encoding> = ["EUC-JP", "Shift_JIS", "UTF-8"].map(name => {
   Encoding.learn(name, Ranges.parse(supplied_file("{name}.ranges")), supplied_file("{name}.sample"))
 })
+
+pub const japanese_mappings: List<Mapping> = [
+  Mapping.parse(supplied_file("EUC-JP.map"), japanese[0].ranges),
+  Mapping.parse(supplied_file("Shift_JIS.map"), japanese[1].ranges),
+  Mapping.implied_by("UTF-8"),
+]
 
 // The characters of each supplied sample, without its line endings.
 const sample_chars = japanese.map(encoding => chars_of(encoding))

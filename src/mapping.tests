@@ -1,3 +1,5 @@
+import ./inputs
+
 const shift_jis = Ranges.parse("A1-DF\n81-9F,E0-FC 40-7E,80-FC")
 
 fn parse(source: [u8]) -> Mapping { Mapping.parse(source, shift_jis) }
@@ -53,4 +55,12 @@ test "UTF-8 has just its well-formed characters" {
   // These are overlong, a surrogate, above 10FFFF, cut off, and two characters.
   hex = each("c19c", "e0819c", "eda080", "f4908080", "e8a1", "c58d5c")
   expect Mapping.implied_by("UTF-8").get(codec.from_hex(hex) else panic("it's hex")) is none
+}
+
+test "the supplied maps are whole, and agree with each other" {
+  (euc, sjis) = (inputs.japanese_mappings[0], inputs.japanese_mappings[1])
+  expect (euc.listed.size, sjis.listed.size) == (15_078, 9_667)
+  expect (euc.get([0xa1, 0xc1]), sjis.get([0x81, 0x60])) == (some('\u{ff5e}'), some('\u{ff5e}'))
+  expect (euc.get([0xad, 0xa1]), sjis.get([0x87, 0x40])) == (some('①'), some('①'))
+  expect Set.of(euc.listed.values()).has_all(Set.of(sjis.listed.values()))
 }
