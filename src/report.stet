@@ -6,7 +6,7 @@ import ./survey { Survey }
 import ./warnings { Problem }
 
 // A long report is passed on in pieces of about this many bytes.
-const piece_size = 32 * 1024
+pub const piece_size = 32 * 1024
 
 // Adds the file's stretches and then its warnings to `out`. Whenever that's long, `flush` gets a
 // chance to write it and clear it.
@@ -69,13 +69,7 @@ fn add_warning(
 
   add_number(edit out, ":", found.column)
   out.extend(": warning: part of ")
-  out.extend(encodings[found.encoding].name)
-  out.extend(" character ")
-  for byte in found.character {
-    out.push(hex_digits[byte >> 4])
-    out.push(hex_digits[byte & 15])
-  }
-
+  add_character(edit out, encodings[found.encoding].name, found.character)
   out.extend(" looks like a backslash")
   if found.is_last { out.extend(", and may join the next line to this one") }
   out.push('\n')
@@ -83,7 +77,16 @@ fn add_warning(
 
 const hex_digits = "0123456789ABCDEF"
 
-inline fn add_number(edit out: List<u8>, before: Str, number: Int) {
+pub inline fn add_character(edit out: List<u8>, encoding: Str, character: [u8]) {
+  out.extend(encoding)
+  out.extend(" character ")
+  for byte in character {
+    out.push(hex_digits[byte >> 4])
+    out.push(hex_digits[byte & 15])
+  }
+}
+
+pub inline fn add_number(edit out: List<u8>, before: Str, number: Int) {
   out.extend(before)
   out.extend_number(number, 10)
 }

@@ -1,0 +1,69 @@
+// Finds and words what there is to say about a conversion. There may be a message for each
+// character, so they're passed on as they're found, in order of line and column.
+import ./convert { Original, char_end }
+import ./ranges { Ranges, first_non_ascii }
+import ./report { add_character, add_number }
+import ./stretches { Stretch }
+
+pub data Message { line_number: Size, column: Size?, problem: Problem }
+
+pub type Problem = unknown_line | unmapped(Character)
+
+pub data Character { encoding: Str, bytes: [u8] }
+
+// Visits whatever keeps the file from being converted.
+pub fn each_error(original: Original, visit: fn(Message)) {
+  for stretch in original.stretches {
+    each_non_ascii_line(original.bytes, stretch, (line_number, line) => {
+      :encoding(index) = stretch.label
+        else return visit(Message { line_number, column: none, problem: :unknown_line })
+
+      encoding = original.encodings[index]
+      each_non_ascii_char(encoding.ranges, line, (start, end) => {
+        if original.mappings[index].get(line[start..end]) is not none { return }
+        character = Character { encoding: encoding.name, bytes: line[start..end] }
+        visit(Message { line_number, column: start + 1, problem: :unmapped(character) })
+      })
+    })
+  }
+}
+
+const line_breaks = ascii_set("\r\n")
+
+// Visits each line's number, and its bytes without their ending.
+fn each_non_ascii_line(file: [u8], stretch: Stretch, visit: fn(Size, [u8])) {
+  var rest = file[stretch.start..stretch.end]
+  for number in stretch.first_line..=stretch.last_line {
+    line = rest[..rest.find_in_or_end(line_breaks)]
+    if not line.is_ascii() { visit(number, line) }
+    ending = if rest[line.size..].starts_with("\r\n") { 2 } else { 1 }
+    rest = rest[min(line.size + ending, rest.size)..]  // The file's last line may have no ending.
+  }
+}
+
+// Visits each character's start and end.
+fn each_non_ascii_char(ranges: Ranges, line: [u8], visit: fn(Size, Size)) {
+  var start: Size = 0
+  while start < line.size {
+    end = char_end(ranges, line, start)
+    if line[start] >= first_non_ascii { visit(start, end) }
+    start = end
+  }
+}
+
+// Adds the message to `out`, as a line.
+pub fn Message.add_to(self, edit out: List<u8>, file: Str) {
+  out.extend(file)
+  add_number(edit out, ":", @line_number)
+  if @column is some(column) { add_number(edit out, ":", column) }
+  match @problem {
+    :unknown_line => out.extend(": error: this line is valid in none of the encodings\n")
+    :unmapped(character) => character.add_to(edit out, ": error: ", " has no mapping\n")
+  }
+}
+
+fn Character.add_to(self, edit out: List<u8>, before: Str, after: Str) {
+  out.extend(before)
+  add_character(edit out, @encoding, @bytes)
+  out.extend(after)
+}
