@@ -1,22 +1,48 @@
-// Loads a folder of encodings. Each has two files, NAME.ranges and NAME.sample.
+// Loads a folder of encodings. Each has two files, NAME.ranges and NAME.sample, and may have a
+// third, NAME.map.
 import error
 import io
 import system
 import ./encoding { Encoding, Name }
+import ./mapping { Mapping }
 import ./ranges { Ranges }
 
 pub data BadFolder { message: Text }
 
+pub BadFolder is Shown {
+  fn text(self) -> Text { @message }
+}
+
 // Returns the encodings in the order of their names.
 pub fn load(folder: Path) -> List<Encoding> {
-  var names = io.list_names(folder).filter_map(file => encoding_name(file))
+  encoding_names(io.list_names(folder)).map(name => load_one(folder, name))
+}
+
+// The same, with their mappings.
+pub fn load_with_maps(folder: Path) -> (List<Encoding>, List<Mapping>) {
+  files = io.list_names(folder)
+  var encodings = List<Encoding>(), mappings = List<Mapping>()
+  for name in encoding_names(files) {
+    encoding = load_one(folder, name)
+    has_map = files.has("{name}.map")
+    mappings.push(
+      if has_map { load_map(folder, name, encoding.ranges) } else { Mapping.implied_by(name) }
+    )
+    encodings.push(encoding)
+  }
+
+  (encodings, mappings)
+}
+
+fn encoding_names(files: [Text]) -> List<Text> {
+  var names = files.filter_map(file => encoding_name(file))
   names.sort()
   names.dedup()
   if names.is_empty() {
     fail BadFolder { message: "the folder of encodings has no .ranges file" }
   }
 
-  names.map(name => load_one(folder, name))
+  names
 }
 
 // Either file names its encoding, so that one that's misspelled is reported as missing.
@@ -42,5 +68,12 @@ fn load_one(folder: Path, name: Str) -> Encoding {
     }
 
     fail BadFolder { message: "{name}.sample: {reason}" }
+  }
+}
+
+fn load_map(folder: Path, name: Str, ranges: Ranges) -> Mapping {
+  source = io.read("{folder}/{name}.map")
+  Mapping.parse(source, ranges) catch bad {
+    fail BadFolder { message: "{name}.map:{bad.number}: {bad.mistake.message}" }
   }
 }

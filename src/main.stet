@@ -1,7 +1,8 @@
-// encsurvey --encodings FOLDER FILE...
+// encsurvey --encodings FOLDER [--convert] FILE...
 import cli
 import io
 import system { Setting }
+import ./copies { Copier }
 import ./folder
 import ./matcher { Matcher }
 import ./work { report_error }
@@ -10,8 +11,9 @@ import ./work { report_error }
 // character looks like a backslash. A FILE of - is standard input.
 data Options {
   encodings: cli.File,  // a folder with NAME.ranges and NAME.sample for each encoding
+  convert: Bool,        // print FILE as UTF-8, using each NAME.map, and give no report
   files: Files,
-}
+} where not convert or files.size == 1, "--convert takes one FILE"
 
 type Files = List<cli.FileOrDash> where it.size > 0
 
@@ -23,7 +25,9 @@ fn main() -> u8 {
   if is_usual(args) { return run("{args[1]}", args[2..]) }
 
   options = cli.read<Options>("encsurvey") catch e { return cli.report(e) }
-  run(options.encodings.path(), options.files.map(file => file.file()?.setting() else "-"))
+  files: List<Setting> = options.files.map(file => file.file()?.setting() else "-")
+  if options.convert { return convert(options.encodings.path(), files) }
+  run(options.encodings.path(), files)
 }
 
 // Whether the arguments are the option, its folder and some files, with no other dashes.
@@ -34,12 +38,17 @@ fn is_usual(args: [Setting]) -> Bool {
 }
 
 fn run(encodings_folder: Path, files: [Setting]) -> u8 {
-  encodings = folder.load(encodings_folder) catch e {
-    return match e {
-      folder.BadFolder(bad) => report_error(bad.message)
-      io.Error(reason) => report_error("{reason}")
-    }
+  encodings = folder.load(encodings_folder) catch e { return report_error("{e}") }
+  work.run(files, Matcher(encodings)) catch e { report_lost_output(e) }
+}
+
+fn convert(encodings_folder: Path, files: [Setting]) -> u8 {
+  (encodings, mappings) = folder.load_with_maps(encodings_folder) catch e {
+    return report_error("{e}")
   }
 
-  work.run(files, Matcher(encodings)) catch e { report_error("the output is incomplete: {e}") }
+  var copier = Copier(Matcher(encodings), mappings)
+  copier.print(files[0]) catch e { report_lost_output(e) }
 }
+
+fn report_lost_output(e: io.Error) -> u8 { report_error("the output is incomplete: {e}") }

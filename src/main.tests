@@ -144,3 +144,90 @@ test "a reader that goes away ends the tool with 141" with scenarios {
     expect process.wait_for_exit(1m) == 141
   })
 }
+
+// The folder e has two made-up encodings, whose characters can be written here as UTF-8. In Kanji,
+// ō\ is 表, ōA is 示 and ōB is 𠮷. In Kana, ā, ē and ī are あ, い and う. éA is valid in both.
+fn with_toys(scene: fn()) {
+  scenarios.run(main, autostart: false, () => {
+    write_file("e/Kanji.ranges", "C3,C5  80-BF  40-7E\n")
+    write_file("e/Kanji.sample", "ōAōBō\\ōAéAéA\n")
+    write_file(
+      "e/Kanji.map",
+      "# three bytes each\nC58D5C 8868\nC58D41 793A\r\nC58D42   20BB7  # beyond FFFF\nC3A941 5024\n",
+    )
+    write_file("e/Kana.ranges", "C3-C4  80-BF\n")
+    write_file("e/Kana.sample", "āēāīāēāéāīāē\n")
+    write_file("e/Kana.map", "C481 3042\nC493 3044\nC4AB 3046\nC3A9 3048\n")
+    scene()
+  })
+}
+
+fn error_result(message: Str) -> CommandResult {
+  CommandResult { exit_code: 2, stderr: "{message}\n" }
+}
+
+test "--convert prints a file or standard input as UTF-8" with scenarios {
+  with_toys(() => {
+    text = "int x;\r\nputs(\"ō\\ōA\\n\");\n// āēī\r// ōB"
+    expected = CommandResult { stdout: "int x;\r\nputs(\"表示\\n\");\n// あいう\r// 𠮷" }
+    write_file("f", text)
+    expect run_command("-e e --convert f") == expected
+    expect run_command("-e e --convert -", input: text) == expected
+    expect run_command("-e e --convert -") == CommandResult {}
+  })
+}
+
+test "a file with an error gets no output and no warnings" with scenarios {
+  with_toys(() => {
+    write_file("f", "// āē\n// ōAōC\n")
+    expect run_command("-e e --convert f")
+      == error_result("f:2:7: error: Kanji character C58D43 has no mapping")
+    write_file("a\tb", "ō\\\n字\n")
+    expect run_command("-e e --convert 'a\tb'")
+      == error_result("a\\u\{9}b:2: error: this line is valid in none of the encodings")
+    expect run_command("-e e --convert gone")
+      == error_result("encsurvey: \"gone\": no such file or folder")
+  })
+}
+
+test "a bad map stops a conversion, but not a survey" with scenarios {
+  with_toys(() => {
+    write_file("f", "int x;\n")
+    write_file("e/Kana.map", "C481 3042\n\nC493 5C\n")
+    expect run_command("-e e --convert f") == error_result(
+      "encsurvey: Kana.map:3: a code point has to be from 80 to 10FFFF, and not a surrogate"
+    )
+    expect run_command("-e e f") == CommandResult { stdout: "f:1-1: ASCII, bytes 0-6\n" }
+  })
+}
+
+test "only UTF-8 can do without a map, and it follows one if it has one" with scenarios {
+  with_toys(() => {
+    for name in ["u/UTF-8", "v/Unicode"] {
+      write_file("{name}.ranges", "E0-EF 80-BF 80-BF")
+      write_file("{name}.sample", "値を表示する\n")
+    }
+
+    write_file("f", "\u{feff}表")
+    write_file("u/stray.map", "no such encoding")
+    expect run_command("-e u --convert f") == CommandResult { stdout: "\u{feff}表" }
+    expect run_command("-e u --convert -", input: [0xe0, 0x81, 0x9c])
+      == error_result("-:1:1: error: UTF-8 character E0819C has no mapping")
+    expect run_command("-e v --convert -", input: "表")
+      == error_result("-:1:1: error: Unicode character E8A1A8 has no mapping")
+
+    write_file("u/UTF-8.map", "E8A1A8 793A")
+    expect run_command("-e u --convert -", input: "表") == CommandResult { stdout: "示" }
+    expect run_command("-e u --convert f")
+      == error_result("f:1:1: error: UTF-8 character EFBBBF has no mapping")
+  })
+}
+
+test "options that don't go together are a usage error" with scenarios {
+  with_toys(() => {
+    write_file("f", "a")
+    result = run_command("-e e {each("--convert", "--convert f f")}")
+    expect (result.exit_code, result.stdout) == (2, "")
+    expect result.stderr.contains("--help")
+  })
+}

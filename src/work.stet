@@ -10,9 +10,9 @@ import ./report
 import ./survey { Part, Survey, Surveyor }
 
 // A run exits with the highest code that any file gave.
-const no_warnings: u8 = 0
-const has_warnings: u8 = 1
-const failed: u8 = 2
+pub const no_warnings: u8 = 0
+pub const has_warnings: u8 = 1
+pub const failed: u8 = 2
 
 // How the work is divided. The tests make these small.
 pub data Sizes { files_per_job: Size = 32, bytes_per_job: Size = 1 << 20 }

@@ -1,0 +1,53 @@
+// Converts files one at a time, and writes their copies.
+import error
+import io
+import system { Setting }
+import unix { Stderr }
+import ./convert { Original }
+import ./diagnostics { Message }
+import ./mapping { Mapping }
+import ./matcher { Matcher }
+import ./report
+import ./survey { Surveyor }
+import ./work { failed, no_warnings, report_error }
+
+pub type Copier { matcher: Matcher, mappings: List<Mapping>, surveyor: Surveyor }
+
+pub fn Copier.new(take matcher: Matcher, take mappings: List<Mapping>) -> Copier {
+  surveyor = Surveyor(matcher)
+  Copier { matcher, mappings, surveyor }
+}
+
+// Returns the exit code. It only fails if output is lost.
+pub fn Copier.print(edit self, file: Setting) -> u8 {
+  bytes = read(file) catch e { return report_error("{e}") }
+  original = Original(bytes, @matcher, @mappings, edit @surveyor)
+  text = original.to_utf8() else {
+    print_messages(file, visit => diagnostics.each_error(original, visit))
+    return failed
+  }
+
+  io.with_stdout(add => add(text))
+  no_warnings
+}
+
+fn read(file: Setting) -> List<u8> {
+  if file == "-" { io.read_stdin() } else { io.read("{file}") }
+}
+
+fn print_messages(file: Setting, each: fn(fn(Message))) {
+  name = error.printable(file, system.no_limit)
+  var out = List<u8>()
+  each(message => {
+    message.add_to(edit out, name)
+    if out.size >= report.piece_size { flush(edit out) }
+  })
+
+  flush(edit out)
+}
+
+// If standard error can't be written, the exit code still says that there were messages.
+fn flush(edit out: List<u8>) {
+  if not out.is_empty() { _ = Stderr.write(out) }
+  out.clear()
+}
