@@ -78,3 +78,9 @@ fn add_chars(edit text: Text, bytes: [u8], ranges: Ranges, mapping: Mapping) -> 
 pub inline fn char_end(ranges: Ranges, bytes: [u8], start: Size) -> Size {
   start + (ranges.char_size(bytes, start) else panic("a line is valid in its encoding"))
 }
+
+// Whether the non-ASCII character that ends here ends in 5C, and has a real backslash right after
+// it.
+pub inline fn may_be_escaped(bytes: [u8], end: Size) -> Bool {
+  bytes[end - 1] == '\\' and bytes.get(end) == '\\'
+}

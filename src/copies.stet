@@ -9,7 +9,7 @@ import ./mapping { Mapping }
 import ./matcher { Matcher }
 import ./report
 import ./survey { Surveyor }
-import ./work { failed, no_warnings, report_error }
+import ./work { failed, has_warnings, no_warnings, report_error }
 
 pub type Copier { matcher: Matcher, mappings: List<Mapping>, surveyor: Surveyor }
 
@@ -23,27 +23,31 @@ pub fn Copier.print(edit self, file: Setting) -> u8 {
   bytes = read(file) catch e { return report_error("{e}") }
   original = Original(bytes, @matcher, @mappings, edit @surveyor)
   text = original.to_utf8() else {
-    print_messages(file, visit => diagnostics.each_error(original, visit))
+    _ = print_messages(file, visit => diagnostics.each_error(original, visit))
     return failed
   }
 
   io.with_stdout(add => add(text))
-  no_warnings
+  is_warned = print_messages(file, visit => diagnostics.each_warning(original, visit))
+  if is_warned { has_warnings } else { no_warnings }
 }
 
 fn read(file: Setting) -> List<u8> {
   if file == "-" { io.read_stdin() } else { io.read("{file}") }
 }
 
-fn print_messages(file: Setting, each: fn(fn(Message))) {
+// Returns whether there were any.
+fn print_messages(file: Setting, each: fn(fn(Message))) -> Bool {
   name = error.printable(file, system.no_limit)
-  var out = List<u8>()
+  var out = List<u8>(), has_any = false
   each(message => {
+    has_any = true
     message.add_to(edit out, name)
     if out.size >= report.piece_size { flush(edit out) }
   })
 
   flush(edit out)
+  has_any
 }
 
 // If standard error can't be written, the exit code still says that there were messages.

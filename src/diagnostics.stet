@@ -1,13 +1,21 @@
 // Finds and words what there is to say about a conversion. There may be a message for each
 // character, so they're passed on as they're found, in order of line and column.
-import ./convert { Original, char_end }
+import ./backslashes { is_skipped }
+import ./convert { Original, char_end, may_be_escaped }
+import ./encoding { Encoding }
 import ./ranges { Ranges, first_non_ascii }
 import ./report { add_character, add_number }
+import ./settle { Settler }
 import ./stretches { Stretch }
 
 pub data Message { line_number: Size, column: Size?, problem: Problem }
 
-pub type Problem = unknown_line | unmapped(Character)
+pub type Problem =
+  | unknown_line
+  | unmapped(Character)
+  | other_alone(given: Str, alone: Str)
+  | old_escape(Character)
+  | lost_join(Character)
 
 pub data Character { encoding: Str, bytes: [u8] }
 
@@ -26,6 +34,47 @@ pub fn each_error(original: Original, visit: fn(Message)) {
       })
     })
   }
+}
+
+// Visits the places to check in a file that has been converted.
+pub fn each_warning(original: Original, visit: fn(Message)) {
+  var settler = Settler(original.encodings.size)
+  for stretch in original.stretches {
+    :encoding(index) = stretch.label else continue
+    encoding = original.encodings[index]
+    each_non_ascii_line(original.bytes, stretch, (line_number, line) => {
+      if stretch.doubtful_count > 0 {
+        alone = encoding_alone(line, original.encodings, edit settler)
+        if alone != index {
+          problem: Problem = :other_alone(encoding.name, original.encodings[alone].name)
+          visit(Message { line_number, column: none, problem })
+        }
+      }
+
+      if line.has('\\') { each_backslash_warning(encoding, line_number, line, visit) }
+    })
+  }
+}
+
+// The encoding that a valid line would get as a file's only line.
+fn encoding_alone(line: [u8], encodings: [Encoding], edit settler: Settler) -> Size {
+  settler.restart(none)
+  settler.add(encodings.map(encoding => encoding.weigh(line)))
+  settler.verdicts()[0].encoding else panic("a line is valid in its encoding")
+}
+
+fn each_backslash_warning(encoding: Encoding, line_number: Size, line: [u8], visit: fn(Message)) {
+  each_non_ascii_char(encoding.ranges, line, (start, end) => {
+    character = Character { encoding: encoding.name, bytes: line[start..end] }
+
+    // An earlier 5C in the same character has this one after it, so it can't join lines.
+    column = start + (character.bytes.find_last('\\') else return) + 1
+    if may_be_escaped(line, end) {
+      visit(Message { line_number, column, problem: :old_escape(character) })
+    } else if line[column..].all(is_skipped) {
+      visit(Message { line_number, column, problem: :lost_join(character) })
+    }
+  })
 }
 
 const line_breaks = ascii_set("\r\n")
@@ -59,6 +108,12 @@ pub fn Message.add_to(self, edit out: List<u8>, file: Str) {
   match @problem {
     :unknown_line => out.extend(": error: this line is valid in none of the encodings\n")
     :unmapped(character) => character.add_to(edit out, ": error: ", " has no mapping\n")
+    :other_alone(given, alone) =>
+      out.extend(": warning: converted as {given}, but alone this line looks like {alone}\n")
+    :old_escape(character) =>
+      character.add_to(edit out, ": warning: the backslash after ", " may be an old escape\n")
+    :lost_join(character) =>
+      character.add_to(edit out, ": warning: ", " no longer joins the next line to this one\n")
   }
 }
 

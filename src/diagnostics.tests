@@ -4,12 +4,16 @@ import ./survey { Surveyor }
 
 const japanese = Matcher(inputs.japanese)
 
-fn errors_of(bytes: [u8]) -> List<Text> {
+fn messages_of(bytes: [u8], find: fn(Original, fn(Message))) -> List<Text> {
   var surveyor = Surveyor(japanese), out = List<u8>()
   original = Original(bytes, japanese, inputs.japanese_mappings, edit surveyor)
-  each_error(original, message => message.add_to(edit out, "f"))
+  find(original, message => message.add_to(edit out, "f"))
   out.utf8_lossy().lines().map(line => "{line}")
 }
+
+fn errors_of(bytes: [u8]) -> List<Text> { messages_of(bytes, each_error) }
+
+fn warnings_of(bytes: [u8]) -> List<Text> { messages_of(bytes, each_warning) }
 
 test "each unknown line and each unmapped character gets an error" {
   ending = each("\n", "\r\n", "\r")
@@ -33,4 +37,31 @@ test "each unknown line and each unmapped character gets an error" {
 
 test "a file that can be converted has no errors" {
   expect errors_of(each("", "a\n", "表示\r")).is_empty()
+}
+
+const table_char: List<u8> = [0x95, '\\']  // 表 in Shift_JIS
+
+test "a line is warned of if its neighbors decided its encoding" {
+  euc_table: List<u8> = [0xc9, 0xbd, 0xbc, 0xa8]
+  expect warnings_of(euc_table).is_empty()
+  expect warnings_of(concat([table_char, ";\n", euc_table, "\n", table_char, ";"]))
+    == ["f:2: warning: converted as Shift_JIS, but alone this line looks like EUC-JP"]
+}
+
+test "only a real backslash right after a false one may be an old escape" {
+  expect warnings_of(concat([table_char, "\\\\", table_char, table_char, "\\"])) == [
+    "f:1:2: warning: the backslash after Shift_JIS character 955C may be an old escape",
+    "f:1:8: warning: the backslash after Shift_JIS character 955C may be an old escape",
+  ]
+  expect warnings_of(concat([table_char, " \\n", [0x82, 0xa0], "\\\\"])).is_empty()
+}
+
+test "a false backslash no longer joins lines if just blanks follow it" {
+  for byte in u8(0)..128 {
+    if byte == '\\' { continue }
+    is_blank = byte is ' ' | '\t' | 0x0b | 0x0c | 0x00 | '\r' | '\n'
+    warning = "f:1:2: warning: Shift_JIS character 955C no longer joins the next line to this one"
+    expected: List<Text> = if is_blank { [warning] } else { [] }
+    expect (byte, warnings_of([0x95, '\\', byte, '\n', 'a'])) == (byte, expected)
+  }
 }

@@ -190,6 +190,25 @@ test "a file with an error gets no output and no warnings" with scenarios {
   })
 }
 
+fn warned_result(stdout: Str, warning: Str) -> CommandResult {
+  CommandResult { exit_code: 1, stdout, stderr: "{warning}\n" }
+}
+
+test "a warning doesn't stop a file from being written" with scenarios {
+  with_toys(() => {
+    expect run_command("-e e --convert -", input: "puts(\"ō\\\\ōA\");\n") == warned_result(
+      "puts(\"表\\示\");\n",
+      "-:1:9: warning: the backslash after Kanji character C58D5C may be an old escape",
+    )
+
+    write_file("f", "āē\nx;\néA\nīā\n")
+    expect run_command("-e e --convert f") == warned_result(
+      "あい\nx;\nえA\nうあ\n",
+      "f:3: warning: converted as Kana, but alone this line looks like Kanji",
+    )
+  })
+}
+
 test "a bad map stops a conversion, but not a survey" with scenarios {
   with_toys(() => {
     write_file("f", "int x;\n")
