@@ -34,21 +34,18 @@ pub fn Original.new(
   Original { bytes, stretches: found.stretches, encodings: matcher.encodings, mappings }
 }
 
-// Returns none if it has an unknown line or an unmapped character.
-pub fn Original.to_utf8(self) -> Text? {
+// Returns none if it has an unknown line or an unmapped character. `unescape` drops each backslash
+// that may be an old escape.
+pub fn Original.to_utf8(self, unescape: Bool) -> Text? {
   var text = ""
   for stretch in @stretches {
     bytes = @bytes[stretch.start..stretch.end]
     match stretch.label {
       :ascii => text.add(bytes.utf8() else panic("the file is plain ASCII"))
       :unknown => return none
-      :encoding(index) => if not add_chars(
-        edit text,
-        bytes,
-        @encodings[index].ranges,
-        @mappings[index],
-      ) {
-        return none
+      :encoding(index) => {
+        ranges = @encodings[index].ranges
+        if not add_chars(edit text, bytes, ranges, @mappings[index], unescape) { return none }
       }
     }
   }
@@ -57,7 +54,13 @@ pub fn Original.to_utf8(self) -> Text? {
 }
 
 // Stops at a character that has no mapping, and returns false.
-fn add_chars(edit text: Text, bytes: [u8], ranges: Ranges, mapping: Mapping) -> Bool {
+fn add_chars(
+  edit text: Text,
+  bytes: [u8],
+  ranges: Ranges,
+  mapping: Mapping,
+  unescape: Bool,
+) -> Bool {
   var start: Size = 0
   while start < bytes.size {
     if bytes[start] < first_non_ascii {
@@ -68,7 +71,7 @@ fn add_chars(edit text: Text, bytes: [u8], ranges: Ranges, mapping: Mapping) -> 
 
     end = char_end(ranges, bytes, start)
     text.push_char(mapping.get(bytes[start..end]) else return false)
-    start = end
+    start = if unescape and may_be_escaped(bytes, end) { end + 1 } else { end }
   }
 
   true

@@ -2,9 +2,9 @@ import ./inputs
 
 const japanese = Matcher(inputs.japanese)
 
-fn converted(bytes: [u8]) -> Text? {
+fn converted(bytes: [u8], unescape: Bool = false) -> Text? {
   var surveyor = Surveyor(japanese)
-  Original(bytes, japanese, inputs.japanese_mappings, edit surveyor).to_utf8()
+  Original(bytes, japanese, inputs.japanese_mappings, edit surveyor).to_utf8(unescape)
 }
 
 const sjis_table: List<u8> = [0x95, 0x5c, 0x8e, 0xa6]                         // 表示
@@ -23,4 +23,11 @@ test "plain ASCII stays as it is" (bytes: List<u8>) {
 test "one unknown line or unmapped character leaves nothing" {
   expect converted(concat([sjis_table, "\n", [0xff], "\n", euc_words])) is none
   expect converted(concat([euc_words, "\n", sjis_table, [0x85, 0x40]])) is none
+}
+
+test "unescaping drops one backslash after a character that ends in 5C, and no other" {
+  bytes = concat([[0x95, '\\'], `\\n`, [0x95, '\\'], sjis_table, `\n\\`, [0x95, '\\'], `\`])
+  expect converted(bytes) == `表\\n表表示\n\\表\`
+  expect converted(bytes, unescape: true) == `表\n表表示\n\\表`
+  expect converted(concat([`\\`, euc_words, "\\\n値\\"]), unescape: true) == "\\\\表示する\\\n値\\"
 }

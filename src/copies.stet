@@ -11,24 +11,24 @@ import ./report
 import ./survey { Surveyor }
 import ./work { failed, has_warnings, no_warnings, report_error }
 
-pub type Copier { matcher: Matcher, mappings: List<Mapping>, surveyor: Surveyor }
+pub type Copier { matcher: Matcher, mappings: List<Mapping>, unescape: Bool, surveyor: Surveyor }
 
-pub fn Copier.new(take matcher: Matcher, take mappings: List<Mapping>) -> Copier {
+pub fn Copier.new(take matcher: Matcher, take mappings: List<Mapping>, unescape: Bool) -> Copier {
   surveyor = Surveyor(matcher)
-  Copier { matcher, mappings, surveyor }
+  Copier { matcher, mappings, unescape, surveyor }
 }
 
 // Returns the exit code. It only fails if output is lost.
 pub fn Copier.print(edit self, file: Setting) -> u8 {
   bytes = read(file) catch e { return report_error("{e}") }
   original = Original(bytes, @matcher, @mappings, edit @surveyor)
-  text = original.to_utf8() else {
+  text = original.to_utf8(@unescape) else {
     _ = print_messages(file, visit => diagnostics.each_error(original, visit))
     return failed
   }
 
   io.with_stdout(add => add(text))
-  is_warned = print_messages(file, visit => diagnostics.each_warning(original, visit))
+  is_warned = print_messages(file, visit => diagnostics.each_warning(original, @unescape, visit))
   if is_warned { has_warnings } else { no_warnings }
 }
 

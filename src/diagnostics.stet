@@ -37,7 +37,7 @@ pub fn each_error(original: Original, visit: fn(Message)) {
 }
 
 // Visits the places to check in a file that has been converted.
-pub fn each_warning(original: Original, visit: fn(Message)) {
+pub fn each_warning(original: Original, unescape: Bool, visit: fn(Message)) {
   var settler = Settler(original.encodings.size)
   for stretch in original.stretches {
     :encoding(index) = stretch.label else continue
@@ -51,7 +51,9 @@ pub fn each_warning(original: Original, visit: fn(Message)) {
         }
       }
 
-      if line.has('\\') { each_backslash_warning(encoding, line_number, line, visit) }
+      if line.has('\\') {
+        each_backslash_warning(encoding, line_number, line, unescape, visit)
+      }
     })
   }
 }
@@ -63,15 +65,22 @@ fn encoding_alone(line: [u8], encodings: [Encoding], edit settler: Settler) -> S
   settler.verdicts()[0].encoding else panic("a line is valid in its encoding")
 }
 
-fn each_backslash_warning(encoding: Encoding, line_number: Size, line: [u8], visit: fn(Message)) {
+fn each_backslash_warning(
+  encoding: Encoding,
+  line_number: Size,
+  line: [u8],
+  unescape: Bool,
+  visit: fn(Message),
+) {
   each_non_ascii_char(encoding.ranges, line, (start, end) => {
     character = Character { encoding: encoding.name, bytes: line[start..end] }
 
     // An earlier 5C in the same character has this one after it, so it can't join lines.
     column = start + (character.bytes.find_last('\\') else return) + 1
-    if may_be_escaped(line, end) {
+    has_escape = may_be_escaped(line, end)
+    if has_escape and not unescape {
       visit(Message { line_number, column, problem: :old_escape(character) })
-    } else if line[column..].all(is_skipped) {
+    } else if line[column + Int(has_escape)..].all(is_skipped) {
       visit(Message { line_number, column, problem: :lost_join(character) })
     }
   })

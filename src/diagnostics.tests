@@ -13,7 +13,9 @@ fn messages_of(bytes: [u8], find: fn(Original, fn(Message))) -> List<Text> {
 
 fn errors_of(bytes: [u8]) -> List<Text> { messages_of(bytes, each_error) }
 
-fn warnings_of(bytes: [u8]) -> List<Text> { messages_of(bytes, each_warning) }
+fn warnings_of(bytes: [u8], unescape: Bool = false) -> List<Text> {
+  messages_of(bytes, (original, visit) => each_warning(original, unescape, visit))
+}
 
 test "each unknown line and each unmapped character gets an error" {
   ending = each("\n", "\r\n", "\r")
@@ -64,4 +66,10 @@ test "a false backslash no longer joins lines if just blanks follow it" {
     expected: List<Text> = if is_blank { [warning] } else { [] }
     expect (byte, warnings_of([0x95, '\\', byte, '\n', 'a'])) == (byte, expected)
   }
+}
+
+test "a dropped backslash is only warned of if it joined lines" {
+  expect warnings_of(concat([table_char, "\\", each("\n", " \t\r\n", "")]), unescape: true)
+    == ["f:1:2: warning: Shift_JIS character 955C no longer joins the next line to this one"]
+  expect warnings_of(concat([table_char, "\\", each("n\n", "\\\n")]), unescape: true).is_empty()
 }

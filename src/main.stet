@@ -1,4 +1,4 @@
-// encsurvey --encodings FOLDER [--convert] FILE...
+// encsurvey --encodings FOLDER [--convert [--unescape]] FILE...
 import cli
 import io
 import system { Setting }
@@ -12,8 +12,11 @@ import ./work { report_error }
 data Options {
   encodings: cli.File,  // a folder with NAME.ranges and NAME.sample for each encoding
   convert: Bool,        // print FILE as UTF-8, using each NAME.map, and give no report
+  unescape: Bool,       // drop a backslash that comes right after a character that ends in 5C
   files: Files,
-} where not convert or files.size == 1, "--convert takes one FILE"
+}
+  where not convert or files.size == 1, "--convert takes one FILE",
+    convert or not unescape, "--unescape needs --convert"
 
 type Files = List<cli.FileOrDash> where it.size > 0
 
@@ -26,7 +29,10 @@ fn main() -> u8 {
 
   options = cli.read<Options>("encsurvey") catch e { return cli.report(e) }
   files: List<Setting> = options.files.map(file => file.file()?.setting() else "-")
-  if options.convert { return convert(options.encodings.path(), files) }
+  if options.convert {
+    return convert(options.encodings.path(), files, options.unescape)
+  }
+
   run(options.encodings.path(), files)
 }
 
@@ -42,12 +48,12 @@ fn run(encodings_folder: Path, files: [Setting]) -> u8 {
   work.run(files, Matcher(encodings)) catch e { report_lost_output(e) }
 }
 
-fn convert(encodings_folder: Path, files: [Setting]) -> u8 {
+fn convert(encodings_folder: Path, files: [Setting], unescape: Bool) -> u8 {
   (encodings, mappings) = folder.load_with_maps(encodings_folder) catch e {
     return report_error("{e}")
   }
 
-  var copier = Copier(Matcher(encodings), mappings)
+  var copier = Copier(Matcher(encodings), mappings, unescape)
   copier.print(files[0]) catch e { report_lost_output(e) }
 }
 

@@ -209,6 +209,16 @@ test "a warning doesn't stop a file from being written" with scenarios {
   })
 }
 
+test "--unescape drops old escapes, and warns where one joined lines" with scenarios {
+  with_toys(() => {
+    write_file("f", "puts(\"ō\\\\ōAō\\\\\\n\");\n// ō\\\\ \nōA\\\n")
+    expect run_command("-e e --convert --unescape f") == warned_result(
+      "puts(\"表示表\\n\");\n// 表 \n示\\\n",
+      "f:2:6: warning: Kanji character C58D5C no longer joins the next line to this one",
+    )
+  })
+}
+
 test "a bad map stops a conversion, but not a survey" with scenarios {
   with_toys(() => {
     write_file("f", "int x;\n")
@@ -245,7 +255,7 @@ test "only UTF-8 can do without a map, and it follows one if it has one" with sc
 test "options that don't go together are a usage error" with scenarios {
   with_toys(() => {
     write_file("f", "a")
-    result = run_command("-e e {each("--convert", "--convert f f")}")
+    result = run_command("-e e {each("--convert", "--convert f f", "--unescape f")}")
     expect (result.exit_code, result.stdout) == (2, "")
     expect result.stderr.contains("--help")
   })
