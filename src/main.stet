@@ -1,4 +1,4 @@
-// encsurvey --encodings FOLDER [--convert [--unescape]] FILE...
+// encsurvey --encodings FOLDER [--convert [--unescape] [-o FOLDER]] FILE...
 import cli
 import io
 import system { Setting }
@@ -13,14 +13,18 @@ data Options {
   encodings: cli.File,  // a folder with NAME.ranges and NAME.sample for each encoding
   convert: Bool,        // print FILE as UTF-8, using each NAME.map, and give no report
   unescape: Bool,       // drop a backslash that comes right after a character that ends in 5C
+  out: cli.File?,       // write each converted FILE to FOLDER/FILE
   files: Files,
 }
-  where not convert or files.size == 1, "--convert takes one FILE",
+  where convert or out is none, "-o needs --convert",
+    not convert or out is not none or files.size == 1, "converting several files needs -o",
     convert or not unescape, "--unescape needs --convert"
 
 type Files = List<cli.FileOrDash> where it.size > 0
 
-Options is cli.Cli { encodings as "-e --encodings FOLDER", files as "FILE" }
+Options is cli.Cli {
+  encodings as "-e --encodings FOLDER", out as "-o FOLDER", files as "FILE"
+}
 
 fn main() -> u8 {
   // The parser takes 300 bytes for each argument, so the usual command line goes round it.
@@ -29,11 +33,8 @@ fn main() -> u8 {
 
   options = cli.read<Options>("encsurvey") catch e { return cli.report(e) }
   files: List<Setting> = options.files.map(file => file.file()?.setting() else "-")
-  if options.convert {
-    return convert(options.encodings.path(), files, options.unescape)
-  }
-
-  run(options.encodings.path(), files)
+  if not options.convert { return run(options.encodings.path(), files) }
+  convert(options.encodings.path(), files, options.unescape, options.out?.path())
 }
 
 // Whether the arguments are the option, its folder and some files, with no other dashes.
@@ -48,12 +49,13 @@ fn run(encodings_folder: Path, files: [Setting]) -> u8 {
   work.run(files, Matcher(encodings)) catch e { report_lost_output(e) }
 }
 
-fn convert(encodings_folder: Path, files: [Setting], unescape: Bool) -> u8 {
+fn convert(encodings_folder: Path, files: [Setting], unescape: Bool, out: Path?) -> u8 {
   (encodings, mappings) = folder.load_with_maps(encodings_folder) catch e {
     return report_error("{e}")
   }
 
   var copier = Copier(Matcher(encodings), mappings, unescape)
+  if out is some(out_folder) { return copier.save_all(files, out_folder) }
   copier.print(files[0]) catch e { report_lost_output(e) }
 }
 

@@ -1,5 +1,5 @@
 // These tests run the real main on a simulated machine.
-import server/scenarios { CommandResult, run_command, start_command, write_file }
+import server/scenarios { CommandResult, read_file, run_command, start_command, write_file }
 
 const supplied = embed "../encodings/"
 
@@ -255,8 +255,84 @@ test "only UTF-8 can do without a map, and it follows one if it has one" with sc
 test "options that don't go together are a usage error" with scenarios {
   with_toys(() => {
     write_file("f", "a")
-    result = run_command("-e e {each("--convert", "--convert f f", "--unescape f")}")
+    result = run_command("-e e {each("--convert", "--convert f f", "--unescape f", "-o out f")}")
     expect (result.exit_code, result.stdout) == (2, "")
     expect result.stderr.contains("--help")
+  })
+}
+
+test "-o writes each file that has no error, and its copy converts to itself" with scenarios {
+  with_toys(() => {
+    write_file("u/UTF-8.ranges", "C2-DF 80-BF\nE0-EF 80-BF 80-BF\nF0-F4 80-BF 80-BF 80-BF\n")
+    write_file("u/UTF-8.sample", "値を表示する\n")
+    write_file("bad.c", "// ā\n// 字\n")
+    write_file("src/good.c", "// ōAō\\.\r\n// āī\r\n")
+    expect run_command("-e e --convert -o out bad.c src/good.c")
+      == error_result("bad.c:2: error: this line is valid in none of the encodings")
+    expect read_file("out/bad.c") is none
+    expect run_command("-e u --convert out/src/good.c")
+      == CommandResult { stdout: "// 示表.\r\n// あう\r\n" }
+  })
+}
+
+test "with -o, messages come in the order of the files, and the highest code wins" with scenarios {
+  with_toys(() => {
+    write_file("z", "ō\\")
+    write_file("a", "")
+    warning = "z:1:3: warning: Kanji character C58D5C no longer joins the next line to this one"
+    expect run_command("-e e --convert -o one a") == CommandResult {}
+    expect run_command("-e e --convert -o two z a") == warned_result("", warning)
+    expect run_command("-e e --convert -o three gone z a")
+      == error_result("encsurvey: \"gone\": no such file or folder\n{warning}")
+    expect (read_file("three/z"), read_file("three/a")) == (some("表"), some(""))
+  })
+}
+
+test "-o refuses a name that has no place in its folder, and no other" with scenarios {
+  with_toys(() => {
+    for name in ["f", "d/f", "d/..f.."] { write_file(name, "āē") }
+    expect run_command("-e e --convert -o out - /f ../f d/../f .. . ./f d//..f..")
+      == CommandResult {
+        exit_code: 2,
+        stderr: """
+          -: error: standard input has no name to give a copy
+          /f: error: with -o, a path can't be absolute
+          ../f: error: with -o, a path can't have a .. part
+          d/../f: error: with -o, a path can't have a .. part
+          ..: error: with -o, a path can't have a .. part
+          .: error: it's a folder
+
+          """,
+      }
+
+    expect (read_file("out/f"), read_file("out/d/..f..")) == (some("あい"), some("あい"))
+  })
+}
+
+test "-o never replaces a file" with scenarios {
+  with_toys(() => {
+    write_file("f", "āē")
+    write_file("out/f", "mine")
+    expect run_command("-e e --convert -o out f")
+      == error_result("f: error: its copy out/f exists already")
+    expect run_command("-e e --convert -o . f").exit_code == 2
+    expect run_command("-e e --convert -o new f f")
+      == error_result("f: error: its copy new/f exists already")
+    expect ["f", "out/f", "new/f"].map(name => read_file(name)) == ["āē", "mine", "あい"]
+  })
+}
+
+test "a copy is whole or absent, whatever fails" with scenarios {
+  with_toys(() => {
+    write_file("src/f", "āē\n".repeat(2000))
+    scenarios.check_all_or_nothing("-e e --convert -o out src/f", reads: ["-e e out/src/f"])
+  })
+}
+
+test "of two runs that want the same copy, only one writes it" with scenarios {
+  with_toys(() => {
+    write_file("a/f", "āē")
+    write_file("f", "ōA")
+    scenarios.check_concurrent("-e e --convert -o out a/f", "-e e --convert -o out/a f")
   })
 }
