@@ -1,4 +1,8 @@
+import codec
+import sim
 import ./inputs
+import ./mapping { Mapping }
+import ./plain { Conversion }
 import ./matcher { Matcher }
 import ./survey { Surveyor }
 
@@ -72,4 +76,68 @@ test "a dropped backslash is only warned of if it joined lines" {
   expect warnings_of(concat([table_char, "\\", each("\n", " \t\r\n", "")]), unescape: true)
     == ["f:1:2: warning: Shift_JIS character 955C no longer joins the next line to this one"]
   expect warnings_of(concat([table_char, "\\", each("n\n", "\\\n")]), unescape: true).is_empty()
+}
+
+fn expect_plain(text: [u8], matcher: Matcher, mappings: [Mapping], unescape: Bool) {
+  var surveyor = Surveyor(matcher, sim.one_of([1 << 16, 100])), out = List<u8>()
+  original = Original(text, matcher, mappings, edit surveyor)
+  output = original.to_utf8(unescape)
+  each_error(original, message => message.add_to(edit out, "f"))
+  if output is not none {
+    each_warning(original, unescape, message => message.add_to(edit out, "f"))
+  }
+
+  expect Conversion { output, messages: out.utf8_lossy() }
+    == plain.convert("f", text, matcher.encodings, mappings, unescape)
+}
+
+// Most long files have an unknown line, which would hide everything but the errors.
+fn often_without_unknown_lines(text: [u8], encodings: [Encoding]) -> List<u8> {
+  if Sim.below(4) == 0 { return copy text }
+  plain.lines_of(text)
+    .map(line => copy text[line.start..line.end])
+    .filter(line => encodings.any(encoding => encoding.weigh(line) is not none))
+    .flatten()
+}
+
+fn with_some_escapes(text: [u8]) -> List<u8> {
+  text.flat_map(byte => List.filled(if byte == '\\' { sim.one_of([1, 1, 2, 3]) } else { 1 }, byte))
+}
+
+test "Japanese is converted as the plain version does it" (unescape: Bool, _seed: u8) {
+  drawn = with_some_escapes(inputs.any_japanese_file(sim.one_of([1, 4, 20])))
+  text = often_without_unknown_lines(drawn, inputs.japanese)
+  expect_plain(text, japanese, inputs.japanese_mappings, unescape)
+}
+
+test "so are any bytes" (text: List<u8>, unescape: Bool) {
+  expect_plain(text, japanese, inputs.japanese_mappings, unescape)
+}
+
+test "so are generated encodings, with any maps" (unescape: Bool, _seed: u8) {
+  (models, encodings) = inputs.any_encodings(1 + Sim.below(4))
+  drawn = inputs.any_file(sim.one_of([1, 4, 12]), encodings.size, (index, char_count) => {
+    inputs.any_valid_text(models[index], char_count)
+  })
+
+  text = often_without_unknown_lines(with_some_escapes(drawn), encodings)
+  mappings = encodings.map(encoding => any_mapping(text, encoding))
+  expect_plain(text, Matcher(encodings), mappings, unescape)
+}
+
+// It has all the characters that the text could have, or now and then all but one.
+fn any_mapping(text: [u8], encoding: Encoding) -> Mapping {
+  var chars = Set<List<u8>>()
+  for line in plain.lines_of(text) {
+    chars.extend(plain.chars_of(text[line.start..line.end], encoding).filter(c => c[0] >= 128))
+  }
+
+  var source = ""
+  left_out = Sim.below(1 + 8 * chars.size)
+  for i, char in chars.keys() {
+    code_point = sim.one_of([0x80, 0x3000, 0x20000]) + i
+    if i + 1 != left_out { source.add("{codec.hex(char)} {code_point.hex(1)}\n") }
+  }
+
+  Mapping.parse(source, encoding.ranges)
 }

@@ -1,8 +1,9 @@
-// The plain version of the whole survey, which the fast one is compared with. It takes a line at a
-// time, decodes it in every encoding, and settles the whole file at once.
+// The plain version of the survey and the conversion, which the real ones are compared with. It
+// takes a line at a time, decodes it in every encoding, and settles the whole file at once.
 import codec
 import ./backslashes
 import ./encoding { Encoding }
+import ./mapping { Mapping }
 import ./settle { Settler, Verdict }
 
 // `end` is past the line's ending.
@@ -72,7 +73,7 @@ fn backslash_warnings(place: Str, line: [u8], encoding: Encoding) -> Text {
   var warnings = ""
   for found in backslashes.find(encoding.ranges, line, 0, line.size) {
     character = codec.hex(line[found.char_start..found.char_end]).upper_ascii()
-    is_last = line[found.at + 1..].all(byte => " \t\u{b}\u{c}\u{0}\r\n".has(byte))
+    is_last = is_blank(line[found.at + 1..])
     danger = if is_last { ", and may join the next line to this one" } else { "" }
     warnings.add("{place}:{found.at + 1}: warning: part of {encoding.name} character {character}")
     warnings.add(" looks like a backslash{danger}\n")
@@ -80,3 +81,90 @@ fn backslash_warnings(place: Str, line: [u8], encoding: Encoding) -> Text {
 
   warnings
 }
+
+pub data Conversion { output: Text?, messages: Text }
+
+pub fn convert(
+  file: Str,
+  text: [u8],
+  encodings: [Encoding],
+  mappings: [Mapping],
+  unescape: Bool,
+) -> Conversion {
+  lines = lines_of(text).map(line => copy text[line.start..line.end])
+  var verdicts = verdicts_of(lines.filter(line => not line.is_ascii()), encodings).reversed()
+  var output = "", errors = "", warnings = ""
+  for i, line in lines {
+    place = "{file}:{i + 1}"
+    if line.is_ascii() {
+      output.add(line.utf8_lossy())
+      continue
+    }
+
+    index = verdicts.pop()?.encoding else {
+      errors.add("{place}: error: this line is valid in none of the encodings\n")
+      continue
+    }
+
+    name = encodings[index].name
+    if verdicts_of([line], encodings)[0].encoding is some(alone) and alone != index {
+      warnings.add("{place}: warning: converted as {name}, ")
+      warnings.add("but alone this line looks like {encodings[alone].name}\n")
+    }
+
+    chars = chars_of(line, encodings[index])
+    var offset = 0
+    for n, char in chars {
+      named = "{name} character {codec.hex(char).upper_ascii()}"
+      if char[0] < 128 {
+        if not (unescape and is_old_escape(chars, n)) { output.push_char(Char(char[0])) }
+      } else if mappings[index].get(char) is some(mapped) {
+        output.push_char(mapped)
+      } else {
+        errors.add("{place}:{offset + 1}: error: {named} has no mapping\n")
+      }
+
+      for at in offset + 1..offset + char.size {
+        if line[at] != '\\' { continue }
+        is_escaped = at + 1 == offset + char.size and is_old_escape(chars, n + 1)
+        if is_escaped and not unescape {
+          warnings.add("{place}:{at + 1}: warning: ")
+          warnings.add("the backslash after {named} may be an old escape\n")
+        }
+
+        if is_blank(line[at + 1..]) or (is_escaped and unescape and is_blank(line[at + 2..])) {
+          warnings.add("{place}:{at + 1}: warning: ")
+          warnings.add("{named} no longer joins the next line to this one\n")
+        }
+      }
+
+      offset += char.size
+    }
+  }
+
+  if errors != "" { return Conversion { output: none, messages: errors } }
+  Conversion { output, messages: warnings }
+}
+
+fn verdicts_of(lines: [List<u8>], encodings: [Encoding]) -> List<Verdict> {
+  var settler = Settler(encodings.size)
+  for line in lines { settler.add(encodings.map(e => e.weigh(line))) }
+  settler.verdicts()
+}
+
+// Divides as much of the text as is valid.
+pub fn chars_of(text: [u8], encoding: Encoding) -> List<List<u8>> {
+  var chars = List<List<u8>>(), at: Size = 0
+  while at < text.size and encoding.ranges.char_size(text, at) is some(size) {
+    chars.push(copy text[at..at + size])
+    at += size
+  }
+
+  chars
+}
+
+fn is_old_escape(chars: [List<u8>], n: Int) -> Bool {
+  0 < n < chars.size and chars[n] == "\\" and chars[n - 1].size > 1 and chars[n - 1].ends_with("\\")
+}
+
+fn is_blank(rest: [u8]) -> Bool { rest.all(byte => " \t\u{b}\u{c}\u{0}\r\n".has(byte)) }
