@@ -69,6 +69,65 @@ def check_validity(name):
             assert label == "unknown", line
 
 
+def convert(folder, lines):
+    return subprocess.run(
+        [os.environ["PROGRAM"], "-e", folder, "--convert", "-"],
+        input=b"".join(lines), capture_output=True,
+    )
+
+
+def check_map(name, candidates, expected):
+    """Converts each character that the ranges permit. `expected` has those that should be mapped."""
+    shutil.copy(SUPPLIED / (name + ".map"), name)
+    run = convert(name, [char + b"\n" for char in candidates])
+    assert (run.returncode, run.stdout) == (2, b"")
+    assert run.stderr.decode().splitlines() == [
+        f"-:{number}:1: error: {name} character {char.hex().upper()} has no mapping"
+        for number, char in enumerate(candidates, 1) if char not in expected
+    ]
+
+    run = convert(name, [char + b";\n" for char in expected])
+    assert (run.returncode, run.stderr) == (0, b"")
+    assert run.stdout.decode() == "".join(text + ";\n" for text in expected.values())
+
+
+def chars(*sets):
+    return [bytes(char) for char in itertools.product(*sets)]
+
+
+def check_shift_jis_map():
+    firsts = [*range(0x81, 0xA0), *range(0xE0, 0xFD)]
+    candidates = chars(range(0xA1, 0xE0)) + chars(firsts, [*range(0x40, 0x7F), *range(0x80, 0xFD)])
+    expected = {char: char.decode("cp932") for char in candidates if decodes(char, "cp932")}
+    check_map("Shift_JIS", candidates, expected)
+
+
+def check_euc_jp_map():
+    """Python has no eucJP-ms, so this builds it from EUC-JP and CP932, as its definition does."""
+    cells = range(0xA1, 0xFF)
+    candidates = chars(cells, cells) + chars([0x8E], range(0xA1, 0xE0)) + chars([0x8F], cells, cells)
+    expected = {char: char.decode("euc_jp") for char in candidates if decodes(char, "euc_jp")}
+    expected.update({b"\x8f\xa2\xb7": "\uff5e", b"\x8f\xa2\xc3": "\uffe4"})
+
+    # The symbols of rows 1, 2 and 13 are CP932's.
+    trails = [*range(0x40, 0x7F), *range(0x80, 0xFD)]
+    for row, first, seconds in [(0xA1, 0x81, trails), (0xA2, 0x81, trails[94:]), (0xAD, 0x87, trails)]:
+        for char, sjis in zip(chars([row], cells), chars([first], seconds)):
+            if decodes(sjis, "cp932"):
+                expected[char] = sjis.decode("cp932")
+
+    user_defined = chars(range(0xF5, 0xFF), cells) + chars([0x8F], range(0xF5, 0xFF), cells)
+    expected.update({char: chr(0xE000 + i) for i, char in enumerate(user_defined)})
+
+    # Rows 83 and 84 of JIS X 0212 have IBM's additions, but for those that have another place.
+    elsewhere = set(expected.values())
+    ibm = [c.decode("cp932") for c in chars(range(0xFA, 0xFD), trails) if decodes(c, "cp932")]
+    added = [text for text in ibm if text not in elsewhere or text in "ⅠⅡⅢⅣⅤⅥⅦⅧⅨⅩ㈱№℡"]
+    places = chars([0x8F], [0xF3, 0xF4], cells)[-len(added):]
+    expected.update(zip(places, added))
+    check_map("EUC-JP", candidates, expected)
+
+
 def check_mixed_file():
     rng = random.Random(1)
     lines, stretches, warnings = [], [], []
@@ -98,7 +157,32 @@ def check_mixed_file():
     assert len(warnings) > 1000
     assert survey(SUPPLIED, lines) == (labels, warnings)
 
+    # Read as EUC-JP, the katakana has two unassigned characters, so each wrong guess is an error.
+    truth = [name for name, phrases in stretches for _ in phrases]
+    misread = [i for i, line in enumerate(lines) if labels[i] != truth[i] and not line.isascii()]
+    run = convert(SUPPLIED, lines)
+    assert (run.returncode, run.stdout) == (2, b"")
+    assert re.findall(rb"^-:(\d+):\d+: (.*)", run.stderr, re.M) == [
+        (b"%d" % (i + 1), b"error: EUC-JP character %s has no mapping" % char)
+        for i in misread for char in (b"AAB1", b"A6BB")
+    ]
+
+    rest = [i for i in range(len(lines)) if i not in misread]
+    run = convert(SUPPLIED, [lines[i] for i in rest])
+    assert run.returncode == 1
+    assert run.stdout.decode() == "".join(lines[i].decode(CODECS[truth[i]]) for i in rest)
+
+    # Two of the phrases end in 能, just before the real \n.
+    escape = "warning: the backslash after Shift_JIS character 945C may be an old escape"
+    assert run.stderr.decode().splitlines() == [
+        f"-:{number}:{found.start() + 2}: {escape}"
+        for number, i in enumerate(rest, 1) for found in re.finditer(rb"\x94\\\\n", lines[i])
+        if truth[i] == "Shift_JIS"
+    ]
+
 
 for each in CODECS:
     check_validity(each)
+check_shift_jis_map()
+check_euc_jp_map()
 check_mixed_file()

@@ -16,3 +16,22 @@ yes 'ある日' | head -n 5000000 | expect_survey \
 
 yes 'ある日' | head -n 10000000 | tr -d '\n' | expect_survey \
   '-:1-1: UTF-8, bytes 0-89999999, 1 non-ASCII line, 1 doubtful'
+
+# A conversion of 100 MB in three encodings, and one of a 90 MB line.
+repeated() { for _ in $(seq 100); do cat "$1"; done; }
+cat "$encodings"/*.sample > mixed
+"$PROGRAM" -e "$encodings" --convert mixed > once
+for name in mixed once; do
+  repeated $name > hundred
+  repeated hundred > $name
+done
+"$PROGRAM" -e "$encodings" --convert -o copies mixed
+cmp once copies/mixed
+
+yes 'ある日' | head -n 10000000 | tr -d '\n' > line
+"$PROGRAM" -e "$encodings" --convert - < line | cmp - line
+
+# There may be an error for each character.
+yes "$(printf '\205\100')" | head -n 1000000 | tr -d '\n' > unmapped
+{ "$PROGRAM" -e "$encodings" --convert unmapped 2>&1 || echo "exit $?"; } | tail -n 2 > out
+printf '%s\n' 'unmapped:1:1999999: error: Shift_JIS character 8540 has no mapping' 'exit 2' | diff - out

@@ -60,3 +60,32 @@ if [ -e /dev/full ]; then
   expect_exit 2 sh -c '"$@" > /dev/full' sh "$PROGRAM" -e "$encodings" "$name"
   expect_text err 'the output is incomplete'
 fi
+
+# A copy keeps a name that isn't UTF-8, and its folders are made.
+mkdir -p "src/$name"
+printf '\225\134\n' > "src/$name/$name"
+expect_exit 1 "$PROGRAM" -e "$encodings" --convert -o new/tree "./src/$name/$name"
+expect_text err './src/\x{95}\.c/\x{95}\.c:1:2: warning: Shift_JIS character 955C no longer joins'
+echo 表 | cmp - "new/tree/src/$name/$name"
+
+# Links in the folder can't be used to write anywhere else.
+mkdir linked elsewhere
+ln -s ../elsewhere linked/src
+ln -s ../elsewhere/file linked/表.c
+expect_exit 2 "$PROGRAM" -e "$encodings" --convert -o linked "src/$name/$name" 表.c
+expect_text err 'access is denied'
+expect_text err '表.c: error: its copy linked/表.c exists already'
+[ -z "$(ls -A elsewhere)" ]
+
+# A file that isn't converted leaves nothing, not even its folder.
+printf '\377\n' > src/damaged
+expect_exit 2 "$PROGRAM" -e "$encodings" --convert -o unmade src/damaged
+[ ! -e unmade ]
+
+expect_exit 0 sh -c 'cat 表.c | "$@" /dev/stdin' sh "$PROGRAM" -e "$encodings" --convert
+echo あ | cmp - out
+
+if [ -e /dev/full ]; then
+  expect_exit 2 sh -c '"$@" > /dev/full' sh "$PROGRAM" -e "$encodings" --convert 表.c
+  expect_text err 'the output is incomplete'
+fi
