@@ -2,10 +2,19 @@
 import cli
 import io
 import system { Setting }
+import ./convert { Original }
 import ./copies { Copier }
 import ./folder
 import ./matcher { Matcher }
 import ./work { report_error }
+
+// Rule 8. A file is only ever written by a call that can't replace one, and that's given a whole
+// conversion.
+claim never uses files except [files.read, io.make_folders, io.save_new]
+
+claim before io.save_new(_, bytes, _) {
+  last Original.to_utf8 returned converted and converted is some(text) and bytes == text.bytes
+}
 
 // Divides files into stretches of different Japanese encodings, and warns wherever part of a
 // character looks like a backslash. A FILE of - is standard input.

@@ -9,6 +9,7 @@ import codec
 import ./ranges { Ranges, first_non_ascii, uncommented_lines }
 
 pub type Mapping { listed: Map<List<u8>, Char> = Map(), is_utf8: Bool = false }
+  claim every _, char in @listed { u32(char) >= first_non_ascii }
 
 pub table Mistake | message: Str {
   malformed       | "expected a character's bytes and its code point in hexadecimal, such as 955C 8868"
@@ -49,6 +50,11 @@ fn Mapping.add(edit self, line: [u8], ranges: Ranges) fails Mistake {
 
 // Takes the bytes of one character that isn't ASCII. Returns none if it has no mapping.
 pub fn Mapping.get(self, character: [u8]) -> Char? {
+  // So a mapping can't make a backslash or a line end.
+  claim if result is some(char) { u32(char) >= 128 }
+  claim never panics
+  claim terminates
+
   if not @is_utf8 { return @listed.get(character) }
 
   // The ranges are the user's, so they may permit more than UTF-8 does, or divide it differently.
