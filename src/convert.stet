@@ -46,6 +46,7 @@ pub fn Original.to_utf8(self, unescape: Bool) -> Text? {
 
   var text = ""
   for i, stretch in @stretches {
+    // The text is the conversion of the stretches so far.
     invariant utf8_chars(text) == @code_points(i, unescape)
     invariant not @code_points(i, unescape).has(no_code_point)
 

@@ -5,7 +5,6 @@ proof fn ascii_is_itself(bytes: [u8]) {
   require every byte in bytes { byte < 128 }
   claim is_utf8(bytes), utf8_chars(bytes) == bytes.map(byte => Int(byte))
 
-  utf8_ascii(bytes)
   if bytes.size > 0 { ascii_is_itself(bytes[1..]) }
 }
 
@@ -76,7 +75,6 @@ proof fn line_ends_of_chars(
   if to > 0 {
     line_ends_of_chars(ranges, mapping, bytes, to - 1, unescape)
     prove if char_start(ranges, bytes, to - 1) < to - 1 { not model.is_break(bytes[to - 1]) }
-    prove bytes[..to] == bytes[..to - 1] + [bytes[to - 1]]
   }
 }
 
