@@ -1,7 +1,9 @@
 # Notes
 
 ## Open questions about the spec
-None.
+- What should `--assume` do with a line that's invalid in the encoding that it names? The ticket would
+  give the line that encoding, and rule 1 forbids it. For now the line keeps its guess, and gets a note
+  on standard error that doesn't change the exit code. Should that be a warning, or refuse the run?
 
 ## Rules that must always hold
 1. A line is never assigned an encoding in which it's invalid.
@@ -14,6 +16,8 @@ None.
 7. A conversion is valid UTF-8, with one character for each of the input's, in order. No real
    backslash or line end is made or lost, except what `--unescape` drops.
 8. A file is converted whole or not at all, and no existing file is ever changed.
+9. A non-ASCII line outside the ranges of `--assume` gets the encoding that it gets without the option.
+10. With the same assumptions, the survey and the conversion give each line the same encoding.
 
 ## Other rules
 - Bytes 00 to 7F stand for themselves in every encoding, unless they follow a first byte.
@@ -50,3 +54,11 @@ None.
 - Folders are only made for a file that has been converted, and no link is followed out of FOLDER.
   A copy has the permissions and the time of any new file.
 - A file's warnings come after it has been written. If it can't be written, it gets an error instead.
+
+### Assuming
+- Rules 1 and 4 outrank an assumption. A line that's invalid in its assumed encoding is treated as if
+  no range had it, even if an earlier range names an encoding that fits. An ASCII line stays in the
+  stretch that it follows, so a file of plain ASCII is still labeled `ASCII`.
+- The notes on lines that kept their guess come before the file's report, errors or warnings.
+- A line number is only digits. It may have leading zeros, and be of any size.
+- NAME is spelled as its files are, and not with a report's escapes.
