@@ -1,8 +1,10 @@
 // Encodings and files for the tests: real ones, and generated ones.
 import sim
+import ./assumptions { Assumptions }
 import ./buffer { Buffer, Chunk }
 import ./encoding { Encoding }
 import ./mapping { Mapping }
+import ./plain { Assumed }
 import ./ranges { Ranges }
 
 const supplied = embed "../encodings/"
@@ -135,6 +137,19 @@ pub fn any_file(line_count: Int, encoding_count: Int, words: fn(Int, Int) -> Lis
 
   text.truncate(max(text.size - Sim.below(3), 0))
   text
+}
+
+// A few ranges of the text's lines, which may overlap or go past its end, and what they parse to.
+pub fn any_assumptions(text: [u8], encodings: [Encoding]) -> (List<Assumed>, Assumptions) {
+  line_count = plain.lines_of(text).size
+  assumed = List.filled_by(1 + Sim.below(5), _ => {
+    first = 1 + Sim.below(line_count + 1)
+    last = first + sim.one_of([0, 0, 1, Sim.below(line_count + 1)])
+    Assumed { first, last, encoding: Sim.below(encodings.size) }
+  })
+
+  values = assumed.map(each => "{each.first}-{each.last}={encodings[each.encoding].name}")
+  (assumed, Assumptions.parse(values, encodings))
 }
 
 // Reads the next bytes of a text, as from a pipe that gives at most `limit` at a time.

@@ -2,8 +2,10 @@
 //
 // Most lines can't be swayed by what comes after them, and are recorded at once. The others wait
 // for the next such line, and are then settled as they would be with the whole file in view.
+// An assumption replaces a line's guess after that, so that it can't sway the line's neighbors.
 part proofs/ledger
 
+import ./assumptions { Assumptions }
 import ./encoding { Cost }
 import ./model { has_non_ascii }
 import ./rules { Source }
@@ -12,10 +14,11 @@ import ./stretches { Place, Run, encoding_at }
 import ./warnings { Cursor, Warning, Warnings }
 
 pub type Ledger {
+  assumptions: Assumptions,
   runs: List<Run> = [],
   warnings: Warnings = Warnings.new(),
 
-  // The encoding of the last line that was settled in one.
+  // The encoding of the last line that was guessed to be in one.
   last_encoding: Size? = none,
 
   // The lines that the settler has, and the warnings that each would get in each encoding.
@@ -43,11 +46,14 @@ pub spec fn Ledger.is_new(self, encoding_count: Int) -> Bool {
     and @possible_warnings.added.is_empty()
 }
 
-pub fn Ledger.new(encoding_count: Size) -> Ledger {
+pub fn Ledger.new(encoding_count: Size, take assumptions: Assumptions = Assumptions()) -> Ledger {
   claim result.is_new(encoding_count)
 
-  Ledger { settler: Settler(encoding_count) }
+  Ledger { assumptions, settler: Settler(encoding_count) }
 }
+
+// If it has, every line has to go through `add`, which keeps its warnings in each encoding.
+pub inline fn Ledger.has_assumptions(self) -> Bool { not @assumptions.is_empty() }
 
 // If the next line is cheaper in this encoding than in any other, that settles it.
 pub fn Ledger.favorite(self) -> Size? {
@@ -149,7 +155,10 @@ fn Ledger.record_waiting(edit self, next: Size?, source: ProofOnly<Source>, to: 
   claim @waiting.is_empty(), if was_right { @is_right(source, to) }
 
   spec from = start_of(@waiting, 0, to)
-  verdicts = @settler.verdicts(next)
+  var verdicts = @settler.verdicts(next)
+  for guess in verdicts { @last_encoding = guess.encoding else @last_encoding }
+  if @has_assumptions() { overrule(edit verdicts, @waiting, @settler, @assumptions) }
+
   for i, verdict in verdicts {
     invariant if was_right {
       source.has_runs(@runs, source.start, start_of(@waiting, i, to))
@@ -159,7 +168,6 @@ fn Ledger.record_waiting(edit self, next: Size?, source: ProofOnly<Source>, to: 
         and have_verdicts(@runs, @waiting, verdicts, i, to)
     }
 
-    @last_encoding = verdict.encoding else @last_encoding
     run = Run {
       encoding: verdict.encoding,
       first: @waiting[i],
@@ -196,6 +204,14 @@ fn Ledger.record_waiting(edit self, next: Size?, source: ProofOnly<Source>, to: 
 
   @possible_warnings.clear()
   @waiting.clear()
+}
+
+// Gives each line its assumed encoding, if it has one and is valid in it.
+fn overrule(edit verdicts: [Verdict], lines: [Place], settler: Settler, assumptions: Assumptions) {
+  for i, line in lines {
+    encoding = assumptions.encoding_of(line.number) else continue
+    if settler.accepts(i, encoding) { verdicts[i] = Verdict { encoding, is_doubtful: false } }
+  }
 }
 
 // Adds the possible warnings that are in the encodings that their lines were given.

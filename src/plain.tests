@@ -22,9 +22,18 @@ pub fn lines_of(text: [u8]) -> List<Line> {
   found
 }
 
+// The model of `--assume FIRST-LAST=NAME`.
+pub data Assumed { first: Int, last: Int, encoding: Size }
+
+// The encoding of the last range that holds the line, unless the line is invalid in that.
+fn assumed_for(number: Int, line: [u8], encodings: [Encoding], assumed: [Assumed]) -> Size? {
+  range = try assumed.last_where(each => each.first <= number <= each.last)
+  if encodings[range.encoding].weigh(line) is none { none } else { range.encoding }
+}
+
 data Stretch { label: Text, first: Line, last: Line, verdicts: List<Verdict> = [] }
 
-pub fn report(file: Str, text: [u8], encodings: [Encoding]) -> Text {
+pub fn report(file: Str, text: [u8], encodings: [Encoding], assumed: [Assumed] = []) -> Text {
   all_lines = lines_of(text)
   first = all_lines.first() else return ""
   non_ascii = all_lines.filter(line => not text[line.start..line.end].is_ascii())
@@ -34,8 +43,10 @@ pub fn report(file: Str, text: [u8], encodings: [Encoding]) -> Text {
   }
 
   var stretches: List<Stretch> = [Stretch { label: "ASCII", first, last: first }], warnings = ""
-  for i, verdict in settler.verdicts() {
+  for i, guess in settler.verdicts() {
     line = non_ascii[i]
+    given = assumed_for(line.number, text[line.start..line.end], encodings, assumed)
+    verdict = if given is none { guess } else { Verdict { encoding: given, is_doubtful: false } }
     label = if verdict.encoding is some(index) { encodings[index].name } else { "unknown" }
     if i == 0 { stretches[0].label = label }
     if label != stretches[stretches.size - 1].label {

@@ -7,6 +7,7 @@ part tested, proofs/tested, proofs/survey
 
 import masks
 import system
+import ./assumptions { Assumptions }
 import ./backslashes { FalseBackslash }
 import ./buffer { Buffer, Chunk, Input }
 import ./encoding { Cost, Encoding }
@@ -167,15 +168,16 @@ pub fn Surveyor.survey<E>(
   edit self,
   matcher: Matcher,
   read: fn(edit [u8]) -> Size fails E,
+  assumptions: Assumptions = Assumptions(),
   file: File = model.any_file(),
 ) -> Survey {
-  // The survey keeps every rule for the bytes that `read` gave.
+  // The survey keeps every rule for the bytes that `read` gave, whatever is assumed.
   claim @input().start == 0
   claim if succeeds and @input().is_from(file) and file.size <= system.no_limit {
     result.is_right(file, matcher.encodings)
   }
 
-  whole = @scan(matcher, 0, system.no_limit, file, read)
+  whole = @scan(matcher, assumptions, 0, system.no_limit, file, read)
   size = whole.end
   Survey.join(size, [whole], file, proof_only(matcher.encodings))
 }
@@ -185,6 +187,7 @@ const look_ahead = 2048
 
 // Surveys from the first sure line that starts at `start` or later, up to the first that starts at
 // `end` or later. The file's start and end count as such lines. `read` is given an offset too.
+// A part doesn't know its lines' numbers in the file, so nothing can be assumed of them.
 pub fn Surveyor.survey_part<E>(
   edit self,
   matcher: Matcher,
@@ -200,7 +203,7 @@ pub fn Surveyor.survey_part<E>(
   }
 
   var at = read_from(start)
-  @scan(matcher, start, end, file, (edit into) => {
+  @scan(matcher, Assumptions(), start, end, file, (edit into) => {
     wanted = min(into.size, max(end + look_ahead - at, at - end))
     count = read(at, edit into[..wanted])
     at += count
@@ -214,6 +217,7 @@ fn read_from(start: Size) -> Size { max(start - 1, 0) }
 fn Surveyor.scan<E>(
   edit self,
   matcher: Matcher,
+  assumptions: Assumptions,
   start: Size,
   end: Size,
   file: File,
@@ -225,7 +229,7 @@ fn Surveyor.scan<E>(
       and if start == 0 and file.size <= end { result.start == 0 and result.end == file.size }
   }
 
-  var scan = Scan(start, end, matcher.encodings.size)
+  var scan = Scan(start, end, Ledger(matcher.encodings.size, assumptions))
   @buffer.restart(read_from(start))
 
   // A part that's all inside one line is empty, however long that line is.
@@ -265,8 +269,8 @@ data Scan {
   next: Size? = none,
 }
 
-fn Scan.new(start: Size, end: Size, encoding_count: Size) -> Scan {
-  Scan { start, end, first_cut: if start == 0 { 0 } else { none }, ledger: Ledger(encoding_count) }
+fn Scan.new(start: Size, end: Size, take ledger: Ledger) -> Scan {
+  Scan { start, end, first_cut: if start == 0 { 0 } else { none }, ledger }
 }
 
 // Whether it has kept the rules from its first cut up to its last, or else up to `at`.

@@ -31,14 +31,14 @@ fn bytes_of(piece: Piece) -> List<u8> { codec.from_hex(piece.hex) else panic("it
 fn text_of(pieces: [Piece]) -> List<u8> { pieces.flat_map(piece => bytes_of(piece) + ['\n']) }
 
 // The chunks are of any size, from one line to many batches of them.
-fn survey_of(text: [u8], matcher: Matcher) -> Survey {
+fn survey_of(text: [u8], matcher: Matcher, assumptions: Assumptions = Assumptions()) -> Survey {
   var surveyor = Surveyor(matcher, sim.one_of([1 << 16, 1 << 16, 1000, 1])), at: Size = 0
-  surveyor.survey(matcher, (edit into) => inputs.read(text, edit at, edit into))
+  surveyor.survey(matcher, (edit into) => inputs.read(text, edit at, edit into), assumptions)
 }
 
 // The label of each line, by the stretches.
-fn labels_of(pieces: [Piece]) -> List<Label> {
-  survey_of(text_of(pieces), japanese).stretches
+fn labels_of(pieces: [Piece], assumed: [Text] = []) -> List<Label> {
+  survey_of(text_of(pieces), japanese, Assumptions.parse(assumed, inputs.japanese)).stretches
     .flat_map(stretch => List.filled(stretch.last_line - stretch.first_line + 1, stretch.label))
 }
 
@@ -74,6 +74,33 @@ test "ASCII lines make no difference, and begin no stretch" (pieces: List<Piece>
   }
 
   expect without_code == labels_of(pieces.filter(piece => piece is not :code))
+}
+
+test "an assumption replaces a guess, and doesn't sway the lines beside it" {
+  pieces: List<Piece> = [:sjis_table, :euc_table, :euc_table, :sjis_kana, :sjis_table]
+  expect labels_of([:sjis_table, :euc_table, :sjis_table], ["2=EUC-JP"]) == [sjis, euc, sjis]
+  expect labels_of([:sjis_kana, :euc_table, :sjis_kana], ["2=Shift_JIS"]) == [euc, sjis, euc]
+  expect labels_of(pieces, ["2-3=EUC-JP", "3=Shift_JIS"]) == [sjis, euc, sjis, sjis, sjis]
+}
+
+test "an assumption can't move an ASCII line, or one that's invalid in its encoding" {
+  expect labels_of([:code, :code], ["1-2=EUC-JP"]) == [:ascii, :ascii]
+  expect labels_of([:code, :sjis_table, :code, :damaged, :sjis_data, :code], ["1-5=EUC-JP"])
+    == [sjis, sjis, sjis, :unknown, euc, euc]
+  expect labels_of([:euc_table], ["1=Shift_JIS", "1=UTF-8"]) == [euc]
+}
+
+test "an assumption only changes its own lines that are valid in it" (pieces: List<Piece>) {
+  first = Sim.below(pieces.size + 1)
+  last = first + Sim.below(4)
+  index = Sim.below(3)
+  guesses = labels_of(pieces)
+  labels = labels_of(pieces, ["{first + 1}-{last + 1}={inputs.japanese[index].name}"])
+  for i, piece in pieces {
+    if piece is :code { continue }
+    is_overruled = first <= i <= last and piece.valid_in[index]
+    expect labels[i] == if is_overruled { :encoding(index) } else { guesses[i] }
+  }
 }
 
 test "the stretches of any bytes, end to end, are those bytes" (text: List<u8>) {
@@ -112,13 +139,17 @@ fn report_of(found: Survey, matcher: Matcher) -> Text {
   out.into_text_lossy()
 }
 
-// Surveys the text whole, and in up to five parts.
+// Surveys the text whole, and in up to five parts, and then with some assumptions.
 fn expect_plain_report(text: [u8], matcher: Matcher) {
   expected = plain.report("f", text, matcher.encodings)
   expect report_of(survey_of(text, matcher), matcher) == expected
 
   part_size = 1 + text.size / 5 + Sim.below(1 + text.size / 3)
   expect report_of(survey_in_parts(text, matcher, part_size), matcher) == expected
+
+  (assumed, assumptions) = inputs.any_assumptions(text, matcher.encodings)
+  expect report_of(survey_of(text, matcher, assumptions), matcher)
+    == plain.report("f", text, matcher.encodings, assumed)
 }
 
 type FewPieces = List<Piece> where it.size <= 8

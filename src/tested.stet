@@ -80,7 +80,7 @@ simd fn Tested.add_to(
     likely = if is_set(@batch.doubtful, i) { ledger.favorite() } else { @batch.first_valid(i) }
     cheapest = likely.map(encoding => @batch.cheapest_in(encoding)) else 0
     next = min(masks.first_set_bit(~cheapest & bits_between(i, batch_size)), to)
-    if likely is some(encoding) and next > i {
+    if likely is some(encoding) and next > i and not ledger.has_assumptions() {
       prove every k in i..next { has_bit(cheapest, k) }
       @add_settled(edit ledger, i, next, encoding, edit scratch, source)
       i = next
