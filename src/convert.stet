@@ -1,6 +1,7 @@
 // Turns a file into UTF-8, reading each stretch in the encoding that the survey gave it.
 part proofs/convert
 
+import ./assumptions { Assumptions }
 import ./encoding { Encoding }
 import ./mapping { Mapping }
 import ./matcher { Matcher }
@@ -16,6 +17,7 @@ pub data Original {
   stretches: List<Stretch>,
   encodings: [Encoding],
   mappings: [Mapping],
+  assumptions: Assumptions,
 }
 
 pub fn Original.new(
@@ -23,6 +25,7 @@ pub fn Original.new(
   matcher: Matcher,
   mappings: [Mapping],
   edit surveyor: Surveyor,
+  take assumptions: Assumptions = Assumptions(),
 ) -> Original {
   from bytes, matcher, mappings
 
@@ -32,9 +35,15 @@ pub fn Original.new(
     into[..piece.size].copy_from(piece)
     at += piece.size
     piece.size
-  })
+  }, assumptions)
 
-  Original { bytes, stretches: found.stretches, encodings: matcher.encodings, mappings }
+  Original {
+    bytes,
+    stretches: found.stretches,
+    encodings: matcher.encodings,
+    mappings,
+    assumptions,
+  }
 }
 
 // Returns none if it has an unknown line or an unmapped character. `unescape` drops each backslash

@@ -43,7 +43,7 @@ pub fn each_warning(original: Original, unescape: Bool, visit: fn(Message)) {
     :encoding(index) = stretch.label else continue
     encoding = original.encodings[index]
     each_non_ascii_line(original.bytes, stretch, (line_number, line) => {
-      if stretch.doubtful_count > 0 {
+      if stretch.doubtful_count > 0 and original.assumptions.encoding_of(line_number) != index {
         alone = encoding_alone(line, original.encodings, edit settler)
         if alone != index {
           problem: Problem = :other_alone(encoding.name, original.encodings[alone].name)

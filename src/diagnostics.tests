@@ -1,5 +1,6 @@
 import codec
 import sim
+import ./assumptions { Assumptions }
 import ./inputs
 import ./mapping { Mapping }
 import ./plain { Conversion }
@@ -8,17 +9,18 @@ import ./survey { Surveyor }
 
 const japanese = Matcher(inputs.japanese)
 
-fn messages_of(bytes: [u8], find: fn(Original, fn(Message))) -> List<Text> {
+fn messages_of(bytes: [u8], assumed: [Text], find: fn(Original, fn(Message))) -> List<Text> {
+  assumptions = Assumptions.parse(assumed, inputs.japanese)
   var surveyor = Surveyor(japanese), out = List<u8>()
-  original = Original(bytes, japanese, inputs.japanese_mappings, edit surveyor)
+  original = Original(bytes, japanese, inputs.japanese_mappings, edit surveyor, assumptions)
   find(original, message => message.add_to(edit out, "f"))
   out.utf8_lossy().lines().map(line => "{line}")
 }
 
-fn errors_of(bytes: [u8]) -> List<Text> { messages_of(bytes, each_error) }
+fn errors_of(bytes: [u8]) -> List<Text> { messages_of(bytes, [], each_error) }
 
-fn warnings_of(bytes: [u8], unescape: Bool = false) -> List<Text> {
-  messages_of(bytes, (original, visit) => each_warning(original, unescape, visit))
+fn warnings_of(bytes: [u8], unescape: Bool = false, assumed: [Text] = []) -> List<Text> {
+  messages_of(bytes, assumed, (original, visit) => each_warning(original, unescape, visit))
 }
 
 test "each unknown line and each unmapped character gets an error" {
@@ -54,6 +56,15 @@ test "a line is warned of if its neighbors decided its encoding" {
     == ["f:2: warning: converted as Shift_JIS, but alone this line looks like EUC-JP"]
 }
 
+test "an assumed line isn't warned of as a guess, but one that kept its guess is" {
+  euc_table: List<u8> = [0xc9, 0xbd, 0xbc, 0xa8]
+  text = concat([table_char, ";\n", euc_table, "\n", euc_table[..2], "\n", table_char, ";"])
+  warning = "warning: converted as Shift_JIS, but alone this line looks like EUC-JP"
+  expect warnings_of(text, assumed: ["2=Shift_JIS"]) == ["f:3: {warning}"]
+  expect warnings_of(text, assumed: ["2-3={each("Shift_JIS", "EUC-JP")}"]).is_empty()
+  expect warnings_of(text, assumed: ["2=UTF-8"]) == ["f:2: {warning}", "f:3: {warning}"]
+}
+
 test "only a real backslash right after a false one may be an old escape" {
   expect warnings_of(concat([table_char, "\\\\", table_char, table_char, "\\"])) == [
     "f:1:2: warning: the backslash after Shift_JIS character 955C may be an old escape",
@@ -78,17 +89,32 @@ test "a dropped backslash is only warned of if it joined lines" {
   expect warnings_of(concat([table_char, "\\", each("n\n", "\\\n")]), unescape: true).is_empty()
 }
 
+// Converts the text as it's guessed, and then with some assumptions.
 fn expect_plain(text: [u8], matcher: Matcher, mappings: [Mapping], unescape: Bool) {
+  expect conversion_of(text, matcher, mappings, unescape, Assumptions())
+    == plain.convert("f", text, matcher.encodings, mappings, unescape)
+
+  (assumed, assumptions) = inputs.any_assumptions(text, matcher.encodings)
+  expect conversion_of(text, matcher, mappings, unescape, assumptions)
+    == plain.convert("f", text, matcher.encodings, mappings, unescape, assumed)
+}
+
+fn conversion_of(
+  text: [u8],
+  matcher: Matcher,
+  mappings: [Mapping],
+  unescape: Bool,
+  assumptions: Assumptions,
+) -> Conversion {
   var surveyor = Surveyor(matcher, sim.one_of([1 << 16, 100])), out = List<u8>()
-  original = Original(text, matcher, mappings, edit surveyor)
+  original = Original(text, matcher, mappings, edit surveyor, assumptions)
   output = original.to_utf8(unescape)
   each_error(original, message => message.add_to(edit out, "f"))
   if output is not none {
     each_warning(original, unescape, message => message.add_to(edit out, "f"))
   }
 
-  expect Conversion { output, messages: out.utf8_lossy() }
-    == plain.convert("f", text, matcher.encodings, mappings, unescape)
+  Conversion { output, messages: out.utf8_lossy() }
 }
 
 // Most long files have an unknown line, which would hide everything but the errors.

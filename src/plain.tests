@@ -101,6 +101,7 @@ pub fn convert(
   encodings: [Encoding],
   mappings: [Mapping],
   unescape: Bool,
+  assumed: [Assumed] = [],
 ) -> Conversion {
   lines = lines_of(text).map(line => copy text[line.start..line.end])
   var verdicts = verdicts_of(lines.filter(line => not line.is_ascii()), encodings).reversed()
@@ -112,13 +113,17 @@ pub fn convert(
       continue
     }
 
-    index = verdicts.pop()?.encoding else {
+    guess = verdicts.pop()?.encoding
+    given = assumed_for(i + 1, line, encodings, assumed)
+    index = given else guess else {
       errors.add("{place}: error: this line is valid in none of the encodings\n")
       continue
     }
 
     name = encodings[index].name
-    if verdicts_of([line], encodings)[0].encoding is some(alone) and alone != index {
+    if given is none
+        and verdicts_of([line], encodings)[0].encoding is some(alone)
+        and alone != index {
       warnings.add("{place}: warning: converted as {name}, ")
       warnings.add("but alone this line looks like {encodings[alone].name}\n")
     }
