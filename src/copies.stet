@@ -3,6 +3,7 @@ import error
 import io
 import system { Setting }
 import unix { Stderr }
+import ./assumptions { Assumptions }
 import ./convert { Original }
 import ./diagnostics { Message }
 import ./mapping { Mapping }
@@ -11,11 +12,22 @@ import ./report
 import ./survey { Surveyor }
 import ./work { failed, has_warnings, no_warnings, report_error }
 
-pub type Copier { matcher: Matcher, mappings: List<Mapping>, unescape: Bool, surveyor: Surveyor }
+pub type Copier {
+  matcher: Matcher,
+  mappings: List<Mapping>,
+  assumptions: Assumptions,
+  unescape: Bool,
+  surveyor: Surveyor,
+}
 
-pub fn Copier.new(take matcher: Matcher, take mappings: List<Mapping>, unescape: Bool) -> Copier {
+pub fn Copier.new(
+  take matcher: Matcher,
+  take mappings: List<Mapping>,
+  take assumptions: Assumptions,
+  unescape: Bool,
+) -> Copier {
   surveyor = Surveyor(matcher)
-  Copier { matcher, mappings, unescape, surveyor }
+  Copier { matcher, mappings, assumptions, unescape, surveyor }
 }
 
 // Returns the exit code. It only fails if output is lost.
@@ -65,7 +77,7 @@ fn refuse(file: Setting, reason: Str) -> u8 {
 // `write` is given all of the text, or isn't called. Returns the exit code.
 fn Copier.convert<E>(edit self, file: Setting, write: fn(Str) fails E) -> u8 {
   bytes = read(file) catch e { return report_error("{e}") }
-  original = Original(bytes, @matcher, @mappings, edit @surveyor)
+  original = Original(bytes, @matcher, @mappings, edit @surveyor, @assumptions)
   text = original.to_utf8(@unescape) else {
     _ = print_messages(file, visit => diagnostics.each_error(original, visit))
     return failed

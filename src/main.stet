@@ -1,7 +1,8 @@
-// encsurvey --encodings FOLDER [--convert [--unescape] [-o FOLDER]] FILE...
+// encsurvey -e FOLDER [--assume LINES=NAME]... [--convert [--unescape] [-o FOLDER]] FILE...
 import cli
 import io
 import system { Setting }
+import ./assumptions { Assumptions }
 import ./convert { Original }
 import ./copies { Copier }
 import ./folder
@@ -20,19 +21,24 @@ claim before io.save_new(_, bytes, _) {
 // character looks like a backslash. A FILE of - is standard input.
 data Options {
   encodings: cli.File,  // a folder with NAME.ranges and NAME.sample for each encoding
+  assume: List<Text>,   // read these lines of one FILE as NAME, as in 2=EUC-JP or 40-55=Shift_JIS
   convert: Bool,        // print FILE as UTF-8, using each NAME.map, and give no report
   unescape: Bool,       // drop a backslash that comes right after a character that ends in 5C
   out: cli.File?,       // write each converted FILE to FOLDER/FILE
   files: Files,
 }
-  where convert or out is none, "-o needs --convert",
+  where assume.is_empty() or files.size == 1, "--assume takes exactly one FILE",
+    convert or out is none, "-o needs --convert",
     not convert or out is not none or files.size == 1, "converting several files needs -o",
     convert or not unescape, "--unescape needs --convert"
 
 type Files = List<cli.FileOrDash> where it.size > 0
 
 Options is cli.Cli {
-  encodings as "-e --encodings FOLDER", out as "-o FOLDER", files as "FILE"
+  encodings as "-e --encodings FOLDER",
+  assume as "--assume LINES=NAME",
+  out as "-o FOLDER",
+  files as "FILE"
 }
 
 fn main() -> u8 {
@@ -42,8 +48,13 @@ fn main() -> u8 {
 
   options = cli.read<Options>("encsurvey") catch e { return cli.report(e) }
   files: List<Setting> = options.files.map(file => file.file()?.setting() else "-")
-  if not options.convert { return run(options.encodings.path(), files) }
-  convert(options.encodings.path(), files, options.unescape, options.out?.path())
+  encodings_folder = options.encodings.path()
+  if options.convert {
+    return convert(encodings_folder, files, options.assume, options.unescape, options.out?.path())
+  }
+
+  if options.assume.is_empty() { return run(encodings_folder, files) }
+  run_assuming(encodings_folder, files[0], options.assume)
 }
 
 // Whether the arguments are the option, its folder and some files, with no other dashes.
@@ -58,12 +69,25 @@ fn run(encodings_folder: Path, files: [Setting]) -> u8 {
   work.run(files, Matcher(encodings)) catch e { report_lost_output(e) }
 }
 
-fn convert(encodings_folder: Path, files: [Setting], unescape: Bool, out: Path?) -> u8 {
+fn run_assuming(encodings_folder: Path, file: Setting, assume: [Text]) -> u8 {
+  encodings = folder.load(encodings_folder) catch e { return report_error("{e}") }
+  assumptions = Assumptions.parse(assume, encodings) catch e { return report_error("{e}") }
+  work.run_assuming(file, Matcher(encodings), assumptions) catch e { report_lost_output(e) }
+}
+
+fn convert(
+  encodings_folder: Path,
+  files: [Setting],
+  assume: [Text],
+  unescape: Bool,
+  out: Path?,
+) -> u8 {
   (encodings, mappings) = folder.load_with_maps(encodings_folder) catch e {
     return report_error("{e}")
   }
 
-  var copier = Copier(Matcher(encodings), mappings, unescape)
+  assumptions = Assumptions.parse(assume, encodings) catch e { return report_error("{e}") }
+  var copier = Copier(Matcher(encodings), mappings, assumptions, unescape)
   if out is some(out_folder) { return copier.save_all(files, out_folder) }
   copier.print(files[0]) catch e { report_lost_output(e) }
 }

@@ -4,6 +4,7 @@ import error
 import io
 import system { Setting }
 import tasks
+import ./assumptions { Assumptions }
 import ./board { Board, LargeFile, Outcome }
 import ./matcher { Matcher }
 import ./report
@@ -40,6 +41,13 @@ pub fn run(files: [Setting], matcher: Matcher, sizes: Sizes = Sizes {}) -> u8 {
 
     Jobs.exit_code()
   }
+}
+
+// The same, for a file with assumptions. It's read in one piece, so that its lines' numbers are
+// known.
+pub fn run_assuming(file: Setting, matcher: Matcher, assumptions: Assumptions) -> u8 {
+  var worker = Worker { files: [file], matcher, sizes: Sizes {}, surveyor: Surveyor(matcher) }
+  worker.print_in_turn(0, none, assumptions)
 }
 
 // What a core works with.
@@ -155,13 +163,17 @@ fn read_at(opened: io.File, size: Size, at: Size, edit into: [u8]) -> Size {
   count
 }
 
-fn Worker.survey_stream(edit self, take from: io.Reader) -> Survey {
+fn Worker.survey_stream(
+  edit self,
+  take from: io.Reader,
+  assumptions: Assumptions = Assumptions(),
+) -> Survey {
   @surveyor.survey(@matcher, (edit into) => {
     count = min(from.fill(1), into.size)
     into[..count].copy_from(from.buffered()[..count])
     from.skip(count)
     count
-  })
+  }, assumptions)
 }
 
 // Returns the outcome's exit code.
@@ -189,8 +201,13 @@ fn Worker.print_parts(edit self, large: LargeFile, take parts: List<Part?>) -> u
   @print_survey(large.file, Survey.join(large.stat.size, all))
 }
 
-fn Worker.print_in_turn(edit self, file: Size, take opened: io.File?) -> u8 {
-  found = @survey_stream(@reader(file, opened)) catch e { return report_error("{e}") }
+fn Worker.print_in_turn(
+  edit self,
+  file: Size,
+  take opened: io.File?,
+  assumptions: Assumptions = Assumptions(),
+) -> u8 {
+  found = @survey_stream(@reader(file, opened), assumptions) catch e { return report_error("{e}") }
   @print_survey(file, found)
 }
 
