@@ -86,3 +86,11 @@ pub fn Assumptions.encoding_of(self, line: Int) -> Size? {
   count = @count_up_to(line)
   if count == 0 { none } else { @changes[count - 1].encoding }
 }
+
+// A line that kept its guess, since it's invalid in the encoding that was assumed for it.
+pub data Unmet { line_number: Size, encoding: Size }
+
+pub fn Unmet.note(self, file: Str, encodings: [Encoding]) -> Text {
+  name = encodings[@encoding].name
+  "{file}:{@line_number}: note: this line isn't valid in {name}, so --assume is ignored for it"
+}

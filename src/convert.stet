@@ -1,7 +1,7 @@
 // Turns a file into UTF-8, reading each stretch in the encoding that the survey gave it.
 part proofs/convert
 
-import ./assumptions { Assumptions }
+import ./assumptions { Assumptions, Unmet }
 import ./encoding { Encoding }
 import ./mapping { Mapping }
 import ./matcher { Matcher }
@@ -18,6 +18,7 @@ pub data Original {
   encodings: [Encoding],
   mappings: [Mapping],
   assumptions: Assumptions,
+  unmet: List<Unmet>,
 }
 
 pub fn Original.new(
@@ -43,6 +44,7 @@ pub fn Original.new(
     encodings: matcher.encodings,
     mappings,
     assumptions,
+    unmet: found.unmet,
   }
 }
 

@@ -10,7 +10,7 @@ import ./mapping { Mapping }
 import ./matcher { Matcher }
 import ./report
 import ./survey { Surveyor }
-import ./work { failed, has_warnings, no_warnings, report_error }
+import ./work { failed, has_warnings, no_warnings, print_notes, report_error }
 
 pub type Copier {
   matcher: Matcher,
@@ -78,6 +78,7 @@ fn refuse(file: Setting, reason: Str) -> u8 {
 fn Copier.convert<E>(edit self, file: Setting, write: fn(Str) fails E) -> u8 {
   bytes = read(file) catch e { return report_error("{e}") }
   original = Original(bytes, @matcher, @mappings, edit @surveyor, @assumptions)
+  print_notes(file, original.unmet, original.encodings)
   text = original.to_utf8(@unescape) else {
     _ = print_messages(file, visit => diagnostics.each_error(original, visit))
     return failed

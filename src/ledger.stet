@@ -5,7 +5,7 @@
 // An assumption replaces a line's guess after that, so that it can't sway the line's neighbors.
 part proofs/ledger
 
-import ./assumptions { Assumptions }
+import ./assumptions { Assumptions, Unmet }
 import ./encoding { Cost }
 import ./model { has_non_ascii }
 import ./rules { Source }
@@ -17,6 +17,7 @@ pub type Ledger {
   assumptions: Assumptions,
   runs: List<Run> = [],
   warnings: Warnings = Warnings.new(),
+  unmet: List<Unmet> = [],
 
   // The encoding of the last line that was guessed to be in one.
   last_encoding: Size? = none,
@@ -129,14 +130,14 @@ pub fn Ledger.finish(
   next: Size?,
   source: ProofOnly<Source>,
   to: ProofOnly<Int>,
-) -> (List<Run>, Warnings) {
+) -> (List<Run>, Warnings, List<Unmet>) {
   claim if @is_right(source, to) {
     source.has_runs(result.0, source.start, to)
       and source.has_warnings(result.1.added, result.0, source.start, to)
   }
 
   @settle_waiting(next, source, to)
-  (take @runs, take @warnings)
+  (take @runs, take @warnings, take @unmet)
 }
 
 inline fn Ledger.settle_waiting(
@@ -157,7 +158,9 @@ fn Ledger.record_waiting(edit self, next: Size?, source: ProofOnly<Source>, to: 
   spec from = start_of(@waiting, 0, to)
   var verdicts = @settler.verdicts(next)
   for guess in verdicts { @last_encoding = guess.encoding else @last_encoding }
-  if @has_assumptions() { overrule(edit verdicts, @waiting, @settler, @assumptions) }
+  if @has_assumptions() {
+    overrule(edit verdicts, @waiting, @settler, @assumptions, edit @unmet)
+  }
 
   for i, verdict in verdicts {
     invariant if was_right {
@@ -207,10 +210,20 @@ fn Ledger.record_waiting(edit self, next: Size?, source: ProofOnly<Source>, to: 
 }
 
 // Gives each line its assumed encoding, if it has one and is valid in it.
-fn overrule(edit verdicts: [Verdict], lines: [Place], settler: Settler, assumptions: Assumptions) {
+fn overrule(
+  edit verdicts: [Verdict],
+  lines: [Place],
+  settler: Settler,
+  assumptions: Assumptions,
+  edit unmet: List<Unmet>,
+) {
   for i, line in lines {
     encoding = assumptions.encoding_of(line.number) else continue
-    if settler.accepts(i, encoding) { verdicts[i] = Verdict { encoding, is_doubtful: false } }
+    if settler.accepts(i, encoding) {
+      verdicts[i] = Verdict { encoding, is_doubtful: false }
+    } else {
+      unmet.push(Unmet { line_number: line.number, encoding })
+    }
   }
 }
 

@@ -419,6 +419,28 @@ test "a character that its assumed encoding doesn't map is an error" with scenar
   })
 }
 
+test "a line that's invalid in its assumed encoding keeps its guess, with a note" with scenarios {
+  with_toys(() => {
+    write_file("a\tb", "x;\néA\nāē\n{each("", "字\n")}")
+    mode = each("", "--convert")
+    guessed = run_command("-e e {mode} 'a\tb'")
+    note = "a\\u\{9}b:3: note: this line isn't valid in Kanji, so --assume is ignored for it\n"
+    expect run_command("-e e {mode} --assume 1=Kanji --assume 3=Kanji 'a\tb'")
+      == CommandResult { ..guessed, stderr: note + guessed.stderr }
+  })
+}
+
+test "each such line gets its own note, and the rest of its range is assumed" with scenarios {
+  with_toys(() => {
+    note = "note: this line isn't valid in Kanji, so --assume is ignored for it"
+    expect run_command("-e e --convert --assume 1-600=Kanji -", input: "ā\néA\n".repeat(300))
+      == CommandResult {
+        stdout: "あ\n値\n".repeat(300),
+        stderr: List.filled_by(300, i => "-:{2 * i + 1}: {note}\n").join(""),
+      }
+  })
+}
+
 test "--assume is refused with several files or a bad value" with scenarios {
   with_more_toys(() => {
     for name in ["f", "g"] { write_file(name, "éA\n") }

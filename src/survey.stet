@@ -7,7 +7,7 @@ part tested, proofs/tested, proofs/survey
 
 import masks
 import system
-import ./assumptions { Assumptions }
+import ./assumptions { Assumptions, Unmet }
 import ./backslashes { FalseBackslash }
 import ./buffer { Buffer, Chunk, Input }
 import ./encoding { Cost, Encoding }
@@ -24,7 +24,14 @@ import ./stretches { Layout, Place, Run, Stretch, encoding_at }
 import ./warnings { Backslash, Problem, Warning, Warnings }
 
 // The survey of the bytes in `start..end`. Its lines are numbered from 1.
-pub data Part { start: Size, end: Size, line_count: Size, runs: List<Run>, warnings: Warnings }
+pub data Part {
+  start: Size,
+  end: Size,
+  line_count: Size,
+  runs: List<Run>,
+  warnings: Warnings,
+  unmet: List<Unmet> = [],
+}
 
 // Whether it keeps the rules for its share of the file, which is whole lines.
 pub spec fn Part.is_right(self, file: [u8], encodings: [Encoding]) -> Bool {
@@ -66,7 +73,11 @@ pub fn cover(parts: [Part], size: Size) -> Bool {
 
 // Everything is in the order of the file. Each part's warnings come with the lines before that
 // part.
-pub type Survey { pub readonly stretches: List<Stretch>, warnings: List<(Size, Warnings)> }
+pub type Survey {
+  pub readonly stretches: List<Stretch>,
+  warnings: List<(Size, Warnings)>,
+  pub readonly unmet: List<Unmet>,
+}
   claim every (_, of_part) in @warnings { not of_part.added.is_empty() }
 
 // Whether it keeps every rule for this file.
@@ -98,6 +109,7 @@ pub fn Survey.join(
 
   spec all = parts
   var layout = Layout { size, line_count: 0, runs: [] }, all_warnings = List<(Size, Warnings)>()
+  var unmet = List<Unmet>()
   for i, part in take parts {
     invariant if are_right {
       is_joined(file, encodings, layout, in_file(all_warnings), end_of(all[..i]))
@@ -115,6 +127,10 @@ pub fn Survey.join(
       layout.runs.push(Run { ..run, first })
     }
 
+    for line in part.unmet {
+      unmet.push(Unmet { ..line, line_number: layout.line_count + line.line_number })
+    }
+
     if not part.warnings.is_empty() { all_warnings.push((layout.line_count, take part.warnings)) }
     layout.line_count += part.line_count
     proof if are_right { joins_part(file, encodings, before, warned, whole, layout) }
@@ -125,7 +141,7 @@ pub fn Survey.join(
     divides_right(file, encodings, layout, in_file(all_warnings), found)
   }
 
-  Survey { stretches: found, warnings: all_warnings }
+  Survey { stretches: found, warnings: all_warnings, unmet }
 }
 
 fn any_encodings() -> ProofOnly<List<Encoding>> { proof_only([]) }
@@ -377,10 +393,10 @@ fn Scan.finish(take self, reached: Size, file: File, encodings: ProofOnly<List<E
 
   end = @last_cut else reached
   spec source = source_of(file, encodings, @first_cut else 0)
-  (runs, found) = (take @ledger).finish(
+  (runs, found, unmet) = (take @ledger).finish(
     @next,
     proof_only(source),
     proof_only(min(@last_cut else source.text.size, 1 << 57)),
   )
-  Part { start: @first_cut else end, end, line_count: @line_count, runs, warnings: found }
+  Part { start: @first_cut else end, end, line_count: @line_count, runs, warnings: found, unmet }
 }

@@ -90,17 +90,25 @@ test "an assumption can't move an ASCII line, or one that's invalid in its encod
   expect labels_of([:euc_table], ["1=Shift_JIS", "1=UTF-8"]) == [euc]
 }
 
-test "an assumption only changes its own lines that are valid in it" (pieces: List<Piece>) {
+test "an assumption changes its own valid lines, and tells of its others" (pieces: List<Piece>) {
   first = Sim.below(pieces.size + 1)
   last = first + Sim.below(4)
   index = Sim.below(3)
   guesses = labels_of(pieces)
-  labels = labels_of(pieces, ["{first + 1}-{last + 1}={inputs.japanese[index].name}"])
+  value = "{first + 1}-{last + 1}={inputs.japanese[index].name}"
+  labels = labels_of(pieces, [value])
+  var unmet = List<Unmet>()
   for i, piece in pieces {
     if piece is :code { continue }
     is_overruled = first <= i <= last and piece.valid_in[index]
     expect labels[i] == if is_overruled { :encoding(index) } else { guesses[i] }
+    if first <= i <= last and not is_overruled {
+      unmet.push(Unmet { line_number: i + 1, encoding: index })
+    }
   }
+
+  assumptions = Assumptions.parse([value], inputs.japanese)
+  expect survey_of(text_of(pieces), japanese, assumptions).unmet == unmet
 }
 
 test "the stretches of any bytes, end to end, are those bytes" (text: List<u8>) {

@@ -4,11 +4,12 @@ import error
 import io
 import system { Setting }
 import tasks
-import ./assumptions { Assumptions }
+import ./assumptions { Assumptions, Unmet }
 import ./board { Board, LargeFile, Outcome }
 import ./matcher { Matcher }
 import ./report
 import ./survey { Part, Survey, Surveyor }
+import ./encoding { Encoding }
 
 // A run exits with the highest code that any file gave.
 pub const no_warnings: u8 = 0
@@ -208,6 +209,7 @@ fn Worker.print_in_turn(
   assumptions: Assumptions = Assumptions(),
 ) -> u8 {
   found = @survey_stream(@reader(file, opened), assumptions) catch e { return report_error("{e}") }
+  print_notes(@files[file], found.unmet, @matcher.encodings)
   @print_survey(file, found)
 }
 
@@ -243,6 +245,16 @@ fn Worker.name(self, file: Size) -> Text { error.printable(@files[file], system.
 
 fn exit_code_of(found: Survey) -> u8 {
   if found.has_warnings() { has_warnings } else { no_warnings }
+}
+
+const notes_per_write = 256
+
+// Tells of each assumption that couldn't be followed. That leaves the exit code as it is.
+pub fn print_notes(file: Str, unmet: [Unmet], encodings: [Encoding]) {
+  for lines in unmet.chunks(notes_per_write) {
+    name = error.printable(file, system.no_limit)
+    io.print_error(lines.map(line => line.note(name, encodings)).join("\n"))
+  }
 }
 
 pub fn report_error(message: Str) -> u8 {
