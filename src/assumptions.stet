@@ -13,8 +13,15 @@ data Change { line: Int, encoding: Size? }
 
 // A script may give thousands of ranges, so a line's is found by binary search.
 pub type Assumptions { changes: List<Change> = [] }
+  claim every j in 0..@changes.size {
+    every i in 0..j { @changes[i].line < @changes[j].line }
+  }
 
-pub fn Assumptions.new() -> Assumptions { Assumptions {} }
+pub fn Assumptions.new() -> Assumptions {
+  claim every line: Int { result.encoding_of(line) is none }
+
+  Assumptions {}
+}
 
 pub table Mistake | message: Str {
   malformed       | "expected LINE=NAME or FIRST-LAST=NAME, such as 40-55=Shift_JIS"
@@ -67,6 +74,12 @@ fn line_number(digits: Str) -> LineNumber {
 fn Assumptions.assume(edit self, first: LineNumber, last: LineNumber, encoding: Size) {
   require first <= last
 
+  // A range takes just its own lines, whatever was assumed of them before.
+  claim every line: Int {
+    @encoding_of(line)
+      == if first <= line <= last { encoding } else { (old self).encoding_of(line) }
+  }
+
   after = Change { line: last + 1, encoding: @encoding_of(last + 1) }
   from = @count_up_to(first - 1)
   @changes.remove_range(from, @count_up_to(last + 1))
@@ -76,6 +89,9 @@ fn Assumptions.assume(edit self, first: LineNumber, last: LineNumber, encoding: 
 
 // How many changes are at this line or before it.
 fn Assumptions.count_up_to(self, line: Int) -> Size {
+  claim result <= @changes.size
+  claim every i, change in @changes { (i < result) == (change.line <= line) }
+
   @changes.partition_point(change => change.line <= line)
 }
 

@@ -217,6 +217,13 @@ fn overrule(
   assumptions: Assumptions,
   edit unmet: List<Unmet>,
 ) {
+  require verdicts.size == lines.size
+
+  // Every other line keeps its guess.
+  claim every i, line in lines {
+    verdicts[i] == overruled((old verdicts)[i], assumptions.encoding_of(line.number), settler, i)
+  }
+
   for i, line in lines {
     encoding = assumptions.encoding_of(line.number) else continue
     if settler.accepts(i, encoding) {
@@ -224,6 +231,14 @@ fn overrule(
     } else {
       unmet.push(Unmet { line_number: line.number, encoding })
     }
+  }
+}
+
+spec fn overruled(guess: Verdict, assumed: Size?, settler: Settler, line: Int) -> Verdict {
+  if assumed is some(index) and index < settler.encoding_count and settler.is_valid(line, index) {
+    Verdict { encoding: index, is_doubtful: false }
+  } else {
+    guess
   }
 }
 

@@ -6,10 +6,10 @@ import system { Setting }
 import tasks
 import ./assumptions { Assumptions, Unmet }
 import ./board { Board, LargeFile, Outcome }
+import ./encoding { Encoding }
 import ./matcher { Matcher }
 import ./report
 import ./survey { Part, Survey, Surveyor }
-import ./encoding { Encoding }
 
 // A run exits with the highest code that any file gave.
 pub const no_warnings: u8 = 0
