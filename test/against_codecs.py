@@ -19,10 +19,11 @@ PHRASES = [
 ]
 
 
-def survey(folder, lines):
+def survey(folder, lines, options=()):
     """Returns each line's label, and the line and column of each backslash warning."""
     run = subprocess.run(
-        [os.environ["PROGRAM"], "-e", folder, "-"], input=b"".join(lines), capture_output=True
+        [os.environ["PROGRAM"], "-e", folder, *options, "-"],
+        input=b"".join(lines), capture_output=True,
     )
     output = run.stdout.decode()
     assert (run.returncode, run.stderr) == (int("warning" in output), b"")
@@ -69,9 +70,9 @@ def check_validity(name):
             assert label == "unknown", line
 
 
-def convert(folder, lines):
+def convert(folder, lines, options=()):
     return subprocess.run(
-        [os.environ["PROGRAM"], "-e", folder, "--convert", "-"],
+        [os.environ["PROGRAM"], "-e", folder, "--convert", *options, "-"],
         input=b"".join(lines), capture_output=True,
     )
 
@@ -166,6 +167,13 @@ def check_mixed_file():
         (b"%d" % (i + 1), b"error: EUC-JP character %s has no mapping" % char)
         for i in misread for char in (b"AAB1", b"A6BB")
     ]
+
+    # Overruling those guesses gives the true text.
+    options = [f"--assume={i + 1}={truth[i]}" for i in misread]
+    assert options and survey(SUPPLIED, lines, options) == (truth, warnings)
+    run = convert(SUPPLIED, lines, options)
+    assert run.returncode == 1
+    assert run.stdout.decode() == "".join(line.decode(CODECS[t]) for line, t in zip(lines, truth))
 
     rest = [i for i in range(len(lines)) if i not in misread]
     run = convert(SUPPLIED, [lines[i] for i in rest])

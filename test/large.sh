@@ -1,5 +1,5 @@
 #!/bin/sh
-# Runs the built program, $PROGRAM, on large files of three shapes. It runs in an empty folder.
+# Runs the built program, $PROGRAM, on large files of several shapes. It runs in an empty folder.
 set -eu
 encodings=$(dirname "$0")/../encodings
 
@@ -35,3 +35,13 @@ yes 'ある日' | head -n 10000000 | tr -d '\n' > line
 yes "$(printf '\205\100')" | head -n 1000000 | tr -d '\n' > unmapped
 { "$PROGRAM" -e "$encodings" --convert unmapped 2>&1 || echo "exit $?"; } | tail -n 2 > out
 printf '%s\n' 'unmapped:1:1999999: error: Shift_JIS character 8540 has no mapping' 'exit 2' | diff - out
+
+# Every 250th line of 5,000,000 is a lone 表示 in EUC-JP, and has its own assumption.
+table=$(printf '\311\275\274\250')
+yes "$(yes "$(printf '\216\246\202\267')" | head -n 249; echo "$table")" | head -n 5000000 > lone
+assumptions=$(seq -f '--assume=%.0f=EUC-JP' 250 250 5000000)
+"$PROGRAM" -e "$encodings" $assumptions lone > out
+[ "$(wc -l < out)" -eq 40000 ]
+[ "$(tail -n 1 out)" = 'lone:5000000-5000000: EUC-JP, bytes 24999995-24999999, 1 non-ASCII line' ]
+"$PROGRAM" -e "$encodings" --convert $assumptions lone > out
+yes "$(yes 示す | head -n 249; echo 表示)" | head -n 5000000 | cmp - out
