@@ -59,3 +59,52 @@ These follow README.md or NOTES.md, but could hurt a user.
   `--assume`, that last is refused with the rather unhelpful "it's busy".
 - Twelve awkward files of 10 to 40 MB, such as one long line, only doubtful lines, or a warning on
   every line. No run took over 5 s. 40,000 ranges took 2 s, and 4,000 copies took 7 s.
+
+## 2027-01-07, at b0d27a4
+No new bug. The code hasn't changed since the review above, so its bug and its questions are still
+open. This review looked at the guesses, at damaged and changing files, and at the folder of encodings.
+
+### For the owner to decide
+These follow README.md or NOTES.md too, but could hurt a user. The worst is first.
+
+6. **Should a damaged line get a warning when it happens to be valid in another encoding?** A line
+   that's cut inside a character is often valid in Shift_JIS alone, so rules 1 and 3 give it that. The
+   whole line is then garbled, with no warning and exit code 0:
+
+       $ printf '// 値を読む\n// 設定を保存する\n' | iconv -t EUC-JP | head -c -2 | convert -
+       // 値を読む
+       // ﾀﾟﾄ熙ﾝﾂｸ､ｹ､
+       $ printf '// ファイルを開く\n' | head -c -2 | convert -
+       // 繝輔ぃ繧､繝ｫ繧帝幕縺
+
+   Of 1,000 files in each encoding that were cut inside a character, that happened to 536 in EUC-JP,
+   244 in UTF-8 and none in Shift_JIS. The survey doesn't call such a line doubtful, so a warning about
+   guesses (question 1) would miss it, and `--assume` can't overrule it.
+7. **Should a conversion warn when it makes a private-use character?** EUC-JP from Windows (CP51932)
+   has 髙 at FCE2 and 﨑 at F9F5, which eucJP-ms leaves to the user to define. So `// 髙橋と山﨑`
+   comes out with U+E2D3 and U+E1CC in their places, which have no standard glyphs, and exit code 0.
+   The same names in Shift_JIS come out right.
+8. **Should README.md say that a line in an encoding that wasn't supplied may not be `unknown`?** The
+   Latin-1 lines `// Renée` and `puts("café\n");` become `// Ren馥` and `puts("caf饅n");`, with exit
+   code 0. The first loses a letter, and the second a real backslash.
+9. **Should a survey notice a write to a file that it's reading in one piece?** NOTES.md names this
+   gap. While a 1.2 MB file was rewritten in place over and over, from Shift_JIS to EUC-JP and back,
+   45 of 100 reports were of a mixture that was neither version, with no error. Conversions never were.
+10. **Should hidden files in the folder of encodings be ignored?** Emacs's lock `.#Shift_JIS.ranges` or
+    macOS's `._EUC-JP.ranges` is taken for an encoding, and stops every run. The error does name it.
+
+### What I tried, and found right
+- 36,000 generated files, some 850 of them of 2 to 4.5 MB, on one to four cores, in the supplied
+  encodings and in up to 20 made-up ones. Reports and exit codes matched a model in Python that learns
+  the frequencies and makes the guesses by itself.
+- Real Japanese, from programs' translated messages. Of 60,000 files that were each in one encoding,
+  two got a wrong guess, and both had only one line of Japanese. Of 2,000 mixed files, 1,978 were
+  converted right, 20 were wrong with a warning, one was refused, and one was wrong with no warning
+  (a lone 化学, as in question 1).
+- A file of 4.4 billion lines and a line of 4.4 GB, surveyed, piped and converted. Lines, columns and
+  offsets were right, and nothing took over a minute.
+- 30,000 files in a run, by links, by absolute paths or missing, and 16,000 copies. Time grew in step.
+- Files that were replaced by renaming, or appended to, while they were read.
+- Odd spellings of paths and options, a closed or non-blocking standard input, a pipe that stalls for a
+  minute, a slow reader of the warnings, limits on open files and on a file's size, and signals.
+- Malformed ranges, samples and maps, twin encodings, 300 encodings, and a character of 401 bytes.
