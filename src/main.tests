@@ -484,3 +484,51 @@ test "the help shows --assume" with scenarios {
     expect run_command("--help").stdout.contains("--assume LINES=NAME")
   })
 }
+
+test "good UTF-8 stays as it is, and so does a file that has been converted" with scenarios {
+  with_tool(() => {
+    text = each("/* Copyright © 2003 */\n", "// 温度の範囲\n// 0°C\n// 25°C\n// 40°C\n// 60°C\n")
+    expect run_command("-e e --convert -", input: text) == CommandResult { stdout: text }
+  })
+}
+
+// In this EUC-JP, UTF-8's © and é are common kanji. Its ġ isn't valid in this UTF-8.
+fn with_lookalikes(scene: fn()) {
+  scenarios.run(main, autostart: false, () => {
+    write_file("e/EUC-JP.ranges", "A1-FE  A1-FE\n")
+    write_file("e/EUC-JP.sample", "©é©é©é©é©é©é©é©é\n")
+    write_file("e/EUC-JP.map", "C2A9 606F\nC3A9 8FBF\nC4A1 5E16\n")
+    write_file("e/UTF-8.ranges", "C2-C3  80-BF\nE1-EF  80-BF  80-BF\n")
+    write_file("e/UTF-8.sample", "値を表示する。設定を保存する。\n")
+    scene()
+  })
+}
+
+test "a file that's all valid UTF-8 is given that, and still counts doubtful lines" with scenarios {
+  with_lookalikes(() => {
+    write_file("f", "// 作者\n// José\n// André\n// Renée\n")
+    expect run_command("-e e f")
+      == CommandResult { stdout: "f:1-4: UTF-8, bytes 0-38, 4 non-ASCII lines, 3 doubtful\n" }
+
+    text = "/* Copyright © 2003 */\nint x;\n"
+    expect run_command("-e e --convert -", input: text) == CommandResult { stdout: text }
+  })
+}
+
+test "--assume overrules single lines of a file that's all valid UTF-8" with scenarios {
+  with_lookalikes(() => {
+    write_file("f", "// 作者\n// José\n// André\n// Renée\n// \u{e000}\n")
+    expect run_command("-e e --convert --assume 3=EUC-JP f")
+      == CommandResult { stdout: "// 作者\n// José\n// Andr辿\n// Renée\n// \u{e000}\n" }
+  })
+}
+
+test "in any other file, valid UTF-8 that's read as something else is warned of" with scenarios {
+  with_lookalikes(() => {
+    write_file("f", "// ġ\n// © 2003\n")
+    expect run_command("-e e --convert f") == warned_result(
+      "// 帖\n// 息 2003\n",
+      "f:2: warning: converted as EUC-JP, but alone this line looks like UTF-8",
+    )
+  })
+}
