@@ -151,6 +151,34 @@ test "so are generated encodings, with any maps" (unescape: Bool, _seed: u8) {
   expect_plain(text, Matcher(encodings), mappings, unescape)
 }
 
+test "so are files that are UTF-8, or nearly" (unescape: Bool, _seed: u8) {
+  (text, encodings) = inputs.any_nearly_utf8_file(sim.one_of([2, 6, 20]))
+  mappings = encodings.map(encoding => any_mapping(text, encoding))
+  expect_plain(text, Matcher(encodings), mappings, unescape)
+}
+
+test "any UTF-8 is converted to itself, with no messages" (unescape: Bool, _seed: u8) {
+  lines = List.filled_by(1 + Sim.below(8), _ => inputs.any_utf8_line())
+  text = lines.join(sim.one_of(["\n", "\r\n", "\r"]))
+  expect conversion_of(text, japanese, inputs.japanese_mappings, unescape, Assumptions())
+    == Conversion { output: text, messages: "" }
+}
+
+test "among other encodings, a line of UTF-8 is kept or else warned of" (_seed: u8) {
+  others: List<List<u8>> = [concat([table_char, ";"]), [0xa4, 0xb9, 0xa4, 0xeb]]
+  lines = List.filled_by(2 + Sim.below(6), _ => {
+    if Sim.below(3) == 0 { sim.one_of(others) } else { inputs.any_utf8_line().into_bytes() }
+  })
+
+  found = conversion_of(lines.join("\n"), japanese, inputs.japanese_mappings, false, Assumptions())
+  for i, converted in (found.output else return).lines() {
+    if lines[i].utf8() is none or converted.bytes == lines[i] { continue }
+    expect found.messages.lines().any(message => {
+      message.starts_with("f:{i + 1}: warning: ") and message.ends_with("looks like UTF-8")
+    })
+  }
+}
+
 // It has all the characters that the text could have, or now and then all but one.
 fn any_mapping(text: [u8], encoding: Encoding) -> Mapping {
   var chars = Set<List<u8>>()

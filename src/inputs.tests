@@ -102,12 +102,14 @@ pub fn any_valid_text(forms: [Form], char_count: Int) -> List<u8> {
   text
 }
 
-// Some of these may be the same, so that there are ties.
-pub fn any_encodings(count: Int) -> (List<List<Form>>, List<Encoding>) {
+// Some of these may be the same, so that there are ties. One may be named UTF-8, whatever its
+// forms.
+pub fn any_encodings(count: Int, utf8: Int = -1) -> (List<List<Form>>, List<Encoding>) {
   var models = List<List<Form>>(), encodings = List<Encoding>()
   for i in 0..count {
     models.push(if i > 0 and Sim.below(4) == 0 { sim.one_of(models) } else { any_forms() })
-    encodings.push(encoding_of("e{i}", models[i], any_valid_text(models[i], sim.one_of([1, 9]))))
+    name = if i == utf8 { "UTF-8" } else { "e{i}" }
+    encodings.push(encoding_of(name, models[i], any_valid_text(models[i], sim.one_of([1, 9]))))
   }
 
   (models, encodings)
@@ -137,6 +139,35 @@ pub fn any_file(line_count: Int, encoding_count: Int, words: fn(Int, Int) -> Lis
 
   text.truncate(max(text.size - Sim.below(3), 0))
   text
+}
+
+// Some encodings, and a file whose lines are all valid in the one named UTF-8, or all but one.
+pub fn any_nearly_utf8_file(line_count: Int) -> (List<u8>, List<Encoding>) {
+  count = 2 + Sim.below(3)
+  utf8 = Sim.below(count)
+  (models, encodings) = any_encodings(count, utf8)
+  text = any_file(line_count, count, (index, char_count) => {
+    any_valid_text(models[sim.one_of([index, utf8])], char_count)
+  })
+
+  spared = 1 + Sim.below(line_count + 1)
+  kept = plain.lines_of(text).filter(line => {
+    line.number == spared or encodings[utf8].weigh(text[line.start..line.end]) is not none
+  })
+
+  (kept.flat_map(line => copy text[line.start..line.end]), encodings)
+}
+
+// A line of real UTF-8. The letters and signs of two bytes are often valid in the others too.
+pub fn any_utf8_line() -> Text {
+  var line = "// "
+  for _ in 0..sim.one_of([0, 1, 1, 1, 2, 5]) {
+    low = sim.one_of([0xa0, 0xa0, 0xe0, 0x3b0, 0x3040, 0x6760, 0xe000, 0x80 + Sim.below(0x10ff60)])
+    if Char.of(u32(low + Sim.below(32))) is some(char) { line.push_char(char) }
+    line.add(sim.one_of(["", "", "C", "\\"]))
+  }
+
+  line
 }
 
 // A few ranges of the text's lines, which may overlap or go past its end, and what they parse to.

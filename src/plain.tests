@@ -37,13 +37,10 @@ pub fn report(file: Str, text: [u8], encodings: [Encoding], assumed: [Assumed] =
   all_lines = lines_of(text)
   first = all_lines.first() else return ""
   non_ascii = all_lines.filter(line => not text[line.start..line.end].is_ascii())
-  var settler = Settler(encodings.size)
-  for line in non_ascii {
-    settler.add(encodings.map(e => e.weigh(text[line.start..line.end])))
-  }
+  guesses = guesses_for(non_ascii.map(line => copy text[line.start..line.end]), encodings)
 
   var stretches: List<Stretch> = [Stretch { label: "ASCII", first, last: first }], warnings = ""
-  for i, guess in settler.verdicts() {
+  for i, guess in guesses {
     line = non_ascii[i]
     given = assumed_for(line.number, text[line.start..line.end], encodings, assumed)
     verdict = if given is none { guess } else { Verdict { encoding: given, is_doubtful: false } }
@@ -104,7 +101,8 @@ pub fn convert(
   assumed: [Assumed] = [],
 ) -> Conversion {
   lines = lines_of(text).map(line => copy text[line.start..line.end])
-  var verdicts = verdicts_of(lines.filter(line => not line.is_ascii()), encodings).reversed()
+  var verdicts = guesses_for(lines.filter(line => not line.is_ascii()), encodings).reversed()
+  is_all_utf8 = utf8_for(lines, encodings) is not none
   var output = "", errors = "", warnings = ""
   for i, line in lines {
     place = "{file}:{i + 1}"
@@ -121,9 +119,13 @@ pub fn convert(
     }
 
     name = encodings[index].name
-    if given is none
-        and verdicts_of([line], encodings)[0].encoding is some(alone)
-        and alone != index {
+    looks_like = if utf8_for([line], encodings) is some(utf8) and utf8 != index {
+      some(utf8)
+    } else {
+      verdicts_of([line], encodings)[0].encoding
+    }
+
+    if given is none and not is_all_utf8 and looks_like is some(alone) and alone != index {
       warnings.add("{place}: warning: converted as {name}, ")
       warnings.add("but alone this line looks like {encodings[alone].name}\n")
     }
@@ -160,6 +162,17 @@ pub fn convert(
 
   if errors != "" { return Conversion { output: none, messages: errors } }
   Conversion { output, messages: warnings }
+}
+
+// The encoding named UTF-8, if all these lines are valid in it.
+fn utf8_for(lines: [List<u8>], encodings: [Encoding]) -> Size? {
+  encodings.find_where(e => e.name == "UTF-8" and lines.all(line => e.weigh(line) is not none))
+}
+
+// Takes all of a file's non-ASCII lines.
+fn guesses_for(lines: [List<u8>], encodings: [Encoding]) -> List<Verdict> {
+  utf8 = utf8_for(lines, encodings)
+  verdicts_of(lines, encodings).map(each => Verdict { ..each, encoding: utf8 else each.encoding })
 }
 
 fn verdicts_of(lines: [List<u8>], encodings: [Encoding]) -> List<Verdict> {

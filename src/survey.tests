@@ -199,6 +199,11 @@ test "agrees with the plain version in any encodings" (count: u8, line_count: u8
   expect_plain_report(text, Matcher(encodings))
 }
 
+test "agrees with the plain version on files that are UTF-8, or nearly" (line_count: u8) {
+  (text, encodings) = inputs.any_nearly_utf8_file(line_count)
+  expect_plain_report(text, Matcher(encodings))
+}
+
 test "agrees with the plain version on any bytes" (text: List<u8>) {
   expect_plain_report(text, japanese)
 }
