@@ -1,9 +1,7 @@
 # Notes
 
 ## Open questions about the spec
-- What should `--assume` do with a line that's invalid in the encoding that it names? The ticket would
-  give the line that encoding, and rule 1 forbids it. For now the line keeps its guess, and gets a note
-  on standard error that doesn't change the exit code. Should that be a warning, or refuse the run?
+None.
 
 ## Rules that must always hold
 1. A line is never assigned an encoding in which it's invalid.
@@ -18,6 +16,11 @@
 8. A file is converted whole or not at all, and no existing file is ever changed.
 9. A non-ASCII line outside the ranges of `--assume` gets the encoding that it gets without the option.
 10. With the same assumptions, the survey and the conversion give each line the same encoding.
+11. If a whole file is valid in the encoding named UTF-8, each non-ASCII line gets that, unless it
+    takes an assumed one. So without `--assume`, and with the supplied encodings, a file that's all
+    valid UTF-8 is converted to the very same bytes.
+12. In any other file, an unassumed line that's valid in UTF-8 but is converted as something else gets
+    a warning.
 
 ## Other rules
 - Bytes 00 to 7F stand for themselves in every encoding, unless they follow a first byte.
@@ -48,6 +51,8 @@
 - A code point may have any number of digits, and several characters may have the same one.
 - If UTF-8 has a map, even an empty one, only what's in that map is converted. If it has none, a
   character of its ranges is unmapped unless it's exactly one well-formed UTF-8 character.
+- A line gets one "alone" warning at most, so UTF-8 takes the place of any other encoding that it looks
+  like. In a file that isn't all UTF-8, a line that's converted as UTF-8 can still look like another.
 - Files are converted one at a time, in the order of the command line.
 - With `-o`, a FILE that's refused for its name, or because its copy exists, gets that one error and
   isn't read. Anything with the copy's name counts, even a broken link or a copy from the same run.

@@ -19,6 +19,7 @@ pub data Original {
   mappings: [Mapping],
   assumptions: Assumptions,
   unmet: List<Unmet>,
+  is_all_utf8: Bool,
 }
 
 pub fn Original.new(
@@ -45,6 +46,7 @@ pub fn Original.new(
     mappings,
     assumptions,
     unmet: found.unmet,
+    is_all_utf8: found.is_all_utf8,
   }
 }
 

@@ -2,7 +2,7 @@
 // character, so they're passed on as they're found, in order of line and column.
 import ./backslashes { is_skipped }
 import ./convert { Original, char_end, may_be_escaped }
-import ./encoding { Encoding }
+import ./encoding { Encoding, find_utf8 }
 import ./ranges { Ranges, first_non_ascii }
 import ./report { add_character, add_number }
 import ./settle { Settler }
@@ -42,9 +42,10 @@ pub fn each_warning(original: Original, unescape: Bool, visit: fn(Message)) {
   for stretch in original.stretches {
     :encoding(index) = stretch.label else continue
     encoding = original.encodings[index]
+    has_guesses = stretch.doubtful_count > 0 and not original.is_all_utf8
     each_non_ascii_line(original.bytes, stretch, (line_number, line) => {
-      if stretch.doubtful_count > 0 and original.assumptions.encoding_of(line_number) != index {
-        alone = encoding_alone(line, original.encodings, edit settler)
+      if has_guesses and original.assumptions.encoding_of(line_number) != index {
+        alone = encoding_alone(line, index, original.encodings, edit settler)
         if alone != index {
           problem: Problem = :other_alone(encoding.name, original.encodings[alone].name)
           visit(Message { line_number, column: none, problem })
@@ -58,10 +59,16 @@ pub fn each_warning(original: Original, unescape: Bool, visit: fn(Message)) {
   }
 }
 
-// The encoding that a valid line would get as a file's only line.
-fn encoding_alone(line: [u8], encodings: [Encoding], edit settler: Settler) -> Size {
+// What a line looks like without its neighbors. That's UTF-8 if it's valid in that and was given
+// another encoding. Otherwise its frequencies decide.
+fn encoding_alone(line: [u8], given: Size, encodings: [Encoding], edit settler: Settler) -> Size {
+  costs = encodings.map(encoding => encoding.weigh(line))
+  if find_utf8(encodings) is some(utf8) and utf8 != given and costs[utf8] is not none {
+    return utf8
+  }
+
   settler.restart(none)
-  settler.add(encodings.map(encoding => encoding.weigh(line)))
+  settler.add(costs)
   settler.verdicts()[0].encoding else panic("a line is valid in its encoding")
 }
 

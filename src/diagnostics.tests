@@ -59,10 +59,13 @@ test "a line is warned of if its neighbors decided its encoding" {
 test "an assumed line isn't warned of as a guess, but one that kept its guess is" {
   euc_table: List<u8> = [0xc9, 0xbd, 0xbc, 0xa8]
   text = concat([table_char, ";\n", euc_table, "\n", euc_table[..2], "\n", table_char, ";"])
-  warning = "warning: converted as Shift_JIS, but alone this line looks like EUC-JP"
-  expect warnings_of(text, assumed: ["2=Shift_JIS"]) == ["f:3: {warning}"]
+  warning = "warning: converted as Shift_JIS, but alone this line looks like"
+
+  // Line 3 is valid UTF-8 too.
+  expect warnings_of(text, assumed: ["2=Shift_JIS"]) == ["f:3: {warning} UTF-8"]
   expect warnings_of(text, assumed: ["2-3={each("Shift_JIS", "EUC-JP")}"]).is_empty()
-  expect warnings_of(text, assumed: ["2=UTF-8"]) == ["f:2: {warning}", "f:3: {warning}"]
+  expect warnings_of(text, assumed: ["2=UTF-8"])
+    == ["f:2: {warning} EUC-JP", "f:3: {warning} UTF-8"]
 }
 
 test "only a real backslash right after a false one may be an old escape" {

@@ -20,6 +20,9 @@ const role_count = Role.all.size
 pub const ascii_label = "ASCII"
 pub const unknown_label = "unknown"
 
+// A file that's valid in the encoding of this name from end to end is taken to be in it.
+pub const utf8_name = "UTF-8"
+
 pub type Name = Text where it != ascii_label and it != unknown_label
 
 // ASCII bytes cost nothing, even inside a character. So every encoding is charged for the same
@@ -28,6 +31,10 @@ pub type Encoding {
   pub readonly name: Name,
   pub readonly ranges: Ranges,
   costs: [[u8; 256]; role_count],
+}
+
+pub fn find_utf8(encodings: [Encoding]) -> Size? {
+  encodings.find_where(encoding => encoding.name == utf8_name)
 }
 
 pub type BadSample = invalid_at(Size) | only_ascii

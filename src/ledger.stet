@@ -14,7 +14,7 @@ import ./stretches { Place, Run, encoding_at }
 import ./warnings { Cursor, Warning, Warnings }
 
 pub type Ledger {
-  assumptions: Assumptions,
+  pub readonly assumptions: Assumptions,
   runs: List<Run> = [],
   warnings: Warnings = Warnings.new(),
   unmet: List<Unmet> = [],

@@ -6,6 +6,7 @@
 //
 // ASCII isn't listed, since it stays as it is.
 import codec
+import ./encoding { utf8_name }
 import ./ranges { Ranges, first_non_ascii, uncommented_lines }
 
 pub type Mapping { listed: Map<List<u8>, Char> = Map(), is_utf8: Bool = false }
@@ -21,7 +22,7 @@ pub table Mistake | message: Str {
 pub data BadLine { number: Int, mistake: Mistake }
 
 // The mapping of an encoding that has no map.
-pub fn Mapping.implied_by(name: Str) -> Mapping { Mapping { is_utf8: name == "UTF-8" } }
+pub fn Mapping.implied_by(name: Str) -> Mapping { Mapping { is_utf8: name == utf8_name } }
 
 pub fn Mapping.parse(source: [u8], ranges: Ranges) -> Mapping fails BadLine {
   var mapping = Mapping {}

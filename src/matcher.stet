@@ -390,6 +390,13 @@ pub fn Batch.costs(self, i: masks.Lane64, edit costs: [Cost?]) {
   }
 }
 
+// The lines that are valid in this encoding.
+pub inline fn Batch.valid_in(self, encoding: Size) -> u64 {
+  claim every i in 0..batch_size { has_bit(result, i) == @accepts(i, encoding) }
+
+  @findings[encoding].valid
+}
+
 // The first encoding in which line i is valid.
 pub inline fn Batch.first_valid(self, i: masks.Lane64) -> Size? {
   claim if result is some(index) {

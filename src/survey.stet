@@ -3,6 +3,9 @@
 // A large file can be surveyed in parts, which need nothing from each other. They're cut just
 // before a *sure* line, which is valid in one encoding only. No choice on one side of it affects
 // the other.
+//
+// Only the end of a file shows whether it's all valid UTF-8, and by then its text is gone. So until
+// a line isn't, each is recorded twice: as it's guessed, and as UTF-8.
 part tested, proofs/tested, proofs/survey
 
 import masks
@@ -10,7 +13,7 @@ import system
 import ./assumptions { Assumptions, Unmet }
 import ./backslashes { FalseBackslash }
 import ./buffer { Buffer, Chunk, Input }
-import ./encoding { Cost, Encoding }
+import ./encoding { Cost, Encoding, find_utf8 }
 import ./ledger { Ledger }
 import ./lines { Lines, bits_below }
 import ./matcher { Batch, Matcher, batch_size, first_lines }
@@ -31,7 +34,13 @@ pub data Part {
   runs: List<Run>,
   warnings: Warnings,
   unmet: List<Unmet> = [],
+
+  // What replaces the runs and the warnings if the whole file is valid UTF-8. It's none if this
+  // part isn't.
+  as_utf8: Reading? = none,
 }
+
+pub data Reading { runs: List<Run>, warnings: Warnings }
 
 // Whether it keeps the rules for its share of the file, which is whole lines.
 pub spec fn Part.is_right(self, file: [u8], encodings: [Encoding]) -> Bool {
@@ -43,7 +52,20 @@ pub spec fn Part.is_right(self, file: [u8], encodings: [Encoding]) -> Bool {
       and starts_line(source.text, to)
       and @line_count + 1 == source.line_number(to)
       and source.has_runs(@runs, @start, to)
-      and source.has_warnings(@warnings.added, @runs, @start, to))
+      and source.has_warnings(@warnings.added, @runs, @start, to)
+      and if @as_utf8 is some(other) {
+        source.has_runs(other.runs, @start, to)
+          and source.has_warnings(other.warnings.added, other.runs, @start, to)
+      })
+}
+
+// The part as it is in a file that's all valid UTF-8.
+fn Part.into_utf8(take self, file: File, encodings: ProofOnly<List<Encoding>>) -> Part {
+  claim result.start == @start, result.end == @end
+  claim if @is_right(file, encodings) { result.is_right(file, encodings) }
+
+  Reading { runs, warnings } = take @as_utf8.take() else return self
+  Part { ..self, runs, warnings }
 }
 
 spec fn source_of(file: [u8], encodings: [Encoding], start: Int) -> Source {
@@ -77,6 +99,7 @@ pub type Survey {
   pub readonly stretches: List<Stretch>,
   warnings: List<(Size, Warnings)>,
   pub readonly unmet: List<Unmet>,
+  pub readonly is_all_utf8: Bool,
 }
   claim every (_, of_part) in @warnings { not of_part.added.is_empty() }
 
@@ -110,12 +133,14 @@ pub fn Survey.join(
   spec all = parts
   var layout = Layout { size, line_count: 0, runs: [] }, all_warnings = List<(Size, Warnings)>()
   var unmet = List<Unmet>()
-  for i, part in take parts {
+  is_all_utf8 = parts.all(part => part.start == part.end or part.as_utf8 is not none)
+  for i, guessed in take parts {
     invariant if are_right {
       is_joined(file, encodings, layout, in_file(all_warnings), end_of(all[..i]))
     }
 
-    if part.start == part.end { continue }
+    if guessed.start == guessed.end { continue }
+    part = if is_all_utf8 { guessed.into_utf8(file, encodings) } else { guessed }
     spec before = layout
     spec warned = in_file(all_warnings)
     spec whole = part
@@ -141,7 +166,7 @@ pub fn Survey.join(
     divides_right(file, encodings, layout, in_file(all_warnings), found)
   }
 
-  Survey { stretches: found, warnings: all_warnings, unmet }
+  Survey { stretches: found, warnings: all_warnings, unmet, is_all_utf8 }
 }
 
 fn any_encodings() -> ProofOnly<List<Encoding>> { proof_only([]) }
@@ -166,7 +191,9 @@ pub fn Survey.byte_count(self) -> Size {
   64 * @stretches.size + @warnings.sum(((_, of_part)) => of_part.byte_count())
 }
 
-pub fn Part.byte_count(self) -> Size { 48 * @runs.size + @warnings.byte_count() }
+pub fn Part.byte_count(self) -> Size {
+  48 * @runs.size + @warnings.byte_count() + (@as_utf8?.warnings.byte_count() else 0)
+}
 
 // Has the memory that one survey after another works in.
 pub type Surveyor { buffer: Buffer, lines: Lines = Lines(), batch: Batch, scratch: Scratch }
@@ -245,7 +272,7 @@ fn Surveyor.scan<E>(
       and if start == 0 and file.size <= end { result.start == 0 and result.end == file.size }
   }
 
-  var scan = Scan(start, end, Ledger(matcher.encodings.size, assumptions))
+  var scan = Scan(start, end, matcher.encodings, assumptions)
   @buffer.restart(read_from(start))
 
   // A part that's all inside one line is empty, however long that line is.
@@ -278,6 +305,9 @@ data Scan {
   last_cut: Size? = none,
   ledger: Ledger,
 
+  // It's none once a line is invalid in UTF-8, or if no encoding has that name.
+  as_utf8: Utf8Ledger?,
+
   // The part's lines before the chunk. It's negative if the part begins inside the chunk.
   line_count: Int = 0,
 
@@ -285,8 +315,33 @@ data Scan {
   next: Size? = none,
 }
 
-fn Scan.new(start: Size, end: Size, take ledger: Ledger) -> Scan {
-  Scan { start, end, first_cut: if start == 0 { 0 } else { none }, ledger }
+data Utf8Ledger { encoding: Size, ledger: Ledger }
+
+fn Scan.new(start: Size, end: Size, encodings: [Encoding], take assumptions: Assumptions) -> Scan {
+  claim result.start == start, result.end == end, result.line_count == 0, result.last_cut is none
+  claim result.first_cut == (if start == 0 { some(0) } else { none })
+  claim result.has_new_ledgers(encodings.size)
+
+  Scan {
+    start,
+    end,
+    first_cut: if start == 0 { 0 } else { none },
+    ledger: Ledger(encodings.size, assumptions),
+    as_utf8: if find_utf8(encodings) is some(encoding) {
+      Utf8Ledger { encoding, ledger: Ledger(encodings.size) }
+    } else {
+      none
+    },
+  }
+}
+
+spec fn Scan.has_new_ledgers(self, encoding_count: Int) -> Bool {
+  @ledger.is_new(encoding_count)
+    and if @as_utf8 is some(utf8) { utf8.ledger.is_new(encoding_count) }
+}
+
+spec fn Scan.has_right_ledgers(self, source: Source, to: Int) -> Bool {
+  @ledger.is_right(source, to) and if @as_utf8 is some(utf8) { utf8.ledger.is_right(source, to) }
 }
 
 // Whether it has kept the rules from its first cut up to its last, or else up to `at`.
@@ -299,12 +354,12 @@ spec fn Scan.is_right(self, file: [u8], encodings: [Encoding], at: Int) -> Bool 
     } else {
       starts_line(source.text, to)
         and @line_count + 1 == source.line_number(to)
-        and @ledger.is_right(source, to)
+        and @has_right_ledgers(source, to)
     }
 }
 
 spec fn Scan.has_cuts_in(self, file: [u8], encodings: [Encoding]) -> Bool {
-  cut = @first_cut else return @start > 0 and @last_cut is none and @ledger.is_new(encodings.size)
+  cut = @first_cut else return @start > 0 and @last_cut is none and @has_new_ledgers(encodings.size)
   (if @start == 0 { cut == 0 } else { cut < file.size })
     and starts_line(with_ending(file), cut)
     and if @last_cut is some(last) { @end <= last < file.size }
@@ -367,12 +422,25 @@ inline fn Scan.add_batch(edit self, given: Tested, edit scratch: Scratch, file: 
     @first_cut = found.start_of(begin)
     @line_count = -found.lines.count_before(found.firsts[begin])
     found.lines_before_chunk = @line_count
-    proof if was_right { begins_part(found, begin, @ledger, file) }
+    proof if was_right { begins_part(found, begin, self, file) }
   }
 
   spec source = source_of(file, encodings, @first_cut else 0)
   last = found.first_sure_from(begin, @end)
-  found.add_to(edit @ledger, begin, last else found.firsts.size, edit scratch, proof_only(source))
+  to = last else found.firsts.size
+  found.add_to(edit @ledger, begin, to, edit scratch, proof_only(source))
+  if edit @as_utf8 is some(utf8)
+      and not found.add_as_utf8(
+        edit utf8,
+        begin,
+        to,
+        @ledger.assumptions,
+        edit scratch,
+        proof_only(source),
+      ) {
+    @as_utf8 = none
+  }
+
   if last is some(i) {
     @line_count += found.lines.count_before(found.firsts[i])
     @last_cut = found.start_of(i)
@@ -393,10 +461,14 @@ fn Scan.finish(take self, reached: Size, file: File, encodings: ProofOnly<List<E
 
   end = @last_cut else reached
   spec source = source_of(file, encodings, @first_cut else 0)
-  (runs, found, unmet) = (take @ledger).finish(
-    @next,
-    proof_only(source),
-    proof_only(min(@last_cut else source.text.size, 1 << 57)),
-  )
-  Part { start: @first_cut else end, end, line_count: @line_count, runs, warnings: found, unmet }
+  spec to = min(@last_cut else source.text.size, 1 << 57)
+  var as_utf8: Reading? = none
+  if take @as_utf8 is some(utf8) {
+    (runs, found, _) = (take utf8.ledger).finish(none, proof_only(source), proof_only(to))
+    as_utf8 = Reading { runs, warnings: found }
+  }
+
+  (runs, found, unmet) = (take @ledger).finish(@next, proof_only(source), proof_only(to))
+  start = @first_cut else end
+  Part { start, end, line_count: @line_count, runs, warnings: found, unmet, as_utf8 }
 }

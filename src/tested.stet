@@ -82,7 +82,7 @@ simd fn Tested.add_to(
     next = min(masks.first_set_bit(~cheapest & bits_between(i, batch_size)), to)
     if likely is some(encoding) and next > i and not ledger.has_assumptions() {
       prove every k in i..next { has_bit(cheapest, k) }
-      @add_settled(edit ledger, i, next, encoding, edit scratch, source)
+      @add_settled(edit ledger, i, next, encoding, @batch.doubtful, edit scratch, source)
       i = next
     } else {
       @add_one(edit ledger, i, edit scratch, source)
@@ -91,12 +91,65 @@ simd fn Tested.add_to(
   }
 }
 
+// Adds the lines in `from..to` as UTF-8, or in the encoding that's assumed for them. Returns false
+// if one of them is invalid in UTF-8.
+simd fn Tested.add_as_utf8(
+  self,
+  edit utf8: Utf8Ledger,
+  from: Size,
+  to: Size,
+  assumptions: Assumptions,
+  edit scratch: Scratch,
+  source: ProofOnly<Source>,
+) -> Bool {
+  require from <= to <= @firsts.size
+  spec was_right = @is_in(source, from) and (old utf8).ledger.is_right(source, @offset(from))
+  claim if was_right and result { utf8.ledger.is_right(source, @offset(to)) }
+
+  if from == to { return true }
+  if (bits_between(from, to) & ~@batch.valid_in(utf8.encoding)) != 0 { return false }
+
+  var i = from
+  while i < to {
+    invariant every k in from..to { @batch.accepts(k, utf8.encoding) }
+    invariant if was_right {
+      @is_in(source, i) and utf8.ledger.is_right(source, @offset(i))
+    }
+
+    assumed = @assumed_for(i, assumptions)
+    encoding = assumed else utf8.encoding
+    var next = if assumptions.is_empty() { to } else { i + 1 }
+    while next < to and @assumed_for(next, assumptions) == assumed {
+      invariant every k in i..next { @batch.accepts(k, encoding) }
+
+      next += 1
+    }
+
+    doubtful = if assumed is none { @batch.doubtful } else { 0 }
+    @add_settled(edit utf8.ledger, i, next, encoding, doubtful, edit scratch, source)
+    i = next
+  }
+
+  true
+}
+
+// The encoding that's assumed for line i, unless the line is invalid in that.
+inline fn Tested.assumed_for(self, i: masks.Lane64, assumptions: Assumptions) -> Size? {
+  claim if result is some(encoding) { not assumptions.is_empty() and @batch.accepts(i, encoding) }
+
+  if assumptions.is_empty() { return none }
+  encoding = try assumptions.encoding_of(@place(i).number)
+  if is_set(@batch.valid_in(encoding), i) { encoding } else { none }
+}
+
+// `doubtful` has the batch's lines that count as such.
 inline fn Tested.add_settled(
   self,
   edit ledger: Ledger,
   from: Size,
   to: Size,
   encoding: Size,
+  doubtful: u64,
   edit scratch: Scratch,
   source: ProofOnly<Source>,
 ) {
@@ -108,7 +161,7 @@ inline fn Tested.add_settled(
     encoding,
     first: @place(from),
     non_ascii_count: to - from,
-    doubtful_count: (bits_between(from, to) & @batch.doubtful).count_ones(),
+    doubtful_count: (bits_between(from, to) & doubtful).count_ones(),
   }
 
   @warn(from, to, encoding, edit scratch, source)

@@ -129,6 +129,20 @@ def check_euc_jp_map():
     check_map("EUC-JP", candidates, expected)
 
 
+def check_utf8_is_kept():
+    """Each character of Unicode gets a line, so that many lines in a row pass for another encoding."""
+    lines = [chr(n).encode() + b"\n" for n in range(0x80, 0x110000) if not 0xD800 <= n <= 0xDFFF]
+    run = convert(SUPPLIED, lines)
+    assert (run.returncode, run.stderr) == (0, b"") and run.stdout == b"".join(lines)
+
+    # This file is read in parts. One line at its end is enough to bring back the guesses.
+    for last, is_utf8 in [(b"", True), (b"\xff", False)]:
+        Path("unicode").write_bytes(b"".join(lines) + last)
+        run = subprocess.run([os.environ["PROGRAM"], "-e", SUPPLIED, "unicode"], capture_output=True)
+        assert run.stdout.startswith(b"unicode:1-%d: UTF-8, " % len(lines)) == is_utf8
+        assert (b"EUC-JP" in run.stdout) != is_utf8
+
+
 def check_mixed_file():
     rng = random.Random(1)
     lines, stretches, warnings = [], [], []
@@ -193,4 +207,5 @@ for each in CODECS:
     check_validity(each)
 check_shift_jis_map()
 check_euc_jp_map()
+check_utf8_is_kept()
 check_mixed_file()

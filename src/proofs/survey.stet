@@ -9,7 +9,7 @@ spec fn Scan.is_inside(self, file: [u8], encodings: [Encoding], chunk: Chunk, at
     and if @first_cut is none {
       chunk.offset < @start or starts_line(source.text, chunk.offset)
     } else {
-      is_numbered(chunk, @line_count, source, at) and @ledger.is_right(source, chunk.offset + at)
+      is_numbered(chunk, @line_count, source, at) and @has_right_ledgers(source, chunk.offset + at)
     }
 }
 
@@ -26,20 +26,21 @@ proof fn enters_chunk(scan: Scan, file: [u8], encodings: [Encoding], chunk: Chun
     numbers_on(chunk, scan.line_count, source, 0, lines.bound(0))
 
     scan.ledger.skips_ascii(source, chunk.offset, to)
+    if scan.as_utf8 is some(utf8) { utf8.ledger.skips_ascii(source, chunk.offset, to) }
   }
 }
 
-proof fn begins_part(found: Tested, i: Int, ledger: Ledger, file: [u8]) {
+proof fn begins_part(found: Tested, i: Int, scan: Scan, file: [u8]) {
   spec source = source_of(file, found.matcher.encodings, found.offset(i))
 
   require 0 <= i < found.firsts.size,
     found.chunk.is_in(source.text),
-    ledger.is_new(source.encodings.size)
+    scan.has_new_ledgers(source.encodings.size)
   require found.offset(i) > found.chunk.offset or starts_line(source.text, found.chunk.offset)
   require found.lines_before_chunk == -lines_before(found.chunk.bytes, found.firsts[i])
 
   claim found.is_in(source, i),
-    ledger.is_right(source, found.offset(i)),
+    scan.has_right_ledgers(source, found.offset(i)),
     found.offset(i) < file.size
 }
 
