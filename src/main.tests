@@ -532,3 +532,34 @@ test "in any other file, valid UTF-8 that's read as something else is warned of"
     )
   })
 }
+
+test "a line that's cut inside a character is warned of" with scenarios {
+  with_tool(() => {
+    // This is 値を読む and 設定を保存する in EUC-JP, without the last byte.
+    input = concat([
+      "// ",
+      [0xc3, 0xcd, 0xa4, 0xf2, 0xc6, 0xc9, 0xa4, 0xe0],
+      "\n// ",
+      [0xc0, 0xdf, 0xc4, 0xea, 0xa4, 0xf2, 0xca, 0xdd, 0xc2, 0xb8, 0xa4, 0xb9, 0xa4],
+    ])
+
+    expect run_command("-e e --convert -", input) == warned_result(
+      "// 値を読む\n// ﾀﾟﾄ熙\u{e201}ﾝﾂｸ､ｹ､",
+      "-:2: warning: converted as Shift_JIS, but this line looks like EUC-JP that was cut short",
+    )
+  })
+}
+
+test "ASCII lines don't hide a cut line's neighbor, but an assumption confirms it" with scenarios {
+  with_toys(() => {
+    write_file("f", "// ōA\r\nx;\r\n// éAé\r\n")
+    expect run_command("-e e --convert f") == warned_result(
+      "// 示\r\nx;\r\n// えAえ\r\n",
+      "f:3: warning: converted as Kana, but this line looks like Kanji that was cut short",
+    )
+
+    write_file("f", "éAé\nōA\nāē\néAé")
+    expect run_command("-e e --convert --assume 1=Kana f")
+      == CommandResult { stdout: "えAえ\n示\nあい\nえAえ" }
+  })
+}
