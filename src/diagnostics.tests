@@ -182,6 +182,35 @@ test "among other encodings, a line of UTF-8 is kept or else warned of" (_seed: 
   }
 }
 
+test "lines that are cut short are warned of as the plain version does it" (_seed: u8) {
+  (models, encodings) = inputs.any_encodings(2 + Sim.below(4))
+  drawn = List.filled_by(24, _ => {
+    line = inputs.any_valid_text(sim.one_of(models), Sim.below(3))
+    concat([line.first_items(max(line.size - Sim.below(3), 0)), sim.one_of(["\n", "\r\n", "\r"])])
+  })
+
+  text = often_without_unknown_lines(drawn.flatten(), encodings)
+  mappings = encodings.map(encoding => any_mapping(text, encoding))
+  expect_plain(text, Matcher(encodings), mappings, false)
+}
+
+test "Japanese that's cut inside any character is refused or else warned of" (_seed: u8) {
+  // Each neighbor is valid in its own encoding alone.
+  (index, neighbor) = sim.one_of([(0, concat([[0xc5, 0xec, 0xb5, 0xfe]])), (2, concat(["字"]))])
+  chars = inputs.any_japanese_chars(index, 1 + Sim.below(6))
+  last = chars[chars.size - 1]
+  for kept in 1..last.size {
+    cut = chars[..chars.size - 1].flatten() + last[..kept]
+    (number, text) =
+      each((1, concat([cut, "\r\nx;\n", neighbor])), (3, concat([neighbor, "\n\n", cut])))
+    found = conversion_of(text, japanese, inputs.japanese_mappings, false, Assumptions())
+    expect found.output is none or found.messages.lines().any(message => {
+      message.starts_with("f:{number}: warning: ")
+        and message.ends_with("looks like {inputs.japanese[index].name} that was cut short")
+    })
+  }
+}
+
 // It has all the characters that the text could have, or now and then all but one.
 fn any_mapping(text: [u8], encoding: Encoding) -> Mapping {
   var chars = Set<List<u8>>()

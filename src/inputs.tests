@@ -47,15 +47,17 @@ const odd_chars: List<List<List<u8>>> = [
 
 // A file in the supplied encodings, with runs of real Japanese.
 pub fn any_japanese_file(line_count: Int) -> List<u8> {
-  any_file(line_count, japanese.size, (index, char_count) => {
-    from = Sim.below(sample_chars[index].size - char_count)
-    var chars = copy sample_chars[index][from..from + char_count]
-    for _ in 0..sim.one_of([0, 0, 0, 1, 1, 4]) {
-      chars[sim.one_of([char_count - 1, Sim.below(char_count)])] = sim.one_of(odd_chars[index])
-    }
+  any_file(line_count, japanese.size, (index, count) => any_japanese_chars(index, count).flatten())
+}
 
-    chars.flatten()
-  })
+pub fn any_japanese_chars(encoding: Size, count: Int) -> List<List<u8>> {
+  from = Sim.below(sample_chars[encoding].size - count)
+  var chars = copy sample_chars[encoding][from..from + count]
+  for _ in 0..sim.one_of([0, 0, 0, 1, 1, 4]) {
+    chars[sim.one_of([count - 1, Sim.below(count)])] = sim.one_of(odd_chars[encoding])
+  }
+
+  chars
 }
 
 // The model of an encoding. A form has the lowest and the highest value of each of its bytes.

@@ -103,6 +103,12 @@ pub fn convert(
   lines = lines_of(text).map(line => copy text[line.start..line.end])
   var verdicts = guesses_for(lines.filter(line => not line.is_ascii()), encodings).reversed()
   is_all_utf8 = utf8_for(lines, encodings) is not none
+  chosen = List.filled_by(lines.size, i => {
+    if lines[i].is_ascii() { return none }
+    guess = verdicts.pop()?.encoding
+    assumed_for(i + 1, lines[i], encodings, assumed) else guess
+  })
+
   var output = "", errors = "", warnings = ""
   for i, line in lines {
     place = "{file}:{i + 1}"
@@ -111,9 +117,8 @@ pub fn convert(
       continue
     }
 
-    guess = verdicts.pop()?.encoding
     given = assumed_for(i + 1, line, encodings, assumed)
-    index = given else guess else {
+    index = chosen[i] else {
       errors.add("{place}: error: this line is valid in none of the encodings\n")
       continue
     }
@@ -128,6 +133,16 @@ pub fn convert(
     if given is none and not is_all_utf8 and looks_like is some(alone) and alone != index {
       warnings.add("{place}: warning: converted as {name}, ")
       warnings.add("but alone this line looks like {encodings[alone].name}\n")
+    }
+
+    before = chosen[..i].filter_map(each => each)
+    after = chosen[i + 1..].filter_map(each => each)
+    for other in before.last_items(1) + after.first_items(1) {
+      if given is none and other != index and is_cut_short(line, encodings[other]) {
+        warnings.add("{place}: warning: converted as {name}, ")
+        warnings.add("but this line looks like {encodings[other].name} that was cut short\n")
+        break
+      }
     }
 
     chars = chars_of(line, encodings[index])
@@ -190,6 +205,20 @@ pub fn chars_of(text: [u8], encoding: Encoding) -> List<List<u8>> {
   }
 
   chars
+}
+
+// Whether adding to its last character would make it valid, in an encoding that has no non-ASCII
+// characters of one byte.
+fn is_cut_short(line: [u8], encoding: Encoding) -> Bool {
+  for byte in u8(128)..=255 {
+    if encoding.weigh([byte]) is not none { return false }
+  }
+
+  text = line.filter(byte => byte != '\r' and byte != '\n')
+  rest = text[chars_of(text, encoding).flatten().size..]
+  sets = encoding.ranges.following[rest.first() else return false] else return false
+  added = sets.last_items(max(1 + sets.size - rest.size, 0)).filter_map(set => set.find(true))
+  encoding.weigh(text + added.map(byte => u8(byte))) is not none
 }
 
 fn is_old_escape(chars: [List<u8>], n: Int) -> Bool {
