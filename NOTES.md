@@ -53,6 +53,9 @@ None.
   character of its ranges is unmapped unless it's exactly one well-formed UTF-8 character.
 - A line gets one "alone" warning at most, so UTF-8 takes the place of any other encoding that it looks
   like. In a file that isn't all UTF-8, a line that's converted as UTF-8 can still look like another.
+- Whether a line was cut short is judged by the other encoding's ranges, and not by its map. If both
+  neighbors qualify, the earlier is named. A neighbor counts even if its encoding was assumed.
+- A line's "alone" warning comes first, then its "cut short" one, and then the others by column.
 - Files are converted one at a time, in the order of the command line.
 - With `-o`, a FILE that's refused for its name, or because its copy exists, gets that one error and
   isn't read. Anything with the copy's name counts, even a broken link or a copy from the same run.

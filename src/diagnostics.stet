@@ -14,6 +14,7 @@ pub type Problem =
   | unknown_line
   | unmapped(Character)
   | other_alone(given: Str, alone: Str)
+  | cut_short(given: Str, other: Str)
   | old_escape(Character)
   | lost_join(Character)
 
@@ -39,17 +40,32 @@ pub fn each_error(original: Original, visit: fn(Message)) {
 // Visits the places to check in a file that has been converted.
 pub fn each_warning(original: Original, unescape: Bool, visit: fn(Message)) {
   var settler = Settler(original.encodings.size)
-  for stretch in original.stretches {
+  for s, stretch in original.stretches {
     :encoding(index) = stretch.label else continue
     encoding = original.encodings[index]
     has_guesses = stretch.doubtful_count > 0 and not original.is_all_utf8
+    var count = 0
     each_non_ascii_line(original.bytes, stretch, (line_number, line) => {
-      if has_guesses and original.assumptions.encoding_of(line_number) != index {
+      is_assumed = original.assumptions.encoding_of(line_number) == index
+      if has_guesses and not is_assumed {
         alone = encoding_alone(line, index, original.encodings, edit settler)
         if alone != index {
           problem: Problem = :other_alone(encoding.name, original.encodings[alone].name)
           visit(Message { line_number, column: none, problem })
         }
+      }
+
+      // Only a stretch's first and last non-ASCII lines have a neighbor in another encoding.
+      count += 1
+      before = if count == 1 { cut_short_in(original, s - 1, line) } else { none }
+      after = if count == stretch.non_ascii_count {
+        cut_short_in(original, s + 1, line)
+      } else {
+        none
+      }
+
+      if not is_assumed and (before else after) is some(other) {
+        visit(Message { line_number, column: none, problem: :cut_short(encoding.name, other) })
       }
 
       if line.has('\\') {
@@ -70,6 +86,20 @@ fn encoding_alone(line: [u8], given: Size, encodings: [Encoding], edit settler: 
   settler.restart(none)
   settler.add(costs)
   settler.verdicts()[0].encoding else panic("a line is valid in its encoding")
+}
+
+// The name of this stretch's encoding, if the line looks like that but cut short. An encoding with
+// characters of one byte reads too much for that to mean anything.
+fn cut_short_in(original: Original, stretch: Int, line: [u8]) -> Str? {
+  from original
+
+  :encoding(index) = (try original.stretches.get(stretch)).label else return none
+  other = original.encodings[index]
+  if other.ranges.is_cut_short(line) and not other.ranges.has_singles() {
+    other.name[..]
+  } else {
+    none
+  }
 }
 
 fn each_backslash_warning(
@@ -126,6 +156,9 @@ pub fn Message.add_to(self, edit out: List<u8>, file: Str) {
     :unmapped(character) => character.add_to(edit out, ": error: ", " has no mapping\n")
     :other_alone(given, alone) =>
       out.extend(": warning: converted as {given}, but alone this line looks like {alone}\n")
+    :cut_short(given, other) => out.extend(
+      ": warning: converted as {given}, but this line looks like {other} that was cut short\n"
+    )
     :old_escape(character) =>
       character.add_to(edit out, ": warning: the backslash after ", " may be an old escape\n")
     :lost_join(character) =>

@@ -68,6 +68,21 @@ test "an assumed line isn't warned of as a guess, but one that kept its guess is
     == ["f:2: {warning} EUC-JP", "f:3: {warning} UTF-8"]
 }
 
+test "a cut line names the earlier of two neighbors" {
+  euc_tokyo: List<u8> = [0xc5, 0xec, 0xb5, 0xfe]
+  cut: List<u8> = [0xc3, 0xa9, 0xc3]
+  warning = "f:2: warning: converted as Shift_JIS, but this line looks like"
+  expect warnings_of(concat([euc_tokyo, "\n", cut, "\n字"]))
+    == ["{warning} EUC-JP that was cut short"]
+  expect warnings_of(concat(["字\n", cut, "\n", euc_tokyo]))
+    == ["{warning} UTF-8 that was cut short"]
+}
+
+test "a line isn't taken for Shift_JIS that was cut short" {
+  expect inputs.japanese[1].ranges.is_cut_short("字")
+  expect warnings_of(concat([table_char, ";\n字\n", table_char, ";"])).is_empty()
+}
+
 test "only a real backslash right after a false one may be an old escape" {
   expect warnings_of(concat([table_char, "\\\\", table_char, table_char, "\\"])) == [
     "f:1:2: warning: the backslash after Shift_JIS character 955C may be an old escape",

@@ -117,3 +117,17 @@ pub fn Ranges.char_size(self, text: [u8], at: Size) -> Size? {
 
   1 + following.size
 }
+
+// Whether the line, which has no ending, would be valid but that its last character lacks some of
+// its final bytes.
+pub fn Ranges.is_cut_short(self, line: [u8]) -> Bool {
+  var rest = line
+  while not rest.is_empty() and @char_size(rest, 0) is some(size) { rest = rest[size..] }
+  following = @following[rest.first() else return false] else return false
+  rest.size <= following.size and every i in 1..rest.size { following[i - 1][rest[i]] }
+}
+
+// Whether any character but ASCII has just one byte.
+pub fn Ranges.has_singles(self) -> Bool {
+  @following[first_non_ascii..].any(form => form is some(sets) and sets.is_empty())
+}
