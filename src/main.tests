@@ -545,7 +545,10 @@ test "a line that's cut inside a character is warned of" with scenarios {
 
     expect run_command("-e e --convert -", input) == warned_result(
       "// 値を読む\n// ﾀﾟﾄ熙\u{e201}ﾝﾂｸ､ｹ､",
-      "-:2: warning: converted as Shift_JIS, but this line looks like EUC-JP that was cut short",
+      """
+        -:2: warning: converted as Shift_JIS, but this line looks like EUC-JP that was cut short
+        -:2:9: warning: Shift_JIS character F2CA becomes the private-use character U+E201
+        """,
     )
   })
 }
@@ -561,5 +564,30 @@ test "ASCII lines don't hide a cut line's neighbor, but an assumption confirms i
     write_file("f", "éAé\nōA\nāē\néAé")
     expect run_command("-e e --convert --assume 1=Kana f")
       == CommandResult { stdout: "えAえ\n示\nあい\nえAえ" }
+  })
+}
+
+test "a name that becomes private-use characters is warned of" with scenarios {
+  with_tool(() => {
+    // This is 髙橋と山﨑 in Windows's EUC-JP.
+    write_file("f", concat(["// ", [0xfc, 0xe2, 0xb6, 0xb6, 0xa4, 0xc8, 0xbb, 0xb3, 0xf9, 0xf5]]))
+    expect run_command("-e e --convert f") == warned_result(
+      "// \u{e2d3}橋と山\u{e1cc}",
+      """
+        f:1:4: warning: EUC-JP character FCE2 becomes the private-use character U+E2D3
+        f:1:12: warning: EUC-JP character F9F5 becomes the private-use character U+E1CC
+        """,
+    )
+  })
+}
+
+test "the character just past the private-use ones isn't warned of" with scenarios {
+  with_toys(() => {
+    write_file("e/Kanji.map", "C58D42 E000\nC58D43 F900\n")
+    write_file("f", "// ōCōB\n")
+    expect run_command("-e e --convert f") == warned_result(
+      "// \u{f900}\u{e000}\n",
+      "f:1:7: warning: Kanji character C58D42 becomes the private-use character U+E000",
+    )
   })
 }
