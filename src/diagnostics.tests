@@ -236,7 +236,12 @@ fn any_mapping(text: [u8], encoding: Encoding) -> Mapping {
   var source = ""
   left_out = Sim.below(1 + 8 * chars.size)
   for i, char in chars.keys() {
-    code_point = sim.one_of([0x80, 0x3000, 0x20000]) + i
+    code_point = if Sim.below(8) == 0 {
+      sim.one_of([0xd7ff, 0xe000, 0xf8ff, 0xf900, 0xeffff, 0xf0000, 0x10ffff])
+    } else {
+      sim.one_of([0x80, 0x3000, 0x20000]) + i
+    }
+
     if i + 1 != left_out { source.add("{codec.hex(char)} {code_point.hex(1)}\n") }
   }
 

@@ -153,6 +153,11 @@ pub fn convert(
         if not (unescape and is_old_escape(chars, n)) { output.push_char(Char(char[0])) }
       } else if mappings[index].get(char) is some(mapped) {
         output.push_char(mapped)
+        if Int(mapped) is 0xe000..=0xf8ff | 0xf0000..=0x10ffff
+            and mappings[index] != Mapping.implied_by("UTF-8") {
+          warnings.add("{place}:{offset + 1}: warning: {named} becomes the private-use character ")
+          warnings.add("U+{Int(mapped).hex(4).upper_ascii()}\n")
+        }
       } else {
         errors.add("{place}:{offset + 1}: error: {named} has no mapping\n")
       }

@@ -6,6 +6,7 @@ import random
 import re
 import shutil
 import subprocess
+import unicodedata
 from pathlib import Path
 
 SUPPLIED = Path(__file__).resolve().parent.parent / "encodings"
@@ -88,7 +89,12 @@ def check_map(name, candidates, expected):
     ]
 
     run = convert(name, [char + b";\n" for char in expected])
-    assert (run.returncode, run.stderr) == (0, b"")
+    assert run.returncode == 1
+    assert run.stderr.decode().splitlines() == [
+        f"-:{number}:1: warning: {name} character {char.hex().upper()}"
+        f" becomes the private-use character U+{ord(text):04X}"
+        for number, (char, text) in enumerate(expected.items(), 1) if unicodedata.category(text) == "Co"
+    ]
     assert run.stdout.decode() == "".join(text + ";\n" for text in expected.values())
 
 
