@@ -56,6 +56,7 @@ None.
 - Whether a line was cut short is judged by the other encoding's ranges, and not by its map. If both
   neighbors qualify, the earlier is named. A neighbor counts even if its encoding was assumed.
 - A line's "alone" warning comes first, then its "cut short" one, and then the others by column.
+- A private-use character is warned of even on an assumed line, and in UTF-8 if that has a map.
 - Files are converted one at a time, in the order of the command line.
 - With `-o`, a FILE that's refused for its name, or because its copy exists, gets that one error and
   isn't read. Anything with the copy's name counts, even a broken link or a copy from the same run.

@@ -85,7 +85,8 @@ fn Copier.convert<E>(edit self, file: Setting, write: fn(Str) fails E) -> u8 {
   }
 
   write(text)
-  is_warned = print_messages(file, visit => diagnostics.each_warning(original, @unescape, visit))
+  is_warned =
+    print_messages(file, visit => diagnostics.each_warning(original, text, @unescape, visit))
   if is_warned { has_warnings } else { no_warnings }
 }
 

@@ -3,6 +3,7 @@
 import ./backslashes { is_skipped }
 import ./convert { Original, char_end, may_be_escaped }
 import ./encoding { Encoding, find_utf8 }
+import ./mapping { Mapping, may_have_private_use }
 import ./ranges { Ranges, first_non_ascii }
 import ./report { add_character, add_number }
 import ./settle { Settler }
@@ -15,6 +16,7 @@ pub type Problem =
   | unmapped(Character)
   | other_alone(given: Str, alone: Str)
   | cut_short(given: Str, other: Str)
+  | private_use(Character, Char)
   | old_escape(Character)
   | lost_join(Character)
 
@@ -37,12 +39,15 @@ pub fn each_error(original: Original, visit: fn(Message)) {
   }
 }
 
-// Visits the places to check in a file that has been converted.
-pub fn each_warning(original: Original, unescape: Bool, visit: fn(Message)) {
+// Visits the places to check in a file that has been converted to this text.
+pub fn each_warning(original: Original, text: Str, unescape: Bool, visit: fn(Message)) {
+  // Few files have one, and finding it takes a second look-up of each character.
+  seeks_private_use = may_have_private_use(text)
   var settler = Settler(original.encodings.size)
   for s, stretch in original.stretches {
     :encoding(index) = stretch.label else continue
     encoding = original.encodings[index]
+    mapping = original.mappings[index]
     has_guesses = stretch.doubtful_count > 0 and not original.is_all_utf8
     var count = 0
     each_non_ascii_line(original.bytes, stretch, (line_number, line) => {
@@ -68,8 +73,8 @@ pub fn each_warning(original: Original, unescape: Bool, visit: fn(Message)) {
         visit(Message { line_number, column: none, problem: :cut_short(encoding.name, other) })
       }
 
-      if line.has('\\') {
-        each_backslash_warning(encoding, line_number, line, unescape, visit)
+      if line.has('\\') or seeks_private_use {
+        each_character_warning(encoding, mapping, line_number, line, unescape, visit)
       }
     })
   }
@@ -102,8 +107,9 @@ fn cut_short_in(original: Original, stretch: Int, line: [u8]) -> Str? {
   }
 }
 
-fn each_backslash_warning(
+fn each_character_warning(
   encoding: Encoding,
+  mapping: Mapping,
   line_number: Size,
   line: [u8],
   unescape: Bool,
@@ -111,6 +117,9 @@ fn each_backslash_warning(
 ) {
   each_non_ascii_char(encoding.ranges, line, (start, end) => {
     character = Character { encoding: encoding.name, bytes: line[start..end] }
+    if mapping.private_use(character.bytes) is some(char) {
+      visit(Message { line_number, column: start + 1, problem: :private_use(character, char) })
+    }
 
     // An earlier 5C in the same character has this one after it, so it can't join lines.
     column = start + (character.bytes.find_last('\\') else return) + 1
@@ -159,6 +168,14 @@ pub fn Message.add_to(self, edit out: List<u8>, file: Str) {
     :cut_short(given, other) => out.extend(
       ": warning: converted as {given}, but this line looks like {other} that was cut short\n"
     )
+    :private_use(character, char) => {
+      code_point = Int(char).hex(4).upper_ascii()
+      character.add_to(
+        edit out,
+        ": warning: ",
+        " becomes the private-use character U+{code_point}\n",
+      )
+    }
     :old_escape(character) =>
       character.add_to(edit out, ": warning: the backslash after ", " may be an old escape\n")
     :lost_join(character) =>

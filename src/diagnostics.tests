@@ -20,7 +20,9 @@ fn messages_of(bytes: [u8], assumed: [Text], find: fn(Original, fn(Message))) ->
 fn errors_of(bytes: [u8]) -> List<Text> { messages_of(bytes, [], each_error) }
 
 fn warnings_of(bytes: [u8], unescape: Bool = false, assumed: [Text] = []) -> List<Text> {
-  messages_of(bytes, assumed, (original, visit) => each_warning(original, unescape, visit))
+  messages_of(bytes, assumed, (original, visit) => {
+    each_warning(original, original.to_utf8(unescape) else panic("it converts"), unescape, visit)
+  })
 }
 
 test "each unknown line and each unmapped character gets an error" {
@@ -83,6 +85,14 @@ test "a line isn't taken for Shift_JIS that was cut short" {
   expect warnings_of(concat([table_char, ";\n字\n", table_char, ";"])).is_empty()
 }
 
+test "a file's only private-use character is found, whichever it is" {
+  for code_point in [0xd7ff, 0xe000, 0xefff, 0xf000, 0xf8ff, 0xf900, 0xeffff, 0xf0000, 0x10ffff] {
+    var mappings = copy inputs.japanese_mappings
+    mappings[1] = Mapping.parse("955C {code_point.hex(1)}", inputs.japanese[1].ranges)
+    expect_plain(concat([sim.one_of(["", "a".repeat(100)]), table_char]), japanese, mappings, false)
+  }
+}
+
 test "only a real backslash right after a false one may be an old escape" {
   expect warnings_of(concat([table_char, "\\\\", table_char, table_char, "\\"])) == [
     "f:1:2: warning: the backslash after Shift_JIS character 955C may be an old escape",
@@ -128,8 +138,8 @@ fn conversion_of(
   original = Original(text, matcher, mappings, edit surveyor, assumptions)
   output = original.to_utf8(unescape)
   each_error(original, message => message.add_to(edit out, "f"))
-  if output is not none {
-    each_warning(original, unescape, message => message.add_to(edit out, "f"))
+  if output is some(converted) {
+    each_warning(original, converted, unescape, message => message.add_to(edit out, "f"))
   }
 
   Conversion { output, messages: out.utf8_lossy() }

@@ -62,3 +62,22 @@ pub fn Mapping.get(self, character: [u8]) -> Char? {
   (char, size) = try character.decode_char(0)
   if size == character.size and u32(char) >= first_non_ascii { char } else { none }
 }
+
+// What the map turns this character into, if that's a private-use one. Copied UTF-8 has none.
+pub fn Mapping.private_use(self, character: [u8]) -> Char? {
+  char = try @listed.get(character)
+  if 0xe000 <= Int(char) <= 0xf8ff or Int(char) >= 0xf0000 { char } else { none }
+}
+
+// A quick test, which is true of any text that has a private-use character. In UTF-8, those begin
+// with EE, EF 80 to EF A3, F3 or F4.
+pub simd fn may_have_private_use(text: Str) -> Bool {
+  bytes = text.bytes
+  var found = false
+  for at in 1..bytes.size {
+    first = bytes[at - 1]
+    found |= (first == 0xee) | (first >= 0xf3) | ((first == 0xef) & (bytes[at] <= 0xa3))
+  }
+
+  found
+}
