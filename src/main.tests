@@ -1,4 +1,5 @@
 // These tests run the real main on a simulated machine.
+import file_details
 import server/scenarios { CommandResult, read_file, run_command, start_command, write_file }
 
 const supplied = embed "../encodings/"
@@ -589,5 +590,17 @@ test "the character just past the private-use ones isn't warned of" with scenari
       "// \u{f900}\u{e000}\n",
       "f:1:7: warning: Kanji character C58D42 becomes the private-use character U+E000",
     )
+  })
+}
+
+fn mode_of(path: Path) -> Int? { file_details.metadata(path, follow: false)?.mode }
+
+test "a private file's copy is private, and a script's can be run" with scenarios {
+  with_toys(() => {
+    mode = each(0o600, 0o755)
+    write_file("f", "āē")
+    file_details.chmod("f", mode)
+    expect run_command("-e e --convert -o out f") == CommandResult {}
+    expect mode_of("out/f") == mode
   })
 }
