@@ -1,5 +1,6 @@
 // These tests run the real main on a simulated machine.
 import file_details
+import io
 import server/scenarios { CommandResult, read_file, run_command, start_command, write_file }
 
 const supplied = embed "../encodings/"
@@ -602,5 +603,36 @@ test "a private file's copy is private, and a script's can be run" with scenario
     file_details.chmod("f", mode)
     expect run_command("-e e --convert -o out f") == CommandResult {}
     expect mode_of("out/f") == mode
+  })
+}
+
+type Mode = Int where 0 <= it <= 0o7777
+
+// The simulated user is root, who can read a file of any mode.
+test "a copy has just its file's nine bits, with any umask" (mode: Mode, umask: u8) with scenarios {
+  with_toys(() => {
+    scenarios.main_host().edit_disk(disk => {
+      disk.ignores_modes = true
+      disk.default_umask = Int(umask)
+    })
+
+    write_file("f", "āē")
+    file_details.chmod("f", mode)
+    expect run_command("-e e --convert -o out f") == CommandResult {}
+    expect mode_of("out/f") == mode & 0o777
+  })
+}
+
+test "a run that's killed leaves no open draft, and no copy of another mode" with scenarios {
+  with_toys(() => {
+    mode = each(0o600, 0o400, 0o775)
+    write_file("f", "āē")
+    file_details.chmod("f", mode)
+    io.make_folders("out")
+    simulate(only: [:crash], () => { _ = run_command("-e e --convert -o out f") })
+    for name in io.list_names("out") {
+      found = mode_of("out/{name}") else panic("it was listed")
+      expect if name == "f" { found == mode } else { (found & 0o077 & ~mode) == 0 }
+    }
   })
 }

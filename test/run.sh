@@ -77,6 +77,25 @@ expect_text err 'access is denied'
 expect_text err '表.c: error: its copy linked/表.c exists already'
 [ -z "$(ls -A elsewhere)" ]
 
+# A copy has its file's nine bits whatever the umask is, even if a link names the file. A pipe's copy
+# is like any new file.
+mkdir modes
+for mode in 400 600 640 666 755 7777; do
+  echo a > modes/$mode
+  chmod $mode modes/$mode
+done
+ln -s 600 modes/link
+mkfifo -m 600 modes/pipe
+for mask_and_new in 000:666 022:644 077:600; do
+  mask=${mask_and_new%:*}
+  timeout 60 sh -c 'echo b > modes/pipe' &
+  (umask "$mask" && expect_exit 0 "$PROGRAM" -e "$encodings" --convert -o "mask$mask" modes/*)
+  wait
+  stat -c %a "mask$mask"/modes/* > out
+  printf '%s\n' 400 600 640 666 755 777 600 "${mask_and_new#*:}" | diff - out
+  echo b | cmp - "mask$mask/modes/pipe"
+done
+
 # A file that isn't converted leaves nothing, not even its folder.
 printf '\377\n' > src/damaged
 expect_exit 2 "$PROGRAM" -e "$encodings" --convert -o unmade src/damaged
