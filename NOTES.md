@@ -21,6 +21,8 @@ None.
     valid UTF-8 is converted to the very same bytes.
 12. In any other file, an unassumed line that's valid in UTF-8 but is converted as something else gets
     a warning.
+13. A regular file's copy has just that file's nine read, write and execute bits, and nobody else can
+    read a private file's draft.
 
 ## Other rules
 - Bytes 00 to 7F stand for themselves in every encoding, unless they follow a first byte.
@@ -61,7 +63,9 @@ None.
 - With `-o`, a FILE that's refused for its name, or because its copy exists, gets that one error and
   isn't read. Anything with the copy's name counts, even a broken link or a copy from the same run.
 - Folders are only made for a file that has been converted, and no link is followed out of FOLDER.
-  A copy has the permissions and the time of any new file.
+- A copy has the owner, the group and the time of any new file. A pipe's copy and the folders that are
+  made have the usual mode too. If FILE is a link, its copy has the mode of the file that it leads to.
+- If the disk can't give a copy its file's mode, as FAT often can't, the file gets an error and no copy.
 - A file's warnings come after it has been written. If it can't be written, it gets an error instead.
 
 ### Assuming

@@ -11,9 +11,9 @@ import ./work { report_error }
 
 // Rule 8. A file is only ever written by a call that can't replace one, and that's given a whole
 // conversion.
-claim never uses files except [files.read, io.make_folders, io.save_new]
+claim never uses files except [files.read, io.make_folders, copies.save_new]
 
-claim before io.save_new(_, bytes, _) {
+claim before copies.save_new(_, _, bytes, _) {
   last Original.to_utf8 returned converted and converted is some(text) and bytes == text.bytes
 }
 

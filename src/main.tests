@@ -634,5 +634,31 @@ test "a run that's killed leaves no open draft, and no copy of another mode" wit
       found = mode_of("out/{name}") else panic("it was listed")
       expect if name == "f" { found == mode } else { (found & 0o077 & ~mode) == 0 }
     }
+
+    // The next attempt clears a draft away, even a read-only one.
+    if read_file("out/f") is none { _ = run_command("-e e --convert -o out f") }
+    expect io.list_names("out") == ["f"]
+  })
+}
+
+test "a copy can go in a folder that can be written but not listed" with scenarios {
+  with_toys(() => {
+    write_file("f", "āē")
+    io.make_folders("out")
+    file_details.chmod("out", 0o300)
+    expect run_command("-e e --convert -o out f") == CommandResult {}
+    expect read_file("out/f") == "あい"
+  })
+}
+
+test "a disk that can't keep a file's mode gets no copy of it" with scenarios {
+  with_toys(() => {
+    write_file("f", "āē")
+    file_details.chmod("f", 0o600)
+    io.make_folders("out")
+    scenarios.main_host().edit_disk(disk => { disk.fixed_mode = 0o755 })
+    expect run_command("-e e --convert -o out f")
+      == error_result("encsurvey: \"out/f\": the disk or system doesn't support that")
+    expect io.list_names("out").is_empty()
   })
 }
