@@ -77,6 +77,14 @@ expect_text err 'access is denied'
 expect_text err '表.c: error: its copy linked/表.c exists already'
 [ -z "$(ls -A elsewhere)" ]
 
+# Such a refusal is one line, and so is that of a link out of the folder of encodings.
+echo a > src/plain.c
+expect_exit 2 "$PROGRAM" -e "$encodings" --convert -o linked src/plain.c
+echo 'encsurvey: "linked/src/plain.c": access is denied' | diff - err
+ln -s ../表.c named/other.ranges
+expect_exit 2 "$PROGRAM" -e named 表.c
+echo 'encsurvey: "named/other.ranges": access is denied' | diff - err
+
 # A copy has its file's nine bits whatever the umask is, even if a link names the file. A pipe's copy
 # is like any new file.
 mkdir modes
