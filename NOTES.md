@@ -33,7 +33,8 @@ None.
 - The ASCII lines between two stretches belong to the earlier one, even if that's "unknown". Those at
   the top of a file belong to the first stretch.
 - Only what the command line names is read, so a link that leads out of the folder of encodings is
-  denied.
+  denied. So is one that leads out of `-o`'s FOLDER, on the way to a copy or to an input that's named as
+  being in there. Each gets a one-line error, even if it comes back in. Other links are followed.
 - If two encodings fit equally well, the one whose name sorts first is chosen. If changing encoding
   and staying fit equally well, a line takes the encoding of the line after it.
 - Neither ASCII lines nor unknown lines separate neighbors, however many there are.
@@ -62,7 +63,7 @@ None.
 - Files are converted one at a time, in the order of the command line.
 - With `-o`, a FILE that's refused for its name, or because its copy exists, gets that one error and
   isn't read. Anything with the copy's name counts, even a broken link or a copy from the same run.
-- Folders are only made for a file that has been converted, and no link is followed out of FOLDER.
+- Folders are only made for a file that has been converted.
 - A copy has the owner, the group and the time of any new file. A pipe's copy and the folders that are
   made have the usual mode too. If FILE is a link, its copy has the mode of the file that it leads to.
 - If the disk can't give a copy its file's mode, as FAT often can't, the file gets an error and no copy.

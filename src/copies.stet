@@ -8,6 +8,7 @@ import unix { FileControl, FileInfo, Stderr }
 import ./assumptions { Assumptions }
 import ./convert { Original }
 import ./diagnostics { Message }
+import ./links
 import ./mapping { Mapping }
 import ./matcher { Matcher }
 import ./report
@@ -57,10 +58,12 @@ fn Copier.save(edit self, file: Setting, folder: Path) -> u8 {
   names = file.split('/').filter(name => name != "" and name != ".")
   if names.has("..") { return refuse(file, "with -o, a path can't have a .. part") }
   target = folder.inside(names.join("/")) else return refuse(file, "it's a folder")
+  links.check(folder, target, :keep_link)
   if io.exists(target) {
     return refuse(file, "its copy {shown(target.display())} exists already")
   }
 
+  links.check(folder, "{file}")  // The file may be in the folder too.
   (bytes, mode) = read_with_mode("{file}")
   @convert(file, bytes, text => {
     // Each level is made by itself, so that it's synced even if an interrupted run made it.

@@ -4,6 +4,7 @@ import error
 import io
 import system
 import ./encoding { Encoding, Name }
+import ./links
 import ./mapping { Mapping }
 import ./ranges { Ranges }
 
@@ -55,12 +56,12 @@ fn load_one(folder: Path, name: Str) -> Encoding {
     message: "an encoding can't be named {name}, which has its own meaning in a report",
   }
 
-  source = io.read("{folder}/{name}.ranges")
+  source = read(folder, "{name}.ranges")
   ranges = Ranges.parse(source) catch bad {
     fail BadFolder { message: "{name}.ranges:{bad.number}: {bad.mistake.message}" }
   }
 
-  sample = io.read("{folder}/{name}.sample")
+  sample = read(folder, "{name}.sample")
   Encoding.learn(label, ranges, sample) catch bad {
     reason = match bad {
       :invalid_at(offset) => "the character at byte {offset} isn't in {name}.ranges"
@@ -72,8 +73,14 @@ fn load_one(folder: Path, name: Str) -> Encoding {
 }
 
 fn load_map(folder: Path, name: Str, ranges: Ranges) -> Mapping {
-  source = io.read("{folder}/{name}.map")
+  source = read(folder, "{name}.map")
   Mapping.parse(source, ranges) catch bad {
     fail BadFolder { message: "{name}.map:{bad.number}: {bad.mistake.message}" }
   }
+}
+
+fn read(folder: Path, file: Str) -> List<u8> {
+  path: Path = "{folder}/{file}"
+  links.check(folder, path)
+  io.read(path)
 }

@@ -6,6 +6,7 @@ import ./assumptions { Assumptions }
 import ./convert { Original }
 import ./copies { Copier }
 import ./folder
+import ./links
 import ./matcher { Matcher }
 import ./work { report_error }
 
@@ -82,6 +83,10 @@ fn convert(
   unescape: Bool,
   out: Path?,
 ) -> u8 {
+  if out is some(out_folder) {
+    links.check(out_folder, encodings_folder) catch e { return report_error("{e}") }
+  }
+
   (encodings, mappings) = folder.load_with_maps(encodings_folder) catch e {
     return report_error("{e}")
   }
