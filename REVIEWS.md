@@ -1,4 +1,6 @@
 # Reviews
+Nothing below is still open. The ticket "Stop damaging text without a word" mended the bug and
+questions 5, 6 and 7, and settled the other questions as built.
 
 ## 2027-01-07, at 69bb0fa
 One bug. Below, `convert` stands for `tmp/main -e encodings --convert`.
