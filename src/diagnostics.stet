@@ -74,7 +74,9 @@ pub fn each_warning(original: Original, text: Str, unescape: Bool, visit: fn(Mes
       }
 
       if line.has('\\') or seeks_private_use {
-        each_character_warning(encoding, mapping, line_number, line, unescape, visit)
+        each_character_warning(
+          encoding, mapping, seeks_private_use, line_number, line, unescape, visit,
+        )
       }
     })
   }
@@ -110,6 +112,7 @@ fn cut_short_in(original: Original, stretch: Int, line: [u8]) -> Str? {
 fn each_character_warning(
   encoding: Encoding,
   mapping: Mapping,
+  seeks_private_use: Bool,
   line_number: Size,
   line: [u8],
   unescape: Bool,
@@ -117,7 +120,7 @@ fn each_character_warning(
 ) {
   each_non_ascii_char(encoding.ranges, line, (start, end) => {
     character = Character { encoding: encoding.name, bytes: line[start..end] }
-    if mapping.private_use(character.bytes) is some(char) {
+    if seeks_private_use and mapping.private_use(character.bytes) is some(char) {
       visit(Message { line_number, column: start + 1, problem: :private_use(character, char) })
     }
 

@@ -116,30 +116,24 @@ simd fn Tested.add_as_utf8(
       @is_in(source, i) and utf8.ledger.is_right(source, @offset(i))
     }
 
-    assumed = @assumed_for(i, assumptions)
-    encoding = assumed else utf8.encoding
-    var next = if assumptions.is_empty() { to } else { i + 1 }
-    while next < to and @assumed_for(next, assumptions) == assumed {
-      invariant every k in i..next { @batch.accepts(k, encoding) }
-
-      next += 1
+    // Most batches are all in one range, or all outside them. The others go a line at a time.
+    number = @place(i).number
+    limit = if assumptions.has_change(number, @place(to - 1).number) { i + 1 } else { to }
+    assumed = assumptions.encoding_of(number)
+    met = if assumed is some(index) { @batch.valid_in(index) } else { 0 }
+    (encoding, alike) = if assumed is some(index) and is_set(met, i) {
+      (index, met)
+    } else {
+      (utf8.encoding, ~met)
     }
 
-    doubtful = if assumed is none { @batch.doubtful } else { 0 }
-    @add_settled(edit utf8.ledger, i, next, encoding, doubtful, edit scratch, source)
+    next = min(masks.first_set_bit(~alike & bits_between(i, batch_size)), limit)
+    prove every k in i..next { has_bit(alike, k) }
+    @add_settled(edit utf8.ledger, i, next, encoding, @batch.doubtful & ~met, edit scratch, source)
     i = next
   }
 
   true
-}
-
-// The encoding that's assumed for line i, unless the line is invalid in that.
-inline fn Tested.assumed_for(self, i: masks.Lane64, assumptions: Assumptions) -> Size? {
-  claim if result is some(encoding) { not assumptions.is_empty() and @batch.accepts(i, encoding) }
-
-  if assumptions.is_empty() { return none }
-  encoding = try assumptions.encoding_of(@place(i).number)
-  if is_set(@batch.valid_in(encoding), i) { encoding } else { none }
 }
 
 // `doubtful` has the batch's lines that count as such.
