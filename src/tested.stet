@@ -111,7 +111,6 @@ simd fn Tested.add_as_utf8(
 
   var i = from
   while i < to {
-    invariant every k in from..to { @batch.accepts(k, utf8.encoding) }
     invariant if was_right {
       @is_in(source, i) and utf8.ledger.is_right(source, @offset(i))
     }

@@ -26,7 +26,6 @@ proof fn enters_chunk(scan: Scan, file: [u8], encodings: [Encoding], chunk: Chun
     numbers_on(chunk, scan.line_count, source, 0, lines.bound(0))
 
     scan.ledger.skips_ascii(source, chunk.offset, to)
-    if scan.as_utf8 is some(utf8) { utf8.ledger.skips_ascii(source, chunk.offset, to) }
   }
 }
 
