@@ -662,3 +662,98 @@ test "a disk that can't keep a file's mode gets no copy of it" with scenarios {
     expect io.list_names("out").is_empty()
   })
 }
+
+test "an ASCII, a missing, an empty and a mixed file each get their own answer" with scenarios {
+  with_toys(() => {
+    write_file("a", "x;\\\ny;")
+    write_file("empty", "")
+    write_file("f", "x;\nō\\;\n字\nx;\nāē\n")
+    expect run_command("-e e a gone empty f") == CommandResult {
+      exit_code: 2,
+      stdout: """
+        a:1-2: ASCII, bytes 0-5
+        f:1-2: Kanji, bytes 0-7, 1 non-ASCII line
+        f:3-4: unknown, bytes 8-14, 1 non-ASCII line
+        f:5-5: Kana, bytes 15-19, 1 non-ASCII line
+        f:2:3: warning: part of Kanji character C58D5C looks like a backslash
+        f:3: warning: this line is valid in none of the encodings
+
+        """,
+      stderr: "encsurvey: \"gone\": no such file or folder\n",
+    }
+  })
+}
+
+test "a file that's all valid UTF-8 gets the notes of --assume too" with scenarios {
+  with_lookalikes(() => {
+    write_file("f", "// 作者\nx;\n// José\n// André\n")
+    expect run_command("-e e --assume 1-3=EUC-JP f") == CommandResult {
+      stdout: """
+        f:1-2: UTF-8, bytes 0-12, 1 non-ASCII line
+        f:3-3: EUC-JP, bytes 13-21, 1 non-ASCII line
+        f:4-4: UTF-8, bytes 22-31, 1 non-ASCII line, 1 doubtful
+
+        """,
+      stderr: "f:1: note: this line isn't valid in EUC-JP, so --assume is ignored for it\n",
+    }
+  })
+}
+
+test "a line that kept its guess gets its note, and then its warnings" with scenarios {
+  with_toys(() => {
+    write_file("f", "éAé\nx;\nōA\n")
+    expect run_command("-e e --convert --assume 1=Kanji f") == warned_result(
+      "えAえ\nx;\n示\n",
+      """
+        f:1: note: this line isn't valid in Kanji, so --assume is ignored for it
+        f:1: warning: converted as Kana, but this line looks like Kanji that was cut short
+        """,
+    )
+  })
+}
+
+test "a line's characters are warned of by column, even if it's assumed" with scenarios {
+  with_toys(() => {
+    write_file("e/Kanji.map", "C58D5C 8868\nC58D42 F0000\n")
+    expect run_command("-e e --convert --assume 1=Kanji -", input: "ō\\\\ōBō\\ \n")
+      == warned_result(
+        "表\\\u{f0000}表 \n",
+        """
+          -:1:3: warning: the backslash after Kanji character C58D5C may be an old escape
+          -:1:5: warning: Kanji character C58D42 becomes the private-use character U+F0000
+          -:1:10: warning: Kanji character C58D5C no longer joins the next line to this one
+          """,
+      )
+  })
+}
+
+test "-o goes on after a refused name and a copy that exists" with scenarios {
+  with_toys(() => {
+    write_file("f", "āē\n")
+    write_file("d/g", "ōA\n")
+    write_file("out/f", "mine\n")
+    expect run_command("-e e --convert -o out d/../f f ./d//g") == error_result("""
+      d/../f: error: with -o, a path can't have a .. part
+      f: error: its copy out/f exists already
+      """)
+
+    expect (read_file("out/f"), read_file("out/d/g")) == (some("mine\n"), some("示\n"))
+    expect run_command("-e e out/f out/d/g") == CommandResult {
+      exit_code: 1,
+      stdout: """
+        out/f:1-1: ASCII, bytes 0-4
+        out/d/g:1-1: unknown, bytes 0-3, 1 non-ASCII line
+        out/d/g:1: warning: this line is valid in none of the encodings
+
+        """,
+    }
+  })
+}
+
+test "a fault in ranges whose lines end in CR is named by its line" with scenarios {
+  with_toys(() => {
+    write_file("e/Kana.ranges", "# kana\rC3-C4 80-BF\rC4 40-7E\r")
+    expect run_command("-e e -", input: "x;\n")
+      == error_result("encsurvey: Kana.ranges:3: an earlier line has one of these first bytes")
+  })
+}
