@@ -1,6 +1,6 @@
 import sim
 import system { FileTime }
-import ./warnings { Warnings }
+import ./ledger { Reading }
 
 const any_stat = io.Stat {
   kind: :file,
@@ -35,13 +35,8 @@ test "however the cores take turns, each file is printed once, in order" (count:
         board.add_files(from + 1, to, 1)
       }
       :survey_part(large, index) => {
-        board.finish_part(large, index, Part {
-          start: 0,
-          end: 0,
-          line_count: index,
-          runs: [],
-          warnings: Warnings(),
-        })
+        part = Part { start: 0, end: 0, line_count: index, reading: Reading {} }
+        board.finish_part(large, index, part)
       }
       :print(:parts(large, parts)) => {
         expect parts.filter_map(part => part?.line_count)

@@ -13,10 +13,21 @@ import ./settle { Settler, Verdict }
 import ./stretches { Place, Run, encoding_at }
 import ./warnings { Cursor, Warning, Warnings }
 
+// One way to read some lines: the encodings that they're given, and their warnings in those.
+pub data Reading { runs: List<Run> = [], warnings: Warnings = Warnings.new() }
+
+// Whether it keeps the rules for all the lines from the source's start up to `to`.
+pub spec fn Reading.is_right(self, source: Source, to: Int) -> Bool {
+  source.has_runs(@runs, source.start, to)
+    and source.has_warnings(@warnings.added, @runs, source.start, to)
+}
+
+// About how much memory it takes.
+pub fn Reading.byte_count(self) -> Size { 48 * @runs.size + @warnings.byte_count() }
+
 pub type Ledger {
   pub readonly assumptions: Assumptions,
-  runs: List<Run> = [],
-  warnings: Warnings = Warnings.new(),
+  recorded: Reading = Reading {},
   unmet: List<Unmet> = [],
 
   // The encoding of the last line that was guessed to be in one.
@@ -33,17 +44,16 @@ pub spec fn Ledger.is_right(self, source: Source, to: Int) -> Bool {
   spec settled = start_of(@waiting, 0, to)
   source.start <= settled <= to
     and @settler.encoding_count == source.encodings.size
-    and source.has_runs(@runs, source.start, settled)
-    and source.has_warnings(@warnings.added, @runs, source.start, settled)
+    and @recorded.is_right(source, settled)
     and are_waiting(@waiting, @settler, source, to)
     and source.has_possible(@possible_warnings.added, settled, to)
 }
 
 pub spec fn Ledger.is_new(self, encoding_count: Int) -> Bool {
   @settler.encoding_count == encoding_count
-    and @runs.is_empty()
+    and @recorded.runs.is_empty()
     and @waiting.is_empty()
-    and @warnings.added.is_empty()
+    and @recorded.warnings.added.is_empty()
     and @possible_warnings.added.is_empty()
 }
 
@@ -79,11 +89,11 @@ pub inline fn Ledger.add_settled(
 
   @settle_waiting(run.encoding, source, proof_only(from))
   @last_encoding = run.encoding
-  spec before = @runs
-  record(edit @runs, run)
-  proof if is_true { records_run(source, before, run, @runs, to) }
+  spec before = @recorded.runs
+  record(edit @recorded.runs, run)
+  proof if is_true { records_run(source, before, run, @recorded.runs, to) }
 
-  @warnings.take_all(edit found)
+  @recorded.warnings.take_all(edit found)
 }
 
 // Adds any line, by its cost in each encoding and the warnings that it would get in each.
@@ -130,14 +140,11 @@ pub fn Ledger.finish(
   next: Size?,
   source: ProofOnly<Source>,
   to: ProofOnly<Int>,
-) -> (List<Run>, Warnings, List<Unmet>) {
-  claim if @is_right(source, to) {
-    source.has_runs(result.0, source.start, to)
-      and source.has_warnings(result.1.added, result.0, source.start, to)
-  }
+) -> (Reading, List<Unmet>) {
+  claim if @is_right(source, to) { result.0.is_right(source, to) }
 
   @settle_waiting(next, source, to)
-  (take @runs, take @warnings, take @unmet)
+  (take @recorded, take @unmet)
 }
 
 inline fn Ledger.settle_waiting(
@@ -164,11 +171,11 @@ fn Ledger.record_waiting(edit self, next: Size?, source: ProofOnly<Source>, to: 
 
   for i, verdict in verdicts {
     invariant if was_right {
-      source.has_runs(@runs, source.start, start_of(@waiting, i, to))
+      source.has_runs(@recorded.runs, source.start, start_of(@waiting, i, to))
         and (every at in source.start..from {
-          encoding_at(@runs, at) == encoding_at(old @runs, at)
+          encoding_at(@recorded.runs, at) == encoding_at(old @recorded.runs, at)
         })
-        and have_verdicts(@runs, @waiting, verdicts, i, to)
+        and have_verdicts(@recorded.runs, @waiting, verdicts, i, to)
     }
 
     run = Run {
@@ -178,27 +185,35 @@ fn Ledger.record_waiting(edit self, next: Size?, source: ProofOnly<Source>, to: 
       doubtful_count: Int(verdict.is_doubtful),
     }
 
-    spec before = @runs
-    record(edit @runs, run)
+    spec before = @recorded.runs
+    record(edit @recorded.runs, run)
     proof if was_right {
       settles_line(source, @waiting, @settler, i, run, to)
-      records_run(source, before, run, @runs, start_of(@waiting, i + 1, to))
+      records_run(source, before, run, @recorded.runs, start_of(@waiting, i + 1, to))
     }
   }
 
   proof if was_right {
-    numbers_lines(source, @waiting, @settler, verdicts, @runs, @possible_warnings.added, to)
+    numbers_lines(
+      source, @waiting, @settler, verdicts, @recorded.runs, @possible_warnings.added, to,
+    )
   }
 
-  keep_warnings(@possible_warnings, @waiting, verdicts, edit @warnings, proof_only(@runs))
+  keep_warnings(
+    @possible_warnings,
+    @waiting,
+    verdicts,
+    edit @recorded.warnings,
+    proof_only(@recorded.runs),
+  )
   proof if was_right {
-    keeps_due(source, @possible_warnings.added, @runs, from, to)
+    keeps_due(source, @possible_warnings.added, @recorded.runs, from, to)
     rules.joins_warnings(
       source,
-      old @warnings.added,
-      old @runs,
-      kept(@possible_warnings.added, @runs),
-      @runs,
+      old @recorded.warnings.added,
+      old @recorded.runs,
+      kept(@possible_warnings.added, @recorded.runs),
+      @recorded.runs,
       source.start,
       from,
       to,

@@ -14,7 +14,7 @@ import ./assumptions { Assumptions, Unmet }
 import ./backslashes { FalseBackslash }
 import ./buffer { Buffer, Chunk, Input }
 import ./encoding { Cost, Encoding, find_utf8 }
-import ./ledger { Ledger }
+import ./ledger { Ledger, Reading }
 import ./lines { Lines, bits_below }
 import ./matcher { Batch, Matcher, batch_size, first_lines }
 import ./model {
@@ -31,16 +31,12 @@ pub data Part {
   start: Size,
   end: Size,
   line_count: Size,
-  runs: List<Run>,
-  warnings: Warnings,
+  reading: Reading,
   unmet: List<Unmet> = [],
 
-  // What replaces the runs and the warnings if the whole file is valid UTF-8. It's none if this
-  // part isn't.
+  // What replaces the reading if the whole file is valid UTF-8. It's none if this part isn't.
   as_utf8: Reading? = none,
 }
-
-pub data Reading { runs: List<Run>, warnings: Warnings }
 
 // Whether it keeps the rules for its share of the file, which is whole lines.
 pub spec fn Part.is_right(self, file: [u8], encodings: [Encoding]) -> Bool {
@@ -51,12 +47,8 @@ pub spec fn Part.is_right(self, file: [u8], encodings: [Encoding]) -> Bool {
       and starts_line(source.text, @start)
       and starts_line(source.text, to)
       and @line_count + 1 == source.line_number(to)
-      and source.has_runs(@runs, @start, to)
-      and source.has_warnings(@warnings.added, @runs, @start, to)
-      and if @as_utf8 is some(other) {
-        source.has_runs(other.runs, @start, to)
-          and source.has_warnings(other.warnings.added, other.runs, @start, to)
-      })
+      and @reading.is_right(source, to)
+      and if @as_utf8 is some(other) { other.is_right(source, to) })
 }
 
 // The part as it is in a file that's all valid UTF-8.
@@ -64,8 +56,8 @@ fn Part.into_utf8(take self, file: File, encodings: ProofOnly<List<Encoding>>) -
   claim result.start == @start, result.end == @end
   claim if @is_right(file, encodings) { result.is_right(file, encodings) }
 
-  Reading { runs, warnings } = take @as_utf8.take() else return self
-  Part { ..self, runs, warnings }
+  reading = take @as_utf8.take() else return self
+  Part { ..self, reading }
 }
 
 spec fn source_of(file: [u8], encodings: [Encoding], start: Int) -> Source {
@@ -144,7 +136,7 @@ pub fn Survey.join(
     spec before = layout
     spec warned = in_file(all_warnings)
     spec whole = part
-    for n, run in part.runs {
+    for n, run in part.reading.runs {
       invariant layout.runs.size == before.runs.size + n
         and layout.runs[..before.runs.size] == before.runs
 
@@ -156,7 +148,10 @@ pub fn Survey.join(
       unmet.push(Unmet { ..line, line_number: layout.line_count + line.line_number })
     }
 
-    if not part.warnings.is_empty() { all_warnings.push((layout.line_count, take part.warnings)) }
+    if not part.reading.warnings.is_empty() {
+      all_warnings.push((layout.line_count, take part.reading.warnings))
+    }
+
     layout.line_count += part.line_count
     proof if are_right { joins_part(file, encodings, before, warned, whole, layout) }
   }
@@ -191,9 +186,7 @@ pub fn Survey.byte_count(self) -> Size {
   64 * @stretches.size + @warnings.sum(((_, of_part)) => of_part.byte_count())
 }
 
-pub fn Part.byte_count(self) -> Size {
-  48 * @runs.size + @warnings.byte_count() + (@as_utf8?.warnings.byte_count() else 0)
-}
+pub fn Part.byte_count(self) -> Size { @reading.byte_count() + (@as_utf8?.byte_count() else 0) }
 
 // Has the memory that one survey after another works in.
 pub type Surveyor { buffer: Buffer, lines: Lines = Lines(), batch: Batch, scratch: Scratch }
@@ -464,11 +457,10 @@ fn Scan.finish(take self, reached: Size, file: File, encodings: ProofOnly<List<E
   spec to = min(@last_cut else source.text.size, 1 << 57)
   var as_utf8: Reading? = none
   if take @as_utf8 is some(utf8) {
-    (runs, found, _) = (take utf8.ledger).finish(none, proof_only(source), proof_only(to))
-    as_utf8 = Reading { runs, warnings: found }
+    as_utf8 = (take utf8.ledger).finish(none, proof_only(source), proof_only(to)).0
   }
 
-  (runs, found, unmet) = (take @ledger).finish(@next, proof_only(source), proof_only(to))
+  (reading, unmet) = (take @ledger).finish(@next, proof_only(source), proof_only(to))
   start = @first_cut else end
-  Part { start, end, line_count: @line_count, runs, warnings: found, unmet, as_utf8 }
+  Part { start, end, line_count: @line_count, reading, unmet, as_utf8 }
 }

@@ -1,8 +1,8 @@
 import sim
 import server/scenarios { CommandResult, run_command, write_file }
 import ./inputs
+import ./ledger { Reading }
 import ./plain
-import ./warnings { Warnings }
 
 const japanese = Matcher(inputs.japanese)
 
@@ -66,7 +66,7 @@ test "a file is read afresh if its parts are missing or don't meet" with scenari
         surveyor: Surveyor(japanese),
       }
 
-      part = Part { start: 0, end: 1, line_count: 1, runs: [], warnings: Warnings() }
+      part = Part { start: 0, end: 1, line_count: 1, reading: Reading {} }
       {
         large = LargeFile { file: 0, stat: io.open("a").stat(), part_count: 1 }
         worker.print_parts(large, [if is_missing { none } else { part }])

@@ -167,20 +167,20 @@ proof fn joins_part(
     part.is_right(file, encodings),
     is_joined(file, encodings, before, warned, part.start)
   require after.line_count == before.line_count + part.line_count
-  require after.runs.size == before.runs.size + part.runs.size,
+  require after.runs.size == before.runs.size + part.reading.runs.size,
     after.runs[..before.runs.size] == before.runs
-  require every k, run in part.runs {
+  require every k, run in part.reading.runs {
     is_renumbered(run, before.line_count, after.runs[before.runs.size + k])
   }
 
-  spec moved = renumbered(part.warnings.added, before.line_count)
+  spec moved = renumbered(part.reading.warnings.added, before.line_count)
   claim is_joined(file, encodings, after, warned + moved, part.end)
 
   spec own = source_of(file, encodings, part.start)
   spec source = source_of(file, encodings, 0)
   spec to = text_offset(file, part.end)
-  joins_runs(own, source, before.runs, part.runs, after.runs, to)
-  renumbers_warnings(own, source, part.warnings.added, part.runs, after.runs, to)
+  joins_runs(own, source, before.runs, part.reading.runs, after.runs, to)
+  renumbers_warnings(own, source, part.reading.warnings.added, part.reading.runs, after.runs, to)
   rules.joins_warnings(source, warned, before.runs, moved, after.runs, 0, part.start, to)
 }
 
