@@ -103,11 +103,6 @@ pub fn Assumptions.encoding_of(self, line: Int) -> Size? {
   if count == 0 { none } else { @changes[count - 1].encoding }
 }
 
-// If it's false, the same is assumed of all these lines.
-pub fn Assumptions.has_change(self, first: Int, last: Int) -> Bool {
-  @count_up_to(first) != @count_up_to(last)
-}
-
 // A line that kept its guess, since it's invalid in the encoding that was assumed for it.
 pub data Unmet { line_number: Size, encoding: Size }
 

@@ -5,7 +5,6 @@
 // An assumption replaces a line's guess after that, so that it can't sway the line's neighbors.
 part proofs/ledger
 
-import ./assumptions { Assumptions, Unmet }
 import ./encoding { Cost }
 import ./model { has_non_ascii }
 import ./rules { Source }
@@ -26,9 +25,7 @@ pub spec fn Reading.is_right(self, source: Source, to: Int) -> Bool {
 pub fn Reading.byte_count(self) -> Size { 48 * @runs.size + @warnings.byte_count() }
 
 pub type Ledger {
-  pub readonly assumptions: Assumptions,
   recorded: Reading = Reading {},
-  unmet: List<Unmet> = [],
 
   // The encoding of the last line that was guessed to be in one.
   last_encoding: Size? = none,
@@ -37,6 +34,10 @@ pub type Ledger {
   settler: Settler,
   waiting: List<Place> = [],
   possible_warnings: Warnings = Warnings.new(),
+
+  // The encodings that those lines take in place of their guesses. It stops at the last that has
+  // one, so that it costs nothing without `--assume`.
+  assumed: List<Size?> = [],
 }
 
 // Whether it has kept the rules for all the lines from the source's start up to `to`.
@@ -46,6 +47,7 @@ pub spec fn Ledger.is_right(self, source: Source, to: Int) -> Bool {
     and @settler.encoding_count == source.encodings.size
     and @recorded.is_right(source, settled)
     and are_waiting(@waiting, @settler, source, to)
+    and are_valid(@assumed, @waiting, source)
     and source.has_possible(@possible_warnings.added, settled, to)
 }
 
@@ -53,26 +55,24 @@ pub spec fn Ledger.is_new(self, encoding_count: Int) -> Bool {
   @settler.encoding_count == encoding_count
     and @recorded.runs.is_empty()
     and @waiting.is_empty()
+    and @assumed.is_empty()
     and @recorded.warnings.added.is_empty()
     and @possible_warnings.added.is_empty()
 }
 
-pub fn Ledger.new(encoding_count: Size, take assumptions: Assumptions = Assumptions()) -> Ledger {
+pub fn Ledger.new(encoding_count: Size) -> Ledger {
   claim result.is_new(encoding_count)
 
-  Ledger { assumptions, settler: Settler(encoding_count) }
+  Ledger { settler: Settler(encoding_count) }
 }
-
-// If it has, every line has to go through `add`, which keeps its warnings in each encoding.
-pub inline fn Ledger.has_assumptions(self) -> Bool { not @assumptions.is_empty() }
 
 // If the next line is cheaper in this encoding than in any other, that settles it.
 pub fn Ledger.favorite(self) -> Size? {
   if @waiting.is_empty() { @last_encoding } else { none }
 }
 
-// Adds lines that need no waiting: each is valid in the run's encoding alone, or is cheapest in it
-// and comes after such a line, or after the ledger's favorite. The next line will be at `to`.
+// Adds lines that the caller has given an encoding for good. That counts as their guess, so it
+// settles the lines that are waiting, and becomes the favorite. The next line will be at `to`.
 pub inline fn Ledger.add_settled(
   edit self,
   run: Run,
@@ -96,11 +96,13 @@ pub inline fn Ledger.add_settled(
   @recorded.warnings.take_all(edit found)
 }
 
-// Adds any line, by its cost in each encoding and the warnings that it would get in each.
+// Adds any line, by its cost in each encoding and the warnings that it would get in each. If it has
+// an assumed encoding, it has to be valid in that.
 pub inline fn Ledger.add(
   edit self,
   line: Place,
   costs: [Cost?],
+  assumed: Size?,
   edit possible: Warnings,
   source: ProofOnly<Source>,
   to: ProofOnly<Int>,
@@ -108,6 +110,7 @@ pub inline fn Ledger.add(
   spec is_true = (old self).is_right(source, line.start)
     and source.has_only(line, to)
     and (every index, cost in costs { (cost is not none) == source.is_valid_in(index, line.start) })
+    and (if assumed is some(index) { source.is_valid_in(index, line.start) })
     and source.has_possible(old possible.added, line.start, to)
   claim if is_true { @is_right(source, to) }
 
@@ -124,6 +127,7 @@ pub inline fn Ledger.add(
     )
   }
 
+  keep_assumed(edit @assumed, @waiting.size, assumed)
   @waiting.push(line)
   @possible_warnings.take_all(edit possible)
 
@@ -140,11 +144,11 @@ pub fn Ledger.finish(
   next: Size?,
   source: ProofOnly<Source>,
   to: ProofOnly<Int>,
-) -> (Reading, List<Unmet>) {
-  claim if @is_right(source, to) { result.0.is_right(source, to) }
+) -> Reading {
+  claim if @is_right(source, to) { result.is_right(source, to) }
 
   @settle_waiting(next, source, to)
-  (take @recorded, take @unmet)
+  take @recorded
 }
 
 inline fn Ledger.settle_waiting(
@@ -165,9 +169,7 @@ fn Ledger.record_waiting(edit self, next: Size?, source: ProofOnly<Source>, to: 
   spec from = start_of(@waiting, 0, to)
   var verdicts = @settler.verdicts(next)
   for guess in verdicts { @last_encoding = guess.encoding else @last_encoding }
-  if @has_assumptions() {
-    overrule(edit verdicts, @waiting, @settler, @assumptions, edit @unmet)
-  }
+  overrule(edit verdicts, @assumed)
 
   for i, verdict in verdicts {
     invariant if was_right {
@@ -222,38 +224,41 @@ fn Ledger.record_waiting(edit self, next: Size?, source: ProofOnly<Source>, to: 
 
   @possible_warnings.clear()
   @waiting.clear()
+  @assumed.clear()
 }
 
-// Gives each line its assumed encoding, if it has one and is valid in it.
-fn overrule(
-  edit verdicts: [Verdict],
-  lines: [Place],
-  settler: Settler,
-  assumptions: Assumptions,
-  edit unmet: List<Unmet>,
-) {
-  require verdicts.size == lines.size
+spec fn assumed_at(assumed: [Size?], line: Int) -> Size? {
+  if 0 <= line < assumed.size { assumed[line] } else { none }
+}
 
-  // Every other line keeps its guess.
-  claim every i, line in lines {
-    verdicts[i] == overruled((old verdicts)[i], assumptions.encoding_of(line.number), settler, i)
-  }
-
-  for i, line in lines {
-    encoding = assumptions.encoding_of(line.number) else continue
-    if settler.accepts(i, encoding) {
-      verdicts[i] = Verdict { encoding, is_doubtful: false }
-    } else {
-      unmet.push(Unmet { line_number: line.number, encoding })
+// Keeps the assumed encoding of the next line to wait, if it has one.
+inline fn keep_assumed(edit assumed: List<Size?>, line: Size, encoding: Size?) {
+  claim if old assumed.size <= line {
+    assumed.size <= line + 1 and every i in 0..line + 1 {
+      assumed_at(assumed, i) == if i == line { encoding } else { assumed_at(old assumed, i) }
     }
   }
+
+  if encoding is none { return }
+  assumed.grow_to(line, none)
+  assumed.push(encoding)
 }
 
-spec fn overruled(guess: Verdict, assumed: Size?, settler: Settler, line: Int) -> Verdict {
-  if assumed is some(index) and index < settler.encoding_count and settler.is_valid(line, index) {
-    Verdict { encoding: index, is_doubtful: false }
-  } else {
-    guess
+// Gives each line its assumed encoding, if it has one.
+inline fn overrule(edit verdicts: [Verdict], assumed: [Size?]) {
+  require assumed.size <= verdicts.size
+
+  // Every other line keeps its guess.
+  claim every i, verdict in verdicts {
+    if assumed_at(assumed, i) is some(index) {
+      verdict.encoding == index and not verdict.is_doubtful
+    } else {
+      verdict == (old verdicts)[i]
+    }
+  }
+
+  for i, encoding in assumed {
+    if encoding is not none { verdicts[i] = Verdict { encoding, is_doubtful: false } }
   }
 }
 

@@ -15,7 +15,7 @@ const close_costs: List<Cost?> = [
 
 fn add(edit ledger: Ledger, line: Place, costs: [Cost?]) {
   var possible = Warnings()
-  ledger.add(line, costs, edit possible, rules.any_source(), proof_only(0))
+  ledger.add(line, costs, none, edit possible, rules.any_source(), proof_only(0))
 }
 
 test "settling as the lines come is the same as settling them all at the end" (count: u8) {
@@ -26,7 +26,7 @@ test "settling as the lines come is the same as settling them all at the end" (c
     add(edit ledger, Place { number: i + 1, start: i }, costs)
   }
 
-  runs = ledger.finish(none, rules.any_source(), proof_only(0)).0.runs
+  runs = ledger.finish(none, rules.any_source(), proof_only(0)).runs
   verdicts = settler.verdicts()
   expect runs.flat_map(run => List.filled(run.non_ascii_count, run.encoding))
     == verdicts.map(verdict => verdict.encoding)

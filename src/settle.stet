@@ -50,13 +50,6 @@ pub spec fn Settler.is_valid(self, line: Int, index: Int) -> Bool {
   is_valid_in(index, line, @standings, @encoding_count)
 }
 
-pub fn Settler.accepts(self, line: Size, index: Size) -> Bool {
-  require line < @leaders.size, index < @encoding_count
-  claim index < @encoding_count, result == @is_valid(line, index)
-
-  @standings[line * @encoding_count + index] is not :invalid
-}
-
 pub fn Settler.new(encoding_count: Size) -> Settler {
   Settler { encoding_count, lags: List.filled(encoding_count, 0) }
 }

@@ -3,10 +3,7 @@
 // A large file can be surveyed in parts, which need nothing from each other. They're cut just
 // before a *sure* line, which is valid in one encoding only. No choice on one side of it affects
 // the other.
-//
-// Only the end of a file shows whether it's all valid UTF-8, and by then its text is gone. So until
-// a line isn't, each is recorded twice: as it's guessed, and as UTF-8.
-part tested, proofs/tested, proofs/survey
+part ledgers, tested, proofs/tested, proofs/survey
 
 import masks
 import system
@@ -296,10 +293,7 @@ data Scan {
   end: Size,
   first_cut: Size?,
   last_cut: Size? = none,
-  ledger: Ledger,
-
-  // It's none once a line is invalid in UTF-8, or if no encoding has that name.
-  as_utf8: Utf8Ledger?,
+  ledgers: Ledgers,
 
   // The part's lines before the chunk. It's negative if the part begins inside the chunk.
   line_count: Int = 0,
@@ -308,33 +302,13 @@ data Scan {
   next: Size? = none,
 }
 
-data Utf8Ledger { encoding: Size, ledger: Ledger }
-
 fn Scan.new(start: Size, end: Size, encodings: [Encoding], take assumptions: Assumptions) -> Scan {
   claim result.start == start, result.end == end, result.line_count == 0, result.last_cut is none
   claim result.first_cut == (if start == 0 { some(0) } else { none })
-  claim result.has_new_ledgers(encodings.size)
+  claim result.ledgers.are_new(encodings.size)
 
-  Scan {
-    start,
-    end,
-    first_cut: if start == 0 { 0 } else { none },
-    ledger: Ledger(encodings.size, assumptions),
-    as_utf8: if find_utf8(encodings) is some(encoding) {
-      Utf8Ledger { encoding, ledger: Ledger(encodings.size) }
-    } else {
-      none
-    },
-  }
-}
-
-spec fn Scan.has_new_ledgers(self, encoding_count: Int) -> Bool {
-  @ledger.is_new(encoding_count)
-    and if @as_utf8 is some(utf8) { utf8.ledger.is_new(encoding_count) }
-}
-
-spec fn Scan.has_right_ledgers(self, source: Source, to: Int) -> Bool {
-  @ledger.is_right(source, to) and if @as_utf8 is some(utf8) { utf8.ledger.is_right(source, to) }
+  first_cut: Size? = if start == 0 { 0 } else { none }
+  Scan { start, end, first_cut, ledgers: Ledgers(encodings, assumptions) }
 }
 
 // Whether it has kept the rules from its first cut up to its last, or else up to `at`.
@@ -347,12 +321,12 @@ spec fn Scan.is_right(self, file: [u8], encodings: [Encoding], at: Int) -> Bool 
     } else {
       starts_line(source.text, to)
         and @line_count + 1 == source.line_number(to)
-        and @has_right_ledgers(source, to)
+        and @ledgers.are_right(source, to)
     }
 }
 
 spec fn Scan.has_cuts_in(self, file: [u8], encodings: [Encoding]) -> Bool {
-  cut = @first_cut else return @start > 0 and @last_cut is none and @has_new_ledgers(encodings.size)
+  cut = @first_cut else return @start > 0 and @last_cut is none and @ledgers.are_new(encodings.size)
   (if @start == 0 { cut == 0 } else { cut < file.size })
     and starts_line(with_ending(file), cut)
     and if @last_cut is some(last) { @end <= last < file.size }
@@ -421,19 +395,7 @@ inline fn Scan.add_batch(edit self, given: Tested, edit scratch: Scratch, file: 
   spec source = source_of(file, encodings, @first_cut else 0)
   last = found.first_sure_from(begin, @end)
   to = last else found.firsts.size
-  found.add_to(edit @ledger, begin, to, edit scratch, proof_only(source))
-  if edit @as_utf8 is some(utf8)
-      and not found.add_as_utf8(
-        edit utf8,
-        begin,
-        to,
-        @ledger.assumptions,
-        edit scratch,
-        proof_only(source),
-      ) {
-    @as_utf8 = none
-  }
-
+  @ledgers.add(found, begin, to, edit scratch, proof_only(source))
   if last is some(i) {
     @line_count += found.lines.count_before(found.firsts[i])
     @last_cut = found.start_of(i)
@@ -455,12 +417,8 @@ fn Scan.finish(take self, reached: Size, file: File, encodings: ProofOnly<List<E
   end = @last_cut else reached
   spec source = source_of(file, encodings, @first_cut else 0)
   spec to = min(@last_cut else source.text.size, 1 << 57)
-  var as_utf8: Reading? = none
-  if take @as_utf8 is some(utf8) {
-    as_utf8 = (take utf8.ledger).finish(none, proof_only(source), proof_only(to)).0
-  }
-
-  (reading, unmet) = (take @ledger).finish(@next, proof_only(source), proof_only(to))
-  start = @first_cut else end
-  Part { start, end, line_count: @line_count, reading, unmet, as_utf8 }
+  Ledgers { guessed, as_utf8: utf8, unmet, .. } = take @ledgers
+  reading = guessed.finish(@next, proof_only(source), proof_only(to))
+  as_utf8 = (take utf8)?.ledger.finish(none, proof_only(source), proof_only(to))
+  Part { start: @first_cut else end, end, line_count: @line_count, reading, unmet, as_utf8 }
 }

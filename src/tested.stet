@@ -59,16 +59,22 @@ inline fn Tested.first_sure_from(self, begin: masks.Lane64, offset: Size) -> mas
   none
 }
 
-// Adds the lines in `from..to`. Those that are settled in the same encoding go in together.
+// Adds the lines in `from..to` as they're guessed. Those that are settled in the same encoding go
+// in together. Assumed lines go one by one, since their guesses still have to sway their neighbors.
 simd fn Tested.add_to(
   self,
   edit ledger: Ledger,
   from: Size,
   to: Size,
+  assumed: Size?,
   edit scratch: Scratch,
   source: ProofOnly<Source>,
 ) {
   require from <= to <= @firsts.size
+  proved require every i in from..to {
+    if assumed is some(index) { @batch.accepts(i, index) }
+  }
+
   spec was_right = @is_in(source, from) and (old ledger).is_right(source, @offset(from))
   claim if was_right { @is_in(source, to) and ledger.is_right(source, @offset(to)) }
 
@@ -77,62 +83,25 @@ simd fn Tested.add_to(
     // The ledger has kept the rules for every line before this one.
     invariant if was_right { @is_in(source, i) and ledger.is_right(source, @offset(i)) }
 
-    likely = if is_set(@batch.doubtful, i) { ledger.favorite() } else { @batch.first_valid(i) }
+    likely = if assumed is not none {
+      none
+    } else if is_set(@batch.doubtful, i) {
+      ledger.favorite()
+    } else {
+      @batch.first_valid(i)
+    }
+
     cheapest = likely.map(encoding => @batch.cheapest_in(encoding)) else 0
     next = min(masks.first_set_bit(~cheapest & bits_between(i, batch_size)), to)
-    if likely is some(encoding) and next > i and not ledger.has_assumptions() {
+    if likely is some(encoding) and next > i {
       prove every k in i..next { has_bit(cheapest, k) }
       @add_settled(edit ledger, i, next, encoding, @batch.doubtful, edit scratch, source)
       i = next
     } else {
-      @add_one(edit ledger, i, edit scratch, source)
+      @add_one(edit ledger, i, assumed, edit scratch, source)
       i += 1
     }
   }
-}
-
-// Adds the lines in `from..to` as UTF-8, or in the encoding that's assumed for them. Returns false
-// if one of them is invalid in UTF-8.
-simd fn Tested.add_as_utf8(
-  self,
-  edit utf8: Utf8Ledger,
-  from: Size,
-  to: Size,
-  assumptions: Assumptions,
-  edit scratch: Scratch,
-  source: ProofOnly<Source>,
-) -> Bool {
-  require from <= to <= @firsts.size
-  spec was_right = @is_in(source, from) and (old utf8).ledger.is_right(source, @offset(from))
-  claim if was_right and result { utf8.ledger.is_right(source, @offset(to)) }
-
-  if from == to { return true }
-  if (bits_between(from, to) & ~@batch.valid_in(utf8.encoding)) != 0 { return false }
-
-  var i = from
-  while i < to {
-    invariant if was_right {
-      @is_in(source, i) and utf8.ledger.is_right(source, @offset(i))
-    }
-
-    // Most batches are all in one range, or all outside them. The others go a line at a time.
-    number = @place(i).number
-    limit = if assumptions.has_change(number, @place(to - 1).number) { i + 1 } else { to }
-    assumed = assumptions.encoding_of(number)
-    met = if assumed is some(index) { @batch.valid_in(index) } else { 0 }
-    (encoding, alike) = if assumed is some(index) and is_set(met, i) {
-      (index, met)
-    } else {
-      (utf8.encoding, ~met)
-    }
-
-    next = min(masks.first_set_bit(~alike & bits_between(i, batch_size)), limit)
-    prove every k in i..next { has_bit(alike, k) }
-    @add_settled(edit utf8.ledger, i, next, encoding, @batch.doubtful & ~met, edit scratch, source)
-    i = next
-  }
-
-  true
 }
 
 // `doubtful` has the batch's lines that count as such.
@@ -171,10 +140,11 @@ inline fn Tested.add_one(
   self,
   edit ledger: Ledger,
   i: masks.Lane64,
+  assumed: Size?,
   edit scratch: Scratch,
   source: ProofOnly<Source>,
 ) {
-  proved require i < @firsts.size
+  proved require i < @firsts.size, if assumed is some(index) { @batch.accepts(i, index) }
   spec was_right = @is_in(source, i) and (old ledger).is_right(source, @offset(i))
   claim if was_right {
     @is_in(source, i + 1) and ledger.is_right(source, @offset(i + 1))
@@ -222,7 +192,7 @@ inline fn Tested.add_one(
     proof if was_right { rules.is_known(source, line, to, scratch.possible.added) }
   }
 
-  ledger.add(line, scratch.costs, edit scratch.possible, source, proof_only(to))
+  ledger.add(line, scratch.costs, assumed, edit scratch.possible, source, proof_only(to))
 }
 
 inline fn bits_between(from: Size, to: Size) -> u64 {
@@ -241,7 +211,13 @@ inline fn Tested.start_of(self, i: masks.Lane64) -> Size {
 inline fn Tested.place(self, i: masks.Lane64) -> Place {
   claim @is_place(i, result)
 
-  Place { number: @lines_before_chunk + @lines.count_before(@firsts[i]) + 1, start: @start_of(i) }
+  Place { number: @number_of(i), start: @start_of(i) }
+}
+
+inline fn Tested.number_of(self, i: masks.Lane64) -> Size {
+  claim i < @firsts.size, result == @lines_before_chunk + lines_before(@chunk.bytes, @firsts[i]) + 1
+
+  @lines_before_chunk + @lines.count_before(@firsts[i]) + 1
 }
 
 // Sets `scratch.warnings` to those of the lines in `from..to`, in an encoding that accepts them

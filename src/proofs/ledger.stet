@@ -20,6 +20,13 @@ spec fn are_waiting(waiting: [Place], settler: Settler, source: Source, to: Int)
     }
 }
 
+// Whether each waiting line that has an assumed encoding is valid in it.
+spec fn are_valid(assumed: [Size?], waiting: [Place], source: Source) -> Bool {
+  assumed.size <= waiting.size and every i, encoding in assumed {
+    if encoding is some(index) { source.is_valid_in(index, waiting[i].start) }
+  }
+}
+
 // Whether the run was added, or else joined to the last one, which has its encoding.
 spec fn is_recorded(before: [Run], run: Run, after: [Run]) -> Bool {
   if before.last() is some(last) and last.encoding == run.encoding {

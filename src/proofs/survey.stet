@@ -9,7 +9,7 @@ spec fn Scan.is_inside(self, file: [u8], encodings: [Encoding], chunk: Chunk, at
     and if @first_cut is none {
       chunk.offset < @start or starts_line(source.text, chunk.offset)
     } else {
-      is_numbered(chunk, @line_count, source, at) and @has_right_ledgers(source, chunk.offset + at)
+      is_numbered(chunk, @line_count, source, at) and @ledgers.are_right(source, chunk.offset + at)
     }
 }
 
@@ -25,7 +25,7 @@ proof fn enters_chunk(scan: Scan, file: [u8], encodings: [Encoding], chunk: Chun
     lines.starts_with_ascii()
     numbers_on(chunk, scan.line_count, source, 0, lines.bound(0))
 
-    scan.ledger.skips_ascii(source, chunk.offset, to)
+    scan.ledgers.guessed.skips_ascii(source, chunk.offset, to)
   }
 }
 
@@ -34,12 +34,12 @@ proof fn begins_part(found: Tested, i: Int, scan: Scan, file: [u8]) {
 
   require 0 <= i < found.firsts.size,
     found.chunk.is_in(source.text),
-    scan.has_new_ledgers(source.encodings.size)
+    scan.ledgers.are_new(source.encodings.size)
   require found.offset(i) > found.chunk.offset or starts_line(source.text, found.chunk.offset)
   require found.lines_before_chunk == -lines_before(found.chunk.bytes, found.firsts[i])
 
   claim found.is_in(source, i),
-    scan.has_right_ledgers(source, found.offset(i)),
+    scan.ledgers.are_right(source, found.offset(i)),
     found.offset(i) < file.size
 }
 
