@@ -1,7 +1,5 @@
 // The encodings that the user has given to ranges of lines, as in `--assume 40-55=Shift_JIS`.
-import error
-import system
-import ./encoding { Encoding }
+import ./encoding { Encoding, find_named }
 
 // No file has this many lines, so it can stand for any larger number too.
 const past_any_file = 1 << 57
@@ -55,8 +53,7 @@ fn Assumptions.add(edit self, value: Str, encodings: [Encoding]) fails Mistake {
   // They're compared as digits, since they may be too large for an Int.
   if (first.size, first) > (last.size, last) { fail :backward_range }
 
-  label = error.printable(name, system.no_limit)
-  encoding = encodings.find_where(each => each.name == label) else fail :unknown_name
+  encoding = find_named(encodings, name) else fail :unknown_name
   @assume(line_number(first), line_number(last), encoding)
 }
 
@@ -105,8 +102,3 @@ pub fn Assumptions.encoding_of(self, line: Int) -> Size? {
 
 // A line that kept its guess, since it's invalid in the encoding that was assumed for it.
 pub data Unmet { line_number: Size, encoding: Size }
-
-pub fn Unmet.note(self, file: Str, encodings: [Encoding]) -> Text {
-  name = encodings[@encoding].name
-  "{file}:{@line_number}: note: this line isn't valid in {name}, so --assume is ignored for it"
-}

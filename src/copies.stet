@@ -1,19 +1,18 @@
 // Converts files one at a time, and writes their copies.
-import error
 import file_changes { PendingFile, SaveOptions }
 import file_details
 import io
 import system { FsError, OpenFile, Setting }
-import unix { FileControl, FileInfo, Stderr }
+import unix { FileControl, FileInfo }
 import ./assumptions { Assumptions }
 import ./convert { Original }
-import ./diagnostics { Message }
+import ./diagnostics
 import ./links
 import ./mapping { Mapping }
 import ./matcher { Matcher }
-import ./report
+import ./messages { failed, has_warnings, no_warnings, print_notes, report_error, report_refusal }
 import ./survey { Surveyor }
-import ./work { failed, has_warnings, no_warnings, print_notes, report_error }
+import ./wording { shown }
 
 pub type Copier {
   matcher: Matcher,
@@ -51,16 +50,22 @@ pub fn Copier.save_all(edit self, files: [Setting], folder: Path) -> u8 {
 
 fn Copier.save(edit self, file: Setting, folder: Path) -> u8 {
   if file == "-" {
-    return refuse(file, "standard input has no name to give a copy")
+    return report_refusal(file, "standard input has no name to give a copy")
   }
 
-  if file.starts_with("/") { return refuse(file, "with -o, a path can't be absolute") }
+  if file.starts_with("/") {
+    return report_refusal(file, "with -o, a path can't be absolute")
+  }
+
   names = file.split('/').filter(name => name != "" and name != ".")
-  if names.has("..") { return refuse(file, "with -o, a path can't have a .. part") }
-  target = folder.inside(names.join("/")) else return refuse(file, "it's a folder")
+  if names.has("..") {
+    return report_refusal(file, "with -o, a path can't have a .. part")
+  }
+
+  target = folder.inside(names.join("/")) else return report_refusal(file, "it's a folder")
   links.check(folder, target, :keep_link)
   if io.exists(target) {
-    return refuse(file, "its copy {shown(target.display())} exists already")
+    return report_refusal(file, "its copy {shown(target.display())} exists already")
   }
 
   links.check(folder, "{file}")  // The file may be in the folder too.
@@ -138,48 +143,21 @@ fn set_mode(file: OpenFile, mode: Mode) fails FsError {
   }
 }
 
-fn refuse(file: Setting, reason: Str) -> u8 {
-  io.print_error("{shown(file)}: error: {reason}")
-  failed
-}
-
 // `write` is given all of the text, or isn't called. Returns the exit code.
 fn Copier.convert<E>(edit self, file: Setting, bytes: [u8], write: fn(Str) fails E) -> u8 {
   original = Original(bytes, @matcher, @mappings, edit @surveyor, @assumptions)
   print_notes(file, original.unmet, original.encodings)
   text = original.to_utf8(@unescape) else {
-    _ = print_messages(file, visit => diagnostics.each_error(original, visit))
+    _ = messages.print_all(file, visit => diagnostics.each_error(original, visit))
     return failed
   }
 
   write(text)
   is_warned =
-    print_messages(file, visit => diagnostics.each_warning(original, text, @unescape, visit))
+    messages.print_all(file, visit => diagnostics.each_warning(original, text, @unescape, visit))
   if is_warned { has_warnings } else { no_warnings }
 }
 
 fn read(file: Setting) -> List<u8> {
   if file == "-" { io.read_stdin() } else { io.read("{file}") }
-}
-
-// Returns whether there were any.
-fn print_messages(file: Setting, each: fn(fn(Message))) -> Bool {
-  name = shown(file)
-  var out = List<u8>(), has_any = false
-  each(message => {
-    has_any = true
-    message.add_to(edit out, name)
-    if out.size >= report.piece_size { flush(edit out) }
-  })
-
-  flush(edit out)
-  has_any
-}
-
-fn shown(name: Str) -> Text { error.printable(name, system.no_limit) }
-
-// If standard error can't be written, the exit code still says that there were messages.
-fn flush(edit out: List<u8>) {
-  if not out.is_empty() { _ = Stderr.write(out) }
-  out.clear()
 }

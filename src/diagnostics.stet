@@ -5,9 +5,9 @@ import ./convert { Original, char_end, may_be_escaped }
 import ./encoding { Encoding, find_utf8 }
 import ./mapping { Mapping, may_have_private_use }
 import ./ranges { Ranges, first_non_ascii }
-import ./report { add_character, add_number }
 import ./settle { Settler }
 import ./stretches { Stretch }
+import ./wording { add_character, add_number }
 
 pub data Message { line_number: Size, column: Size?, problem: Problem }
 
@@ -19,6 +19,7 @@ pub type Problem =
   | private_use(Character, Char)
   | old_escape(Character)
   | lost_join(Character)
+  | unmet(assumed: Str)
 
 pub data Character { encoding: Str, bytes: [u8] }
 
@@ -183,6 +184,8 @@ pub fn Message.add_to(self, edit out: List<u8>, file: Str) {
       character.add_to(edit out, ": warning: the backslash after ", " may be an old escape\n")
     :lost_join(character) =>
       character.add_to(edit out, ": warning: ", " no longer joins the next line to this one\n")
+    :unmet(assumed) =>
+      out.extend(": note: this line isn't valid in {assumed}, so --assume is ignored for it\n")
   }
 }
 

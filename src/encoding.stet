@@ -1,6 +1,7 @@
 // An encoding: its ranges, and how often each byte appears in its sample.
 import ./model { are_permitted, char_start, line_end, line_start }
 import ./ranges { Ranges, first_non_ascii }
+import ./wording { shown }
 
 // How unlikely some bytes are in an encoding. A byte that's half as frequent costs one bit more.
 pub type Cost = Size
@@ -25,12 +26,20 @@ pub const utf8_name = "UTF-8"
 
 pub type Name = Text where it != ascii_label and it != unknown_label
 
+// An encoding keeps its name as reports show it. `spelling` is as in its files' names.
+pub fn name_for(spelling: Str) -> Name? { Name.of(shown(spelling)) }
+
 // ASCII bytes cost nothing, even inside a character. So every encoding is charged for the same
 // bytes of a line, and the code in a sample doesn't matter.
 pub type Encoding {
   pub readonly name: Name,
   pub readonly ranges: Ranges,
   costs: [[u8; 256]; role_count],
+}
+
+pub fn find_named(encodings: [Encoding], spelling: Str) -> Size? {
+  name = try name_for(spelling)
+  encodings.find_where(encoding => encoding.name == name)
 }
 
 pub fn find_utf8(encodings: [Encoding]) -> Size? {

@@ -1,9 +1,7 @@
 // Loads a folder of encodings. Each has two files, NAME.ranges and NAME.sample, and may have a
 // third, NAME.map.
-import error
 import io
-import system
-import ./encoding { Encoding, Name }
+import ./encoding { Encoding, name_for }
 import ./links
 import ./mapping { Mapping }
 import ./ranges { Ranges }
@@ -52,7 +50,7 @@ fn encoding_name(file: Str) -> Text? {
 }
 
 fn load_one(folder: Path, name: Str) -> Encoding {
-  label = Name.of(error.printable(name, system.no_limit)) else fail BadFolder {
+  label = name_for(name) else fail BadFolder {
     message: "an encoding can't be named {name}, which has its own meaning in a report",
   }
 

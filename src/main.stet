@@ -8,7 +8,8 @@ import ./copies { Copier }
 import ./folder
 import ./links
 import ./matcher { Matcher }
-import ./work { report_error }
+import ./messages { report_error }
+import ./work
 
 // Rule 8. A file is only ever written by a call that can't replace one, and that's given a whole
 // conversion.

@@ -4,9 +4,7 @@ import ./encoding { Encoding, ascii_label, unknown_label }
 import ./stretches { Stretch }
 import ./survey { Survey }
 import ./warnings { Problem }
-
-// A long report is passed on in pieces of about this many bytes.
-pub const piece_size = 32 * 1024
+import ./wording { add_character, add_number, piece_size }
 
 // Adds the file's stretches and then its warnings to `out`. Whenever that's long, `flush` gets a
 // chance to write it and clear it.
@@ -73,20 +71,4 @@ fn add_warning(
   out.extend(" looks like a backslash")
   if found.is_last { out.extend(", and may join the next line to this one") }
   out.push('\n')
-}
-
-const hex_digits = "0123456789ABCDEF"
-
-pub inline fn add_character(edit out: List<u8>, encoding: Str, character: [u8]) {
-  out.extend(encoding)
-  out.extend(" character ")
-  for byte in character {
-    out.push(hex_digits[byte >> 4])
-    out.push(hex_digits[byte & 15])
-  }
-}
-
-pub inline fn add_number(edit out: List<u8>, before: Str, number: Int) {
-  out.extend(before)
-  out.extend_number(number, 10)
 }

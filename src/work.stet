@@ -1,20 +1,15 @@
 // Surveys the files on all the cores, and prints their reports in order.
 import cores
-import error
 import io
 import system { Setting }
 import tasks
-import ./assumptions { Assumptions, Unmet }
+import ./assumptions { Assumptions }
 import ./board { Board, LargeFile, Outcome }
-import ./encoding { Encoding }
 import ./matcher { Matcher }
+import ./messages { has_warnings, no_warnings, print_notes, report_error }
 import ./report
 import ./survey { Part, Survey, Surveyor }
-
-// A run exits with the highest code that any file gave.
-pub const no_warnings: u8 = 0
-pub const has_warnings: u8 = 1
-pub const failed: u8 = 2
+import ./wording { shown }
 
 // How the work is divided. The tests make these small.
 pub data Sizes { files_per_job: Size = 32, bytes_per_job: Size = 1 << 20 }
@@ -241,22 +236,8 @@ fn Worker.path(self, file: Size) -> Path? {
   path
 }
 
-fn Worker.name(self, file: Size) -> Text { error.printable(@files[file], system.no_limit) }
+fn Worker.name(self, file: Size) -> Text { shown(@files[file]) }
 
 fn exit_code_of(found: Survey) -> u8 {
   if found.has_warnings() { has_warnings } else { no_warnings }
-}
-
-const notes_per_write = 256
-
-// Tells of each assumption that couldn't be followed. That leaves the exit code as it is.
-pub fn print_notes(file: Str, unmet: [Unmet], encodings: [Encoding]) {
-  for lines in unmet.chunks(notes_per_write) {
-    name = error.printable(file, system.no_limit)
-    io.print_error(lines.map(line => line.note(name, encodings)).join("\n"))
-  }
-}
-
-pub fn report_error(message: Str) -> u8 {
-  io.report(failed, "encsurvey: {system.unquoted_line(message)}")
 }
