@@ -12,21 +12,16 @@ pub BadFolder is Shown {
   fn text(self) -> Text { @message }
 }
 
-// Returns the encodings in the order of their names.
-pub fn load(folder: Path) -> List<Encoding> {
-  encoding_names(io.list_names(folder)).map(name => load_one(folder, name))
-}
-
-// The same, with their mappings.
-pub fn load_with_maps(folder: Path) -> (List<Encoding>, List<Mapping>) {
+// Returns the encodings in the order of their names, and their mappings if those are wanted.
+pub fn load(folder: Path, with_maps: Bool) -> (List<Encoding>, List<Mapping>) {
   files = io.list_names(folder)
   var encodings = List<Encoding>(), mappings = List<Mapping>()
   for name in encoding_names(files) {
     encoding = load_one(folder, name)
-    has_map = files.has("{name}.map")
-    mappings.push(
-      if has_map { load_map(folder, name, encoding.ranges) } else { Mapping.implied_by(name) }
-    )
+    if with_maps {
+      mappings.push(load_mapping(folder, files, name, encoding.ranges))
+    }
+
     encodings.push(encoding)
   }
 
@@ -70,7 +65,8 @@ fn load_one(folder: Path, name: Str) -> Encoding {
   }
 }
 
-fn load_map(folder: Path, name: Str, ranges: Ranges) -> Mapping {
+fn load_mapping(folder: Path, files: [Text], name: Str, ranges: Ranges) -> Mapping {
+  if not files.has("{name}.map") { return Mapping.implied_by(name) }
   source = read(folder, "{name}.map")
   Mapping.parse(source, ranges) catch bad {
     fail BadFolder { message: "{name}.map:{bad.number}: {bad.mistake.message}" }

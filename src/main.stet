@@ -7,6 +7,7 @@ import ./convert { Original }
 import ./copies { Copier }
 import ./folder
 import ./links
+import ./mapping { Mapping }
 import ./matcher { Matcher }
 import ./messages { report_error }
 import ./work
@@ -43,20 +44,22 @@ Options is cli.Cli {
   files as "FILE"
 }
 
+type Task = survey | convert(unescape: Bool, out: Path?)
+
 fn main() -> u8 {
   // The parser takes 300 bytes for each argument, so the usual command line goes round it.
   args = Env.args()
-  if is_usual(args) { return run("{args[1]}", args[2..]) }
+  if is_usual(args) { return run(:survey, "{args[1]}", args[2..], assume: []) }
 
   options = cli.read<Options>("encsurvey") catch e { return cli.report(e) }
   files: List<Setting> = options.files.map(file => file.file()?.setting() else "-")
-  encodings_folder = options.encodings.path()
-  if options.convert {
-    return convert(encodings_folder, files, options.assume, options.unescape, options.out?.path())
+  task: Task = if options.convert {
+    :convert(options.unescape, options.out?.path())
+  } else {
+    :survey
   }
 
-  if options.assume.is_empty() { return run(encodings_folder, files) }
-  run_assuming(encodings_folder, files[0], options.assume)
+  run(task, options.encodings.path(), files, options.assume)
 }
 
 // Whether the arguments are the option, its folder and some files, with no other dashes.
@@ -66,36 +69,32 @@ fn is_usual(args: [Setting]) -> Bool {
     and args[1..].all(arg => not arg.is_empty() and not arg.starts_with("-"))
 }
 
-fn run(encodings_folder: Path, files: [Setting]) -> u8 {
-  encodings = folder.load(encodings_folder) catch e { return report_error("{e}") }
-  work.run(files, Matcher(encodings)) catch e { report_lost_output(e) }
+fn run(task: Task, encodings_folder: Path, files: [Setting], assume: [Text]) -> u8 {
+  setup = load(task, encodings_folder, assume) catch e { return report_error("{e}") }
+  carry_out(task, files, setup) catch e { report_error("the output is incomplete: {e}") }
 }
 
-fn run_assuming(encodings_folder: Path, file: Setting, assume: [Text]) -> u8 {
-  encodings = folder.load(encodings_folder) catch e { return report_error("{e}") }
-  assumptions = Assumptions.parse(assume, encodings) catch e { return report_error("{e}") }
-  work.run_assuming(file, Matcher(encodings), assumptions) catch e { report_lost_output(e) }
+// Only a conversion has mappings.
+data Setup { matcher: Matcher, mappings: List<Mapping>, assumptions: Assumptions }
+
+fn load(task: Task, encodings_folder: Path, assume: [Text]) -> Setup {
+  // The encodings may be in the output folder.
+  if task is :convert(_, some(out)) { links.check(out, encodings_folder) }
+
+  (encodings, mappings) = folder.load(encodings_folder, with_maps: task is not :survey)
+  assumptions = Assumptions.parse(assume, encodings)
+  Setup { matcher: Matcher(encodings), mappings, assumptions }
 }
 
-fn convert(
-  encodings_folder: Path,
-  files: [Setting],
-  assume: [Text],
-  unescape: Bool,
-  out: Path?,
-) -> u8 {
-  if out is some(out_folder) {
-    links.check(out_folder, encodings_folder) catch e { return report_error("{e}") }
+// Returns the exit code. It only fails if output is lost.
+fn carry_out(task: Task, files: [Setting], take setup: Setup) -> u8 {
+  Setup { matcher, mappings, assumptions } = take setup
+  match task {
+    :survey if assumptions.is_empty() => work.run(files, matcher)
+    :survey => work.run_assuming(files[0], matcher, assumptions)
+    :convert(unescape, out) => {
+      var copier = Copier(matcher, mappings, assumptions, unescape)
+      if out is some(path) { copier.save_all(files, path) } else { copier.print(files[0]) }
+    }
   }
-
-  (encodings, mappings) = folder.load_with_maps(encodings_folder) catch e {
-    return report_error("{e}")
-  }
-
-  assumptions = Assumptions.parse(assume, encodings) catch e { return report_error("{e}") }
-  var copier = Copier(Matcher(encodings), mappings, assumptions, unescape)
-  if out is some(out_folder) { return copier.save_all(files, out_folder) }
-  copier.print(files[0]) catch e { report_lost_output(e) }
 }
-
-fn report_lost_output(e: io.Error) -> u8 { report_error("the output is incomplete: {e}") }
