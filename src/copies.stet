@@ -11,6 +11,7 @@ import ./links
 import ./mapping { Mapping }
 import ./matcher { Matcher }
 import ./messages { failed, has_warnings, no_warnings, print_notes, report_error, report_refusal }
+import ./split_path { SplitPath }
 import ./survey { Surveyor }
 import ./wording { shown }
 
@@ -53,11 +54,11 @@ fn Copier.save(edit self, file: Setting, folder: Path) -> u8 {
     return report_refusal(file, "standard input has no name to give a copy")
   }
 
-  if file.starts_with("/") {
+  SplitPath { is_absolute, names } = SplitPath(file)
+  if is_absolute {
     return report_refusal(file, "with -o, a path can't be absolute")
   }
 
-  names = file.split('/').filter(name => name != "" and name != ".")
   if names.has("..") {
     return report_refusal(file, "with -o, a path can't have a .. part")
   }

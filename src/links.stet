@@ -4,6 +4,7 @@
 import file_details { LastLink }
 import io
 import system
+import ./split_path { SplitPath }
 
 // The system takes a longer chain for a loop.
 const max_links = 40
@@ -11,7 +12,7 @@ const max_links = 40
 // Fails if the path is in the folder, and a link on its way leaves that. Any other fault is left
 // for whatever uses the path to report.
 pub fn check(folder: Path, path: Path, last: LastLink = :follow) {
-  var names = names_below(folder, names_of(path.display())) else return
+  var names = names_below(folder, SplitPath(path.display())) else return
   if last is :keep_link { _ = names.pop() }
   if not names.has("..") and leads_out(folder, names) { fail io.error(path, :denied) }
 }
@@ -29,12 +30,12 @@ fn leads_out(folder: Path, names: [Text]) -> Bool {
     target = target_of(folder, here) else continue
     _ = here.pop()
     link_count += 1
-    if target[0] == "/" {
+    if target.is_absolute {
       below = names_below(folder, target) else names_below_alias(folder, target) else return true
       here.clear()
       ahead.append(below.reversed())
     } else {
-      ahead.append(target[1..].reversed())
+      ahead.append(target.names.reversed())
     }
   }
 
@@ -42,47 +43,35 @@ fn leads_out(folder: Path, names: [Text]) -> Bool {
 }
 
 // Returns none if there's no link there that can be read.
-fn target_of(folder: Path, names: [Text]) -> List<Text>? {
+fn target_of(folder: Path, names: [Text]) -> SplitPath? {
   bytes = file_details.link_target(try folder.inside(names.join("/"))) catch _ { return none }
-  names_of(system.decode_file_name(bytes))
-}
-
-// The first name is "/" for an absolute path, and "." for any other.
-fn names_of(path: Str) -> List<Text> {
-  var names: List<Text> = [if path.starts_with("/") { "/" } else { "." }]
-  for name in path.split('/') {
-    if name != "" and name != "." { names.push(name) }
-  }
-
-  names
+  SplitPath(system.decode_file_name(bytes))
 }
 
 // The rest of a path that begins with the folder, as that was given or as it really is.
-fn names_below(folder: Path, path: [Text]) -> List<Text>? {
-  after(names_of(folder.display()), path) else after(try real_names(folder), path)
+fn names_below(folder: Path, path: SplitPath) -> List<Text>? {
+  path.below(SplitPath(folder.display())) else path.below(try real_path(folder))
 }
 
-// If the folder was given by a relative path that has a link or a `..`, a link may also begin with
-// the working folder and that path. The program may not look up the working folder, so any will do.
-fn names_below_alias(folder: Path, path: [Text]) -> List<Text>? {
-  names = names_of(folder.display())
-  given = names[1..]
+// The rest of an absolute path that goes through the folder's alias.
+//
+// Say that the program runs in /home/ann with `-o latest`, and latest is a link to /data/v2. A link
+// latest/src that leads to /home/ann/latest/lib stays in the folder, at lib. Yet its target begins
+// with neither latest nor /data/v2. The program may not look up the working folder, so it takes
+// whatever comes before latest to be that.
+fn names_below_alias(folder: Path, path: SplitPath) -> List<Text>? {
+  path.past(try alias_of(folder))
+}
+
+// The folder's names as they were given, if that was by a relative path with a link or a `..`.
+fn alias_of(folder: Path) -> List<Text>? {
+  given = SplitPath(folder.display())
+  if given.is_absolute { return none }
   is_link = (io.stat_no_follow(folder) catch _ { none })?.kind is :link
-  if names[0] == "/" or (not is_link and (try real_names(folder)).last_items(given.size) == given) {
-    return none
-  }
-
-  for at in 1..path.size {
-    if after(given, path[at..]) is some(rest) { return rest }
-  }
-
-  none
+  is_alias = is_link or (try real_path(folder)).names.last_items(given.names.size) != given.names
+  if is_alias { given.names } else { none }
 }
 
-fn real_names(folder: Path) -> List<Text>? {
-  names_of(io.real_path(folder) catch _ { return none })
-}
-
-fn after(start: [Text], path: [Text]) -> List<Text>? {
-  if path.first_items(start.size) == start { copy path[start.size..] } else { none }
+fn real_path(folder: Path) -> SplitPath? {
+  SplitPath(io.real_path(folder) catch _ { return none })
 }
