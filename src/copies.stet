@@ -1,93 +1,62 @@
-// Converts files one at a time, and writes their copies.
+// Finds where `-o` puts a file's copy, and saves it there. No other module may change the disk.
 import file_changes { PendingFile, SaveOptions }
 import file_details
 import io
-import system { FsError, OpenFile, Setting }
+import system { FsError, OpenFile }
 import unix { FileControl, FileInfo }
-import ./assumptions { Assumptions }
-import ./convert { Original }
-import ./diagnostics
 import ./links
-import ./mapping { Mapping }
-import ./matcher { Matcher }
-import ./messages { failed, has_warnings, no_warnings, print_notes, report_error, report_refusal }
 import ./split_path { SplitPath }
-import ./survey { Surveyor }
 import ./wording { shown }
 
-pub type Copier {
-  matcher: Matcher,
-  mappings: List<Mapping>,
-  assumptions: Assumptions,
-  unescape: Bool,
-  surveyor: Surveyor,
-}
+// Why a file can't have a copy.
+pub data Refusal { reason: Text }
 
-pub fn Copier.new(
-  take matcher: Matcher,
-  take mappings: List<Mapping>,
-  take assumptions: Assumptions,
-  unescape: Bool,
-) -> Copier {
-  surveyor = Surveyor(matcher)
-  Copier { matcher, mappings, assumptions, unescape, surveyor }
-}
+// A free name for a copy, in `folder` or in the subfolders below it. They may not exist yet.
+pub type Destination { folder: Path, subfolders: List<Text>, name: Text }
 
-// Returns the exit code. It only fails if output is lost.
-pub fn Copier.print(edit self, file: Setting) -> u8 {
-  bytes = read(file) catch e { return report_error("{e}") }
-  @convert(file, bytes, text => io.with_stdout(add => add(text)))
-}
-
-// Writes each file to FOLDER/FILE, and returns the highest exit code.
-pub fn Copier.save_all(edit self, files: [Setting], folder: Path) -> u8 {
-  var exit_code = no_warnings
-  for file in files {
-    exit_code = max(exit_code, @save(file, folder) catch e { report_error("{e}") })
+// The copy of FILE is FOLDER/FILE.
+pub fn Destination.new(folder: Path, file: Str) -> Destination {
+  var names = names_of_copy(file)
+  target = folder.inside(names.join("/")) else fail Refusal { reason: "it's a folder" }
+  links.check(folder, target, :keep_link)
+  if io.exists(target) {
+    fail Refusal { reason: "its copy {shown(target.display())} exists already" }
   }
 
-  exit_code
+  name = names.pop() else panic("the target has a name")
+  Destination { folder, subfolders: names, name }
 }
 
-fn Copier.save(edit self, file: Setting, folder: Path) -> u8 {
+fn names_of_copy(file: Str) -> List<Text> {
   if file == "-" {
-    return report_refusal(file, "standard input has no name to give a copy")
+    fail Refusal { reason: "standard input has no name to give a copy" }
   }
 
   SplitPath { is_absolute, names } = SplitPath(file)
-  if is_absolute {
-    return report_refusal(file, "with -o, a path can't be absolute")
-  }
-
+  if is_absolute { fail Refusal { reason: "with -o, a path can't be absolute" } }
   if names.has("..") {
-    return report_refusal(file, "with -o, a path can't have a .. part")
+    fail Refusal { reason: "with -o, a path can't have a .. part" }
   }
 
-  target = folder.inside(names.join("/")) else return report_refusal(file, "it's a folder")
-  links.check(folder, target, :keep_link)
-  if io.exists(target) {
-    return report_refusal(file, "its copy {shown(target.display())} exists already")
-  }
+  names
+}
 
-  links.check(folder, "{file}")  // The file may be in the folder too.
-  (bytes, mode) = read_with_mode("{file}")
-  @convert(file, bytes, text => {
-    // Each level is made by itself, so that it's synced even if an interrupted run made it.
-    for depth in 0..names.size {
-      io.make_folders(folder.inside(names[..depth].join("/")) else folder)
-    }
+// It fails if something has taken the name meanwhile.
+pub fn Destination.save(self, bytes: [u8], mode: Mode?) {
+  // Each level is made by itself, so that it's synced even if an interrupted run made it.
+  for depth in 0..=@subfolders.size { io.make_folders(@folder_at(depth)) }
+  save_new(@folder_at(@subfolders.size), @name, bytes, mode)
+}
 
-    // This fails too if something has taken the name meanwhile.
-    parent = folder.inside(names[..names.size - 1].join("/")) else folder
-    save_new(parent, names[names.size - 1], text, mode)
-  })
+fn Destination.folder_at(self, depth: Size) -> Path {
+  @folder.inside(@subfolders[..depth].join("/")) else @folder
 }
 
 // The read, write and execute bits.
-type Mode = Int where 0 <= it <= 0o777
+pub type Mode = Int where 0 <= it <= 0o777
 
 // Only a regular file has a mode to pass on. It's that of the very file that was read.
-fn read_with_mode(path: Path) -> (List<u8>, Mode?) {
+pub fn read_with_mode(path: Path) -> (List<u8>, Mode?) {
   opened = io.open(path)
   bytes = opened.read_all()
   metadata = file_details.metadata_of(opened)
@@ -142,23 +111,4 @@ fn set_mode(file: OpenFile, mode: Mode) fails FsError {
     :ok(found) => if found.mode != mode { fail :unsupported }
     :failed(reason) => fail reason
   }
-}
-
-// `write` is given all of the text, or isn't called. Returns the exit code.
-fn Copier.convert<E>(edit self, file: Setting, bytes: [u8], write: fn(Str) fails E) -> u8 {
-  original = Original(bytes, @matcher, @mappings, edit @surveyor, @assumptions)
-  print_notes(file, original.unmet, original.encodings)
-  text = original.to_utf8(@unescape) else {
-    _ = messages.print_all(file, visit => diagnostics.each_error(original, visit))
-    return failed
-  }
-
-  write(text)
-  is_warned =
-    messages.print_all(file, visit => diagnostics.each_warning(original, text, @unescape, visit))
-  if is_warned { has_warnings } else { no_warnings }
-}
-
-fn read(file: Setting) -> List<u8> {
-  if file == "-" { io.read_stdin() } else { io.read("{file}") }
 }

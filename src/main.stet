@@ -4,7 +4,8 @@ import io
 import system { Setting }
 import ./assumptions { Assumptions }
 import ./convert { Original }
-import ./copies { Copier }
+import ./converter { Converter }
+import ./copies
 import ./folder
 import ./links
 import ./mapping { Mapping }
@@ -93,8 +94,8 @@ fn carry_out(task: Task, files: [Setting], take setup: Setup) -> u8 {
     :survey if assumptions.is_empty() => work.run(files, matcher)
     :survey => work.run_assuming(files[0], matcher, assumptions)
     :convert(unescape, out) => {
-      var copier = Copier(matcher, mappings, assumptions, unescape)
-      if out is some(path) { copier.save_all(files, path) } else { copier.print(files[0]) }
+      var converter = Converter(matcher, mappings, assumptions, unescape)
+      if out is some(path) { converter.save_all(files, path) } else { converter.print(files[0]) }
     }
   }
 }
