@@ -1,40 +1,26 @@
-// Finds and words what there is to say about a conversion. There may be a message for each
+// Finds what there is to say about a conversion. There may be a message for each
 // character, so they're passed on as they're found, in order of line and column.
 import ./backslashes { is_skipped }
 import ./convert { Original, char_end, may_be_escaped }
 import ./encoding { Encoding, find_utf8 }
 import ./mapping { Mapping, may_have_private_use }
+import ./messages { Character, Message, Remark }
 import ./ranges { Ranges, first_non_ascii }
 import ./settle { Settler }
 import ./stretches { Stretch }
-import ./wording { add_character, add_number }
-
-pub data Message { line_number: Size, column: Size?, problem: Problem }
-
-pub type Problem =
-  | unknown_line
-  | unmapped(Character)
-  | other_alone(given: Str, alone: Str)
-  | cut_short(given: Str, other: Str)
-  | private_use(Character, Char)
-  | old_escape(Character)
-  | lost_join(Character)
-  | unmet(assumed: Str)
-
-pub data Character { encoding: Str, bytes: [u8] }
 
 // Visits whatever keeps the file from being converted.
 pub fn each_error(original: Original, visit: fn(Message)) {
   for stretch in original.stretches {
     each_non_ascii_line(original.bytes, stretch, (line_number, line) => {
       :encoding(index) = stretch.label
-        else return visit(Message { line_number, column: none, problem: :unknown_line })
+        else return visit(Message { line_number, column: none, remark: :unknown_line })
 
       encoding = original.encodings[index]
       each_non_ascii_char(encoding.ranges, line, (start, end) => {
         if original.mappings[index].get(line[start..end]) is not none { return }
         character = Character { encoding: encoding.name, bytes: line[start..end] }
-        visit(Message { line_number, column: start + 1, problem: :unmapped(character) })
+        visit(Message { line_number, column: start + 1, remark: :unmapped(character) })
       })
     })
   }
@@ -56,8 +42,8 @@ pub fn each_warning(original: Original, text: Str, unescape: Bool, visit: fn(Mes
       if has_guesses and not is_assumed {
         alone = encoding_alone(line, index, original.encodings, edit settler)
         if alone != index {
-          problem: Problem = :other_alone(encoding.name, original.encodings[alone].name)
-          visit(Message { line_number, column: none, problem })
+          remark: Remark = :other_alone(encoding.name, original.encodings[alone].name)
+          visit(Message { line_number, column: none, remark })
         }
       }
 
@@ -71,7 +57,7 @@ pub fn each_warning(original: Original, text: Str, unescape: Bool, visit: fn(Mes
       }
 
       if not is_assumed and (before else after) is some(other) {
-        visit(Message { line_number, column: none, problem: :cut_short(encoding.name, other) })
+        visit(Message { line_number, column: none, remark: :cut_short(encoding.name, other) })
       }
 
       if line.has('\\') or seeks_private_use {
@@ -122,16 +108,16 @@ fn each_character_warning(
   each_non_ascii_char(encoding.ranges, line, (start, end) => {
     character = Character { encoding: encoding.name, bytes: line[start..end] }
     if seeks_private_use and mapping.private_use(character.bytes) is some(char) {
-      visit(Message { line_number, column: start + 1, problem: :private_use(character, char) })
+      visit(Message { line_number, column: start + 1, remark: :private_use(character, char) })
     }
 
     // An earlier 5C in the same character has this one after it, so it can't join lines.
     column = start + (character.bytes.find_last('\\') else return) + 1
     has_escape = may_be_escaped(line, end)
     if has_escape and not unescape {
-      visit(Message { line_number, column, problem: :old_escape(character) })
+      visit(Message { line_number, column, remark: :old_escape(character) })
     } else if line[column + Int(has_escape)..].all(is_skipped) {
-      visit(Message { line_number, column, problem: :lost_join(character) })
+      visit(Message { line_number, column, remark: :lost_join(character) })
     }
   })
 }
@@ -157,40 +143,4 @@ fn each_non_ascii_char(ranges: Ranges, line: [u8], visit: fn(Size, Size)) {
     if line[start] >= first_non_ascii { visit(start, end) }
     start = end
   }
-}
-
-// Adds the message to `out`, as a line.
-pub fn Message.add_to(self, edit out: List<u8>, file: Str) {
-  out.extend(file)
-  add_number(edit out, ":", @line_number)
-  if @column is some(column) { add_number(edit out, ":", column) }
-  match @problem {
-    :unknown_line => out.extend(": error: this line is valid in none of the encodings\n")
-    :unmapped(character) => character.add_to(edit out, ": error: ", " has no mapping\n")
-    :other_alone(given, alone) =>
-      out.extend(": warning: converted as {given}, but alone this line looks like {alone}\n")
-    :cut_short(given, other) => out.extend(
-      ": warning: converted as {given}, but this line looks like {other} that was cut short\n"
-    )
-    :private_use(character, char) => {
-      code_point = Int(char).hex(4).upper_ascii()
-      character.add_to(
-        edit out,
-        ": warning: ",
-        " becomes the private-use character U+{code_point}\n",
-      )
-    }
-    :old_escape(character) =>
-      character.add_to(edit out, ": warning: the backslash after ", " may be an old escape\n")
-    :lost_join(character) =>
-      character.add_to(edit out, ": warning: ", " no longer joins the next line to this one\n")
-    :unmet(assumed) =>
-      out.extend(": note: this line isn't valid in {assumed}, so --assume is ignored for it\n")
-  }
-}
-
-fn Character.add_to(self, edit out: List<u8>, before: Str, after: Str) {
-  out.extend(before)
-  add_character(edit out, @encoding, @bytes)
-  out.extend(after)
 }
