@@ -47,7 +47,7 @@ Options is cli.Cli {
 
 type Task = survey | convert(unescape: Bool, out: Path?)
 
-fn main() -> u8 {
+pub fn main() -> u8 {
   // The parser takes 300 bytes for each argument, so the usual command line goes round it.
   args = Env.args()
   if is_usual(args) { return run(:survey, "{args[1]}", args[2..], assume: []) }
