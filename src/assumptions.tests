@@ -1,8 +1,8 @@
-import ./inputs
+import ./inputs { japanese }
 
 // The encodings of lines 1 to 6. EUC-JP is 0, Shift_JIS is 1 and UTF-8 is 2.
 fn first_lines(values: [Text]) -> List<Size?> {
-  assumptions = Assumptions.parse(values, inputs.japanese)
+  assumptions = Assumptions.parse(values, japanese.encodings)
   List.filled_by(6, i => assumptions.encoding_of(i + 1))
 }
 
@@ -22,7 +22,7 @@ test "a line number is decimal, and may be of any size" {
 }
 
 fn mistake_in(value: Str) -> Mistake? {
-  _ = Assumptions.parse(["1=UTF-8", value], inputs.japanese) catch bad { return bad.mistake }
+  _ = Assumptions.parse(["1=UTF-8", value], japanese.encodings) catch bad { return bad.mistake }
   none
 }
 
@@ -44,8 +44,8 @@ test "each mistake in a value is named" {
 
 test "a line has the encoding of the last range that holds it" (drawn: List<(u8, u8, u8)>) {
   ranges = drawn.map(((a, b, c)) => (1 + Int(a % 16), 1 + Int(a % 16 + b % 8), Int(c % 3)))
-  values = ranges.map(((first, last, index)) => "{first}-{last}={inputs.japanese[index].name}")
-  assumptions = Assumptions.parse(values, inputs.japanese)
+  values = ranges.map(((first, last, index)) => "{first}-{last}={japanese.encodings[index].name}")
+  assumptions = Assumptions.parse(values, japanese.encodings)
   for line in 1..25 {
     expect assumptions.encoding_of(line)
       == ranges.last_where(((first, last, _)) => first <= line <= last)?.2

@@ -1,8 +1,8 @@
+import ./inputs { shift_jis }
+
 fn offsets(source: Str, line: [u8]) -> List<Size> {
   find(Ranges.parse(source), line, 0, line.size).map(found => found.at)
 }
-
-const shift_jis = "A1-DF\n81-9F,E0-FC 40-7E,80-FC"
 
 test "the second byte of a character is found, with its character" {
   expect find(Ranges.parse(shift_jis), ['a', 0x95, '\\', '\n'], 0, 4)

@@ -1,18 +1,17 @@
 import codec
 import sim
 import ./assumptions { Assumptions }
-import ./inputs
+import ./inputs { japanese, japanese_mappings }
 import ./mapping { Mapping }
-import ./plain { Conversion }
 import ./matcher { Matcher }
+import ./phrases { euc_table, euc_tokyo, euc_verb, table_char }
+import ./plain { Conversion }
 import ./survey { Surveyor }
 
-const japanese = Matcher(inputs.japanese)
-
 fn messages_of(bytes: [u8], assumed: [Text], find: fn(Original, fn(Message))) -> List<Text> {
-  assumptions = Assumptions.parse(assumed, inputs.japanese)
+  assumptions = Assumptions.parse(assumed, japanese.encodings)
   var surveyor = Surveyor(japanese), out = List<u8>()
-  original = Original(bytes, japanese, inputs.japanese_mappings, edit surveyor, assumptions)
+  original = Original(bytes, japanese, japanese_mappings, edit surveyor, assumptions)
   find(original, message => message.add_to(edit out, "f"))
   out.utf8_lossy().lines().map(line => "{line}")
 }
@@ -33,7 +32,7 @@ test "each unknown line and each unmapped character gets an error" {
     ['a'],
     [0x85, 0x40, 0xff],
     ['a', 0x85, 0x40, 0x95, '\\', 0x85, '\\'],
-    [0xa4, 0xb9, 0xa4, 0xeb, 0x8f, 0xa1, 0xa1],
+    euc_verb + [0x8f, 0xa1, 0xa1],
   ]
 
   expect errors_of(lines.join(ending.bytes)) == [
@@ -49,17 +48,13 @@ test "a file that can be converted has no errors" {
   expect errors_of(each("", "a\n", "表示\r")).is_empty()
 }
 
-const table_char: List<u8> = [0x95, '\\']  // 表 in Shift_JIS
-
 test "a line is warned of if its neighbors decided its encoding" {
-  euc_table: List<u8> = [0xc9, 0xbd, 0xbc, 0xa8]
   expect warnings_of(euc_table).is_empty()
   expect warnings_of(concat([table_char, ";\n", euc_table, "\n", table_char, ";"]))
     == ["f:2: warning: converted as Shift_JIS, but alone this line looks like EUC-JP"]
 }
 
 test "an assumed line isn't warned of as a guess, but one that kept its guess is" {
-  euc_table: List<u8> = [0xc9, 0xbd, 0xbc, 0xa8]
   text = concat([table_char, ";\n", euc_table, "\n", euc_table[..2], "\n", table_char, ";"])
   warning = "warning: converted as Shift_JIS, but alone this line looks like"
 
@@ -71,7 +66,6 @@ test "an assumed line isn't warned of as a guess, but one that kept its guess is
 }
 
 test "a cut line names the earlier of two neighbors" {
-  euc_tokyo: List<u8> = [0xc5, 0xec, 0xb5, 0xfe]
   cut: List<u8> = [0xc3, 0xa9, 0xc3]
   warning = "f:2: warning: converted as Shift_JIS, but this line looks like"
   expect warnings_of(concat([euc_tokyo, "\n", cut, "\n字"]))
@@ -81,14 +75,14 @@ test "a cut line names the earlier of two neighbors" {
 }
 
 test "a line isn't taken for Shift_JIS that was cut short" {
-  expect inputs.japanese[1].ranges.is_cut_short("字")
+  expect japanese.encodings[1].ranges.is_cut_short("字")
   expect warnings_of(concat([table_char, ";\n字\n", table_char, ";"])).is_empty()
 }
 
 test "a file's only private-use character is found, whichever it is" {
   for code_point in [0xd7ff, 0xe000, 0xefff, 0xf000, 0xf8ff, 0xf900, 0xeffff, 0xf0000, 0x10ffff] {
-    var mappings = copy inputs.japanese_mappings
-    mappings[1] = Mapping.parse("955C {code_point.hex(1)}", inputs.japanese[1].ranges)
+    var mappings = copy japanese_mappings
+    mappings[1] = Mapping.parse("955C {code_point.hex(1)}", japanese.encodings[1].ranges)
     expect_plain(concat([sim.one_of(["", "a".repeat(100)]), table_char]), japanese, mappings, false)
   }
 }
@@ -160,12 +154,12 @@ fn with_some_escapes(text: [u8]) -> List<u8> {
 
 test "Japanese is converted as the plain version does it" (unescape: Bool, _seed: u8) {
   drawn = with_some_escapes(inputs.any_japanese_file(sim.one_of([1, 4, 20])))
-  text = often_without_unknown_lines(drawn, inputs.japanese)
-  expect_plain(text, japanese, inputs.japanese_mappings, unescape)
+  text = often_without_unknown_lines(drawn, japanese.encodings)
+  expect_plain(text, japanese, japanese_mappings, unescape)
 }
 
 test "so are any bytes" (text: List<u8>, unescape: Bool) {
-  expect_plain(text, japanese, inputs.japanese_mappings, unescape)
+  expect_plain(text, japanese, japanese_mappings, unescape)
 }
 
 test "so are generated encodings, with any maps" (unescape: Bool, _seed: u8) {
@@ -188,17 +182,17 @@ test "so are files that are UTF-8, or nearly" (unescape: Bool, _seed: u8) {
 test "any UTF-8 is converted to itself, with no messages" (unescape: Bool, _seed: u8) {
   lines = List.filled_by(1 + Sim.below(8), _ => inputs.any_utf8_line())
   text = lines.join(sim.one_of(["\n", "\r\n", "\r"]))
-  expect conversion_of(text, japanese, inputs.japanese_mappings, unescape, Assumptions())
+  expect conversion_of(text, japanese, japanese_mappings, unescape, Assumptions())
     == Conversion { output: text, messages: "" }
 }
 
 test "among other encodings, a line of UTF-8 is kept or else warned of" (_seed: u8) {
-  others: List<List<u8>> = [concat([table_char, ";"]), [0xa4, 0xb9, 0xa4, 0xeb]]
+  others: List<List<u8>> = [concat([table_char, ";"]), euc_verb]
   lines = List.filled_by(2 + Sim.below(6), _ => {
     if Sim.below(3) == 0 { sim.one_of(others) } else { inputs.any_utf8_line().into_bytes() }
   })
 
-  found = conversion_of(lines.join("\n"), japanese, inputs.japanese_mappings, false, Assumptions())
+  found = conversion_of(lines.join("\n"), japanese, japanese_mappings, false, Assumptions())
   for i, converted in (found.output else return).lines() {
     if lines[i].utf8() is none or converted.bytes == lines[i] { continue }
     expect found.messages.lines().any(message => {
@@ -221,17 +215,17 @@ test "lines that are cut short are warned of as the plain version does it" (_see
 
 test "Japanese that's cut inside any character is refused or else warned of" (_seed: u8) {
   // Each neighbor is valid in its own encoding alone.
-  (index, neighbor) = sim.one_of([(0, concat([[0xc5, 0xec, 0xb5, 0xfe]])), (2, concat(["字"]))])
+  (index, neighbor) = sim.one_of([(0, euc_tokyo), (2, concat(["字"]))])
   chars = inputs.any_japanese_chars(index, 1 + Sim.below(6))
   last = chars[chars.size - 1]
   for kept in 1..last.size {
     cut = chars[..chars.size - 1].flatten() + last[..kept]
     (number, text) =
       each((1, concat([cut, "\r\nx;\n", neighbor])), (3, concat([neighbor, "\n\n", cut])))
-    found = conversion_of(text, japanese, inputs.japanese_mappings, false, Assumptions())
+    found = conversion_of(text, japanese, japanese_mappings, false, Assumptions())
     expect found.output is none or found.messages.lines().any(message => {
       message.starts_with("f:{number}: warning: ")
-        and message.ends_with("looks like {inputs.japanese[index].name} that was cut short")
+        and message.ends_with("looks like {japanese.encodings[index].name} that was cut short")
     })
   }
 }

@@ -4,27 +4,31 @@ import ./assumptions { Assumptions }
 import ./buffer { Buffer, Chunk }
 import ./encoding { Encoding }
 import ./mapping { Mapping }
+import ./matcher { Matcher }
 import ./plain { Assumed }
 import ./ranges { Ranges }
 
-const supplied = embed "../encodings/"
+pub const supplied = embed "../encodings/"
 
 fn supplied_file(name: Str) -> List<u8> {
   copy (supplied.first_where(file => file.0 == name) else panic("it's in encodings/")).1
 }
 
-pub const japanese: List<Encoding> = ["EUC-JP", "Shift_JIS", "UTF-8"].map(name => {
+pub const japanese = Matcher(["EUC-JP", "Shift_JIS", "UTF-8"].map(name => {
   Encoding.learn(name, Ranges.parse(supplied_file("{name}.ranges")), supplied_file("{name}.sample"))
-})
+}))
 
 pub const japanese_mappings: List<Mapping> = [
-  Mapping.parse(supplied_file("EUC-JP.map"), japanese[0].ranges),
-  Mapping.parse(supplied_file("Shift_JIS.map"), japanese[1].ranges),
+  Mapping.parse(supplied_file("EUC-JP.map"), japanese.encodings[0].ranges),
+  Mapping.parse(supplied_file("Shift_JIS.map"), japanese.encodings[1].ranges),
   Mapping.implied_by("UTF-8"),
 ]
 
+// A ranges file with two forms, for the tests that parse their own.
+pub const shift_jis = "A1-DF\n81-9F,E0-FC 40-7E,80-FC"
+
 // The characters of each supplied sample, without its line endings.
-const sample_chars = japanese.map(encoding => chars_of(encoding))
+const sample_chars = japanese.encodings.map(encoding => chars_of(encoding))
 
 fn chars_of(encoding: Encoding) -> List<List<u8>> {
   sample = supplied_file("{encoding.name}.sample")
@@ -47,7 +51,11 @@ const odd_chars: List<List<List<u8>>> = [
 
 // A file in the supplied encodings, with runs of real Japanese.
 pub fn any_japanese_file(line_count: Int) -> List<u8> {
-  any_file(line_count, japanese.size, (index, count) => any_japanese_chars(index, count).flatten())
+  any_file(
+    line_count,
+    japanese.encodings.size,
+    (index, count) => any_japanese_chars(index, count).flatten(),
+  )
 }
 
 pub fn any_japanese_chars(encoding: Size, count: Int) -> List<List<u8>> {

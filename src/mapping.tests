@@ -1,8 +1,6 @@
 import ./inputs
 
-const shift_jis = Ranges.parse("A1-DF\n81-9F,E0-FC 40-7E,80-FC")
-
-fn parse(source: [u8]) -> Mapping { Mapping.parse(source, shift_jis) }
+fn parse(source: [u8]) -> Mapping { Mapping.parse(source, Ranges.parse(inputs.shift_jis)) }
 
 test "a map gives the characters that it lists, and no others" {
   mapping = parse("955C 8868\nb1 ff71\n8140 20BB7\n8141 00008868")

@@ -1,9 +1,7 @@
 import sim
-import ./inputs { Form }
+import ./inputs { Form, shift_jis }
 
 fn size_of_first(source: Str, text: [u8]) -> Size? { Ranges.parse(source).char_size(text, 0) }
-
-const shift_jis = "A1-DF\n81-9F,E0-FC 40-7E,80-FC"
 
 test "a character is as long as its first byte says" {
   expect size_of_first(shift_jis, "ab") == 1

@@ -1,34 +1,30 @@
-import codec
 import sim
-import ./inputs
+import ./inputs { japanese }
+import ./phrases
 import ./plain
 import ./report
 import ./stretches { Label }
 import ./warnings { Problem }
-
-const japanese = Matcher(inputs.japanese)
 
 const euc: Label = :encoding(0)
 const sjis: Label = :encoding(1)
 const utf8: Label = :encoding(2)
 
 // Lines, and the encodings that they're valid in, by position. Only the last is ASCII.
-table Piece  | hex: Str                       | valid_in: [Bool; 3] {
-  euc_words  | "c0dfc4eaa4f2c6c9a4dfb9fea4e0" | [true, false, false]  // 設定を読み込む
-  euc_tokyo  | "c5ecb5fe"                     | [true, false, false]  // 東京
-  euc_table  | "c9bdbca8"                     | [true, true, false]   // 表示
-  sjis_table | "955c8ea6"                     | [false, true, false]  // 表示
-  sjis_kana  | "b6c5"                         | [true, true, false]   // ｶﾅ
-  sjis_data  | "c3deb0c0"                     | [true, true, false]   // ﾃﾞｰﾀ
-  utf8_tokyo | "e69db1e4baac"                 | [false, true, true]   // 東京
-  utf8_word  | "e5ad97"                       | [false, false, true]  // 字
-  damaged    | "ff5c"                         | [false, false, false]
-  code       | "5c6e"                         | [true, true, true]  // \n
+table Piece  | bytes: [u8]        | valid_in: [Bool; 3] {
+  euc_words  | phrases.euc_words  | [true, false, false]
+  euc_tokyo  | phrases.euc_tokyo  | [true, false, false]
+  euc_table  | phrases.euc_table  | [true, true, false]
+  sjis_table | phrases.sjis_table | [false, true, false]
+  sjis_kana  | phrases.sjis_kana  | [true, true, false]
+  sjis_data  | phrases.sjis_data  | [true, true, false]
+  utf8_tokyo | "東京"             | [false, true, true]
+  utf8_word  | "字"               | [false, false, true]
+  damaged    | [0xff, '\\']       | [false, false, false]
+  code       | `\n`               | [true, true, true]
 }
 
-fn bytes_of(piece: Piece) -> List<u8> { codec.from_hex(piece.hex) else panic("it's hexadecimal") }
-
-fn text_of(pieces: [Piece]) -> List<u8> { pieces.flat_map(piece => bytes_of(piece) + ['\n']) }
+fn text_of(pieces: [Piece]) -> List<u8> { pieces.flat_map(piece => concat([piece.bytes, "\n"])) }
 
 // The chunks are of any size, from one line to many batches of them.
 fn survey_of(text: [u8], matcher: Matcher, assumptions: Assumptions = Assumptions()) -> Survey {
@@ -38,7 +34,7 @@ fn survey_of(text: [u8], matcher: Matcher, assumptions: Assumptions = Assumption
 
 // The label of each line, by the stretches.
 fn labels_of(pieces: [Piece], assumed: [Text] = []) -> List<Label> {
-  survey_of(text_of(pieces), japanese, Assumptions.parse(assumed, inputs.japanese)).stretches
+  survey_of(text_of(pieces), japanese, Assumptions.parse(assumed, japanese.encodings)).stretches
     .flat_map(stretch => List.filled(stretch.last_line - stretch.first_line + 1, stretch.label))
 }
 
@@ -95,7 +91,7 @@ test "an assumption changes its own valid lines, and tells of its others" (piece
   last = first + Sim.below(4)
   index = Sim.below(3)
   guesses = labels_of(pieces)
-  value = "{first + 1}-{last + 1}={inputs.japanese[index].name}"
+  value = "{first + 1}-{last + 1}={japanese.encodings[index].name}"
   labels = labels_of(pieces, [value])
   var unmet = List<Unmet>()
   for i, piece in pieces {
@@ -107,7 +103,7 @@ test "an assumption changes its own valid lines, and tells of its others" (piece
     }
   }
 
-  assumptions = Assumptions.parse([value], inputs.japanese)
+  assumptions = Assumptions.parse([value], japanese.encodings)
   expect survey_of(text_of(pieces), japanese, assumptions).unmet == unmet
 }
 
@@ -120,7 +116,7 @@ test "only false backslashes and unknown lines get warnings" (pieces: List<Piece
   for i, piece in pieces {
     if piece is :damaged { expected.push("{i + 1} {Problem.no_encoding}") }
     if piece is :sjis_table {
-      found = Backslash { encoding: 1, column: 2, character: [0x95, '\\'], is_last: false }
+      found = Backslash { encoding: 1, column: 2, character: phrases.table_char, is_last: false }
       expected.push("{i + 1} {Problem.false_backslash(found)}")
     }
   }
@@ -164,7 +160,7 @@ type FewPieces = List<Piece> where it.size <= 8
 
 test "a file may be cut into parts at every byte" (pieces: FewPieces) {
   text = pieces.flat_map(piece => {
-    concat([sim.one_of(["", "a"]), bytes_of(piece), sim.one_of(["\n", "\r\n", "\r"])])
+    concat([sim.one_of(["", "a"]), piece.bytes, sim.one_of(["\n", "\r\n", "\r"])])
   })
 
   expect report_of(survey_in_parts(text, japanese, sim.one_of([1, 2, 7])), japanese)
@@ -172,7 +168,7 @@ test "a file may be cut into parts at every byte" (pieces: FewPieces) {
 }
 
 test "a part finds a line that starts at its last byte, just after a CR" {
-  text = concat(["abc\r", bytes_of(:sjis_table), "\n"])
+  text = concat(["abc\r", phrases.sjis_table, "\n"])
   var surveyor = Surveyor(japanese, 1), at: Size = 0
   part =
     surveyor.survey_part(japanese, 1, 5, (_, edit into) => inputs.read(text, edit at, edit into))

@@ -42,16 +42,22 @@ pub fn run(files: [Setting], matcher: Matcher, sizes: Sizes = Sizes {}) -> u8 {
 // The same, for a file with assumptions. It's read in one piece, so that its lines' numbers are
 // known.
 pub fn run_assuming(file: Setting, matcher: Matcher, assumptions: Assumptions) -> u8 {
-  var worker = Worker { files: [file], matcher, sizes: Sizes {}, surveyor: Surveyor(matcher) }
+  var worker = Worker([file], matcher)
   worker.print_in_turn(0, none, assumptions)
 }
 
 // What a core works with.
 data Worker { files: [Setting], matcher: read Matcher, sizes: Sizes, surveyor: Surveyor }
 
+fn Worker.new(files: [Setting], matcher: Matcher, sizes: Sizes = Sizes {}) -> Worker {
+  from files, matcher
+
+  Worker { files, matcher, sizes, surveyor: Surveyor(matcher) }
+}
+
 // Returns true if no work is left.
 fn work(files: [Setting], matcher: Matcher, sizes: Sizes, until: fn() -> Bool) -> Bool {
-  var worker = Worker { files, matcher, sizes, surveyor: Surveyor(matcher) }
+  var worker = Worker(files, matcher, sizes)
   while not until() {
     // A core is only canceled when another has failed.
     :ok(job) = changed.wait_for_item(() => Jobs.next()) else return true

@@ -1,10 +1,8 @@
 import sim
 import server/scenarios { CommandResult, run_command, write_file }
-import ./inputs
+import ./inputs { japanese }
 import ./ledger { Reading }
 import ./plain
-
-const japanese = Matcher(inputs.japanese)
 
 // These jobs are so small that a few short files keep all the cores busy.
 fn in_small_jobs() -> u8 { command(Sizes { files_per_job: 3, bytes_per_job: 400 }) }
@@ -29,7 +27,7 @@ test "several cores print what the plain version does" (count: u8) with scenario
       }
 
       names.push(name)
-      expected.stdout.add(plain.report(name, text, inputs.japanese))
+      expected.stdout.add(plain.report(name, text, japanese.encodings))
     }
 
     expected.exit_code = if names.has("gone") {
@@ -50,7 +48,7 @@ test "a report that's too long to hold is printed in its place" with scenarios {
     write_file("a", "a")
     expect run_command("a long a").stdout
       == "a:1-1: ASCII, bytes 0-0\n"
-        + plain.report("long", long + [0x95, '\\', '\n', 0xff], inputs.japanese)
+        + plain.report("long", long + [0x95, '\\', '\n', 0xff], japanese.encodings)
         + "a:1-1: ASCII, bytes 0-0\n"
   })
 }
@@ -59,13 +57,7 @@ test "a file is read afresh if its parts are missing or don't meet" with scenari
   is_missing = each(false, true)
   scenarios.run(
     () => {
-      var worker = Worker {
-        files: Env.args(),
-        matcher: japanese,
-        sizes: Sizes {},
-        surveyor: Surveyor(japanese),
-      }
-
+      var worker = Worker(Env.args(), japanese)
       part = Part { start: 0, end: 1, line_count: 1, reading: Reading {} }
       {
         large = LargeFile { file: 0, stat: io.open("a").stat(), part_count: 1 }
@@ -89,13 +81,7 @@ test "a part is given up if its file has been replaced, cut short or rewritten" 
   change = each(Change.all)
   scenarios.run(
     () => {
-      var worker = Worker {
-        files: Env.args(),
-        matcher: japanese,
-        sizes: Sizes {},
-        surveyor: Surveyor(japanese),
-      }
-
+      var worker = Worker(Env.args(), japanese)
       {
         large = LargeFile { file: 0, stat: io.open("a").stat(), part_count: 1 }
         match change {
@@ -120,8 +106,7 @@ test "a part is given up if its file has been replaced, cut short or rewritten" 
 
 // Surveys the file in parts, and lets it become `after` once some of them have been read.
 fn survey_as_it_changes(after: [u8]) -> u8 {
-  sizes = Sizes { bytes_per_job: 8 }
-  var worker = Worker { files: Env.args(), matcher: japanese, sizes, surveyor: Surveyor(japanese) }
+  var worker = Worker(Env.args(), japanese, Sizes { bytes_per_job: 8 })
   :large(large) = worker.try_survey(0) else panic("it has several parts")
   moment = Sim.below(large.part_count)
   var parts = List<Part?>()
@@ -156,7 +141,7 @@ test "a file that changes between parts is reported as it was or as it is" (n: u
   after = any_even_lines(sim.one_of([count, Sim.below(2 * count)]))
   scenarios.run(() => survey_as_it_changes(after) catch _ { 99 }, autostart: false, () => {
     write_file("a", before)
-    versions = [before, after].map(text => plain.report("a", text, inputs.japanese))
+    versions = [before, after].map(text => plain.report("a", text, japanese.encodings))
     expect versions.has(run_command("a").stdout)
   })
 }

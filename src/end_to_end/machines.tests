@@ -1,8 +1,8 @@
 // The tests in this folder run the real main, on these simulated machines.
 import server/scenarios { CommandResult, write_file }
+import /src/inputs { supplied }
 import /src/main
-
-const supplied = embed "../../encodings/"
+import /src/phrases { euc_table, euc_verb, sjis_possible, sjis_table }
 
 // Runs a test's commands on a machine that has the supplied encodings in the folder e.
 pub fn with_tool(scene: fn()) {
@@ -46,9 +46,9 @@ pub fn with_lookalikes(scene: fn()) {
 pub fn mixed_file() -> List<u8> {
   concat([
     "int x;\r\n",
-    concat(["puts(\"", [0x95, 0x5c, 0x8e, 0xa6], "\\n\");\r\n"]),             // 表示 in Shift_JIS
-    concat(["// ", [0x89, 0xc2, 0x94, 0x5c], " \r\n"]),                       // 可能 in Shift_JIS
-    concat(["// ", [0xc9, 0xbd, 0xbc, 0xa8, 0xa4, 0xb9, 0xa4, 0xeb], "\n"]),  // 表示する in EUC-JP
+    concat(["puts(\"", sjis_table, "\\n\");\r\n"]),
+    concat(["// ", sjis_possible, " \r\n"]),
+    concat(["// ", euc_table, euc_verb, "\n"]),
     "\n",
     [0xff, '\\', '\n'],
     "// 表示する",
