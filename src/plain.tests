@@ -101,14 +101,8 @@ pub fn convert(
   assumed: [Assumed] = [],
 ) -> Conversion {
   lines = lines_of(text).map(line => copy text[line.start..line.end])
-  var verdicts = guesses_for(lines.filter(line => not line.is_ascii()), encodings).reversed()
+  chosen = encodings_for(lines, encodings, assumed)
   is_all_utf8 = utf8_for(lines, encodings) is not none
-  chosen = List.filled_by(lines.size, i => {
-    if lines[i].is_ascii() { return none }
-    guess = verdicts.pop()?.encoding
-    assumed_for(i + 1, lines[i], encodings, assumed) else guess
-  })
-
   var output = "", errors = "", warnings = ""
   for i, line in lines {
     place = "{file}:{i + 1}"
@@ -117,71 +111,143 @@ pub fn convert(
       continue
     }
 
-    given = assumed_for(i + 1, line, encodings, assumed)
     index = chosen[i] else {
       errors.add("{place}: error: this line is valid in none of the encodings\n")
       continue
     }
 
-    name = encodings[index].name
-    looks_like = if utf8_for([line], encodings) is some(utf8) and utf8 != index {
-      some(utf8)
-    } else {
-      verdicts_of([line], encodings)[0].encoding
+    if assumed_for(i + 1, line, encodings, assumed) is none {
+      if not is_all_utf8 { warnings.add(alone_warning(place, line, index, encodings)) }
+      warnings.add(cut_short_warning(place, line, index, neighbors_of(chosen, i), encodings))
     }
 
-    if given is none and not is_all_utf8 and looks_like is some(alone) and alone != index {
-      warnings.add("{place}: warning: converted as {name}, ")
-      warnings.add("but alone this line looks like {encodings[alone].name}\n")
-    }
-
-    before = chosen[..i].filter_map(each => each)
-    after = chosen[i + 1..].filter_map(each => each)
-    for other in before.last_items(1) + after.first_items(1) {
-      if given is none and other != index and is_cut_short(line, encodings[other]) {
-        warnings.add("{place}: warning: converted as {name}, ")
-        warnings.add("but this line looks like {encodings[other].name} that was cut short\n")
-        break
-      }
-    }
-
-    chars = chars_of(line, encodings[index])
-    var offset = 0
-    for n, char in chars {
-      named = "{name} character {codec.hex(char).upper_ascii()}"
-      if char[0] < 128 {
-        if not (unescape and is_old_escape(chars, n)) { output.push_char(Char(char[0])) }
-      } else if mappings[index].get(char) is some(mapped) {
-        output.push_char(mapped)
-        if Int(mapped) is 0xe000..=0xf8ff | 0xf0000..=0x10ffff
-            and mappings[index] != Mapping.implied_by("UTF-8") {
-          warnings.add("{place}:{offset + 1}: warning: {named} becomes the private-use character ")
-          warnings.add("U+{Int(mapped).hex(4).upper_ascii()}\n")
-        }
-      } else {
-        errors.add("{place}:{offset + 1}: error: {named} has no mapping\n")
-      }
-
-      for at in offset + 1..offset + char.size {
-        if line[at] != '\\' { continue }
-        is_escaped = at + 1 == offset + char.size and is_old_escape(chars, n + 1)
-        if is_escaped and not unescape {
-          warnings.add("{place}:{at + 1}: warning: ")
-          warnings.add("the backslash after {named} may be an old escape\n")
-        }
-
-        if is_blank(line[at + 1..]) or (is_escaped and unescape and is_blank(line[at + 2..])) {
-          warnings.add("{place}:{at + 1}: warning: ")
-          warnings.add("{named} no longer joins the next line to this one\n")
-        }
-      }
-
-      offset += char.size
+    for char in characters_of(place, line, encodings[index]) {
+      output.add(char.converted(mappings[index], unescape))
+      errors.add(char.unmapped_error(mappings[index]))
+      warnings.add(char.private_use_warning(mappings[index]))
+      warnings.add(char.old_escape_warning(unescape))
+      warnings.add(char.lost_join_warnings(unescape))
     }
   }
 
   if errors != "" { return Conversion { output: none, messages: errors } }
   Conversion { output, messages: warnings }
+}
+
+// Each line's assumed encoding, or else its guess. An ASCII line and an unknown one have none.
+fn encodings_for(lines: [List<u8>], encodings: [Encoding], assumed: [Assumed]) -> List<Size?> {
+  var guesses = guesses_for(lines.filter(line => not line.is_ascii()), encodings).reversed()
+  List.filled_by(lines.size, i => {
+    if lines[i].is_ascii() { return none }
+    guess = guesses.pop()?.encoding
+    assumed_for(i + 1, lines[i], encodings, assumed) else guess
+  })
+}
+
+// The encodings of the nearest lines that have one, before line i and after it.
+fn neighbors_of(chosen: [Size?], i: Size) -> List<Size> {
+  before = chosen[..i].filter_map(each => each)
+  after = chosen[i + 1..].filter_map(each => each)
+  before.last_items(1) + after.first_items(1)
+}
+
+// Each row of README.md's table of warnings has a function here, which returns "" if it isn't due.
+fn alone_warning(place: Str, line: [u8], given: Size, encodings: [Encoding]) -> Text {
+  looks_like = if utf8_for([copy line], encodings) is some(utf8) and utf8 != given {
+    some(utf8)
+  } else {
+    verdicts_of([copy line], encodings)[0].encoding
+  }
+
+  alone = looks_like else return ""
+  if alone == given { return "" }
+  "{place}: warning: converted as {encodings[given].name}, "
+    + "but alone this line looks like {encodings[alone].name}\n"
+}
+
+fn cut_short_warning(
+  place: Str,
+  line: [u8],
+  given: Size,
+  neighbors: [Size],
+  encodings: [Encoding],
+) -> Text {
+  other = neighbors.first_where(each => each != given and is_cut_short(line, encodings[each]))
+    else return ""
+  "{place}: warning: converted as {encodings[given].name}, "
+    + "but this line looks like {encodings[other].name} that was cut short\n"
+}
+
+// One of a line's characters, which may be ASCII. It begins at `offset`.
+data Character {
+  place: Str,
+  line: [u8],
+  offset: Size,
+  bytes: List<u8>,
+  named: Text,
+  is_old_escape: Bool,
+  is_before_old_escape: Bool,
+}
+
+fn characters_of(place: Str, line: [u8], encoding: Encoding) -> List<Character> {
+  from place, line
+
+  chars = chars_of(line, encoding)
+  var characters = List<Character>(), offset = 0
+  for n, bytes in chars {
+    characters.push(Character {
+      place,
+      line,
+      offset,
+      bytes,
+      named: "{encoding.name} character {codec.hex(bytes).upper_ascii()}",
+      is_old_escape: is_old_escape(chars, n),
+      is_before_old_escape: is_old_escape(chars, n + 1),
+    })
+
+    offset += bytes.size
+  }
+
+  characters
+}
+
+fn Character.converted(self, mapping: Mapping, unescape: Bool) -> Text {
+  if unescape and @is_old_escape { return "" }
+  char = if @bytes[0] < 128 { Char(@bytes[0]) } else { mapping.get(@bytes) else return "" }
+  "{char}"
+}
+
+fn Character.unmapped_error(self, mapping: Mapping) -> Text {
+  if @bytes[0] < 128 or mapping.get(@bytes) is not none { return "" }
+  "{@place}:{@offset + 1}: error: {@named} has no mapping\n"
+}
+
+fn Character.private_use_warning(self, mapping: Mapping) -> Text {
+  if @bytes[0] < 128 or mapping == Mapping.implied_by("UTF-8") { return "" }
+  code_point = Int(mapping.get(@bytes) else return "")
+  if code_point is not 0xe000..=0xf8ff | 0xf0000..=0x10ffff { return "" }
+  "{@place}:{@offset + 1}: warning: {@named} becomes the private-use character "
+    + "U+{code_point.hex(4).upper_ascii()}\n"
+}
+
+fn Character.old_escape_warning(self, unescape: Bool) -> Text {
+  if unescape or not @is_before_old_escape { return "" }
+  "{@place}:{@offset + @bytes.size}: warning: the backslash after {@named} may be an old escape\n"
+}
+
+fn Character.lost_join_warnings(self, unescape: Bool) -> Text {
+  var warnings = ""
+  end = @offset + @bytes.size
+  for at in @offset + 1..end {
+    if @line[at] != '\\' { continue }
+    is_unescaped = unescape and at + 1 == end and @is_before_old_escape
+    if is_blank(@line[at + 1..]) or (is_unescaped and is_blank(@line[at + 2..])) {
+      warnings.add("{@place}:{at + 1}: warning: ")
+      warnings.add("{@named} no longer joins the next line to this one\n")
+    }
+  }
+
+  warnings
 }
 
 // The encoding named UTF-8, if all these lines are valid in it.
