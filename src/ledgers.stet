@@ -64,6 +64,7 @@ simd fn Ledgers.add(
 
   var start = from, assumed: Size? = none
   for i in from..to {
+    // The lines since `start` are alike, and are still to be added.
     invariant start <= i and every k in start..i { assumed == found.assumed_for(k, @assumptions) }
     invariant if was_right {
       found.is_in(source, start) and @are_right(source, found.offset(start))
