@@ -96,7 +96,7 @@ pub fn Message.add_to(self, edit out: List<u8>, file: Str) {
   }
 }
 
-fn Character.add_to(self, edit out: List<u8>, before: Str, after: Str) {
+inline fn Character.add_to(self, edit out: List<u8>, before: Str, after: Str) {
   out.extend(before)
   add_character(edit out, @encoding, @bytes)
   out.extend(after)
